@@ -34,3 +34,8 @@ pub fn Area.touches(self, other: Area) -> Bool {
 pub fn side(from: Point, to: Point, at: Point) -> Int {
   (to.x_cm - from.x_cm) * (at.y_cm - from.y_cm) - (to.y_cm - from.y_cm) * (at.x_cm - from.x_cm)
 }
+
+pub fn distance_cm(a: Point, b: Point) -> F64 {
+  (across, up) = (b.x_cm - a.x_cm, b.y_cm - a.y_cm)
+  F64(across * across + up * up).sqrt()
+}

@@ -1,0 +1,96 @@
+// How strong a signal is where it arrives, and how fast a connection that makes.
+
+import ./plane { Point, distance_cm }
+import ./walls { Wall, Walls }
+
+// A 20 MHz channel, in the 2.4 GHz band (1 to 13) or the 5 GHz band (32 to 177).
+pub type Channel = Int where 1 <= it <= 13 or 32 <= it <= 177
+
+// How strongly a radio transmits, in dBm.
+pub type Power = Int where -30 <= it <= 40
+
+// The weakest signal that a radio can hear, and so the weakest that a connection works on.
+pub const faintest_dbm = -82
+
+// The strength of a signal that can be heard, in dBm.
+pub type Signal = Int where faintest_dbm <= it <= 0
+
+// An access point's number is its position in the list that the campus was made from.
+pub data AccessPoint { position: Point, channel: Channel, power_dbm: Power }
+
+// How strongly one access point is heard.
+pub data Reading { access_point: Size, signal_dbm: Signal }
+
+// The parts of the campus that never move.
+pub type Site { walls: Walls, pub readonly access_points: List<AccessPoint> }
+
+pub fn Site.new(walls: [Wall], access_points: [AccessPoint]) -> Site {
+  Site { walls: Walls(walls), access_points }
+}
+
+// Returns the strength at `to` of a signal that's sent at `from`, or none if it can't be heard.
+pub fn Site.signal_between(
+  self,
+  from: Point,
+  to: Point,
+  channel: Channel,
+  power_dbm: Power,
+) -> Signal? {
+  in_open_air_dbm = power_dbm - distance_loss_db(distance_cm(from, to), channel)
+  in_open_air_dbm - try @walls.loss(from, to, in_open_air_dbm - faintest_dbm)
+}
+
+// Returns the strength of an access point at a position, or none if it can't be heard there.
+pub fn Site.signal(self, access_point: Size, position: Point) -> Signal? {
+  source = @access_points[access_point]
+  @signal_between(source.position, position, source.channel, source.power_dbm)
+}
+
+// Lists the access points that can be heard at a position, in order of their numbers.
+pub fn Site.scan(self, position: Point) -> List<Reading> {
+  var readings = List<Reading>()
+  for access_point in 0..@access_points.size {
+    signal_dbm = @signal(access_point, position) else continue
+    readings.push(Reading { access_point, signal_dbm })
+  }
+
+  readings
+}
+
+const loss_db_per_tenfold_distance = 30.0
+
+fn first_meter_loss_db(channel: Channel) -> Int {
+  if channel <= 13 { 40 } else { 47 }
+}
+
+// This is the log-distance model, in whole decibels. Anything nearer than a meter counts as a
+// meter.
+fn distance_loss_db(centimeters: F64, channel: Channel) -> Int {
+  tenfolds = max(centimeters / 100.0, 1.0).log10()
+  beyond_db = (loss_db_per_tenfold_distance * tenfolds).round().to_int(0, 300)
+    else panic("no two points are far enough apart to lose 300 dB")
+  first_meter_loss_db(channel) + beyond_db
+}
+
+// A connection's speed when it has the channel to itself, in kilobits a second.
+pub type Rate = Int where 4_333 <= it <= 52_000
+
+// These are 802.11ac's rates for one stream in 20 MHz, less a third for headers and pauses.
+pub table rate_kbps(signal_dbm: Signal) -> Rate {
+  -82..=-80 => 4_333
+  -79..=-78 => 8_667
+  -77..=-75 => 13_000
+  -74..=-71 => 17_333
+  -70..=-67 => 26_000
+  -66       => 34_667
+  -65       => 39_000
+  -64..=-60 => 43_333
+  else      => 52_000
+}
+
+// A stronger signal is never slower.
+claim every weak: Signal {
+  every strong: Signal {
+    if weak <= strong { rate_kbps(weak) <= rate_kbps(strong) }
+  }
+}

@@ -1,0 +1,58 @@
+import ./plane { point }
+
+fn signal_at(x_cm: Int, channel: Channel, walls: [Wall] = []) -> Signal? {
+  site = Site(walls, [AccessPoint { position: point(0, 0), channel, power_dbm: 20 }])
+  site.signal(0, point(x_cm, 0))
+}
+
+test "a signal loses 30 dB for each tenfold of distance past the first meter" {
+  expect signal_at(each(0, 50, 100), 1) == -20
+  expect signal_at(1_000, 1) == -50
+  expect signal_at(10_000, 1) == -80
+}
+
+test "the 5 GHz band is 7 dB weaker" { expect signal_at(1_000, 36) == -57 }
+
+test "a signal under -82 dBm isn't heard" {
+  expect signal_at(12_000, 1) == -82
+  expect signal_at(each(12_200, 1_000_000_000), 1) is none
+}
+
+test "a wall takes its loss, and can silence an access point" {
+  (from, to) = (point(500, -100), point(500, 100))
+  expect signal_at(1_000, 1, [Wall { from, to, loss_db: 32 }]) == -82
+  expect signal_at(1_000, 1, [Wall { from, to, loss_db: 33 }]) is none
+}
+
+type Near = Int where -3_000 <= it <= 3_000
+data Spot { x: Near, y: Near }
+
+fn Spot.point(self) -> Point { point(@x, @y) }
+
+test "one more wall never strengthens a signal" (pieces: List<(Spot, Spot, u8)>, a: Spot, b: Spot) {
+  walls = pieces.map(((from, to, loss)) => {
+    Wall { from: from.point(), to: to.point(), loss_db: Int(loss) % 20 }
+  })
+
+  if walls.is_empty() { return }
+  after = Site(walls, []).signal_between(a.point(), b.point(), 6, 20) else return
+  before = Site(walls[1..], []).signal_between(a.point(), b.point(), 6, 20)
+  expect before is some(before_dbm) and before_dbm >= after
+}
+
+test "a scan lists only what can be heard" {
+  access_points = [0, 90_000, 1_000].map(x_cm => {
+    AccessPoint { position: point(x_cm, 0), channel: 1, power_dbm: 20 }
+  })
+
+  expect Site([], access_points).scan(point(0, 0))
+    == [Reading { access_point: 0, signal_dbm: -20 }, Reading { access_point: 2, signal_dbm: -50 }]
+}
+
+test rate_kbps {
+  -82 => 4_333
+  -79 => 8_667
+  -70 => 26_000
+  -60 => 43_333
+  -59 => 52_000
+}

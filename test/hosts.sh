@@ -1,0 +1,15 @@
+#!/bin/sh
+# Builds the library for C, and runs the C programs against it. It starts in the package's folder.
+set -eu
+
+stet build --lib c roam.stet -o dist/c
+
+compile() {
+  name=$1
+  shift
+  cc -Wall -Wextra -Werror "$@" -iquote dist/c "hosts/c/$name.c" \
+    dist/c/roam_rt.c dist/c/roam_try.c dist/c/libroam.a -pthread -o "dist/$name"
+}
+
+compile tests -g
+dist/tests
