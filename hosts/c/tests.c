@@ -6,6 +6,8 @@
 #define EXPECT(condition) \
   ((condition) ? (void)0 : (printf("tests.c:%d: failed: %s\n", __LINE__, #condition), exit(1)))
 
+enum { SECOND = 1000000 };
+
 // Two access points 100 m apart along a corridor, with a door between them.
 static const roam_Wall door = {.from = {5000, -200}, .to = {5000, 200}, .loss_db = 3};
 static const roam_AccessPoint access_points[] = {
@@ -14,7 +16,7 @@ static const roam_AccessPoint access_points[] = {
 };
 
 static void make_corridor(roam_Campus *campus) {
-  roam_Campus_new((roam_WallSlice){&door, 1}, (roam_AccessPointSlice){access_points, 2}, campus);
+  roam_Campus_new((roam_WallSlice){&door, 1}, (roam_AccessPointSlice){access_points, 2}, SECOND, 1, campus);
 }
 
 static void test_survey(void) {
@@ -31,7 +33,8 @@ static void test_unknown_channel(void) {
   roam_AccessPoint bad = {.channel = 20, .power_dbm = 20};
   roam_Campus campus;
   roam_WallSlice no_walls = {0};
-  EXPECT(roam_try_Campus_new(NULL, no_walls, (roam_AccessPointSlice){&bad, 1}, &campus) != roam_RETURNED);
+  roam_AccessPointSlice just_bad = {&bad, 1};
+  EXPECT(roam_try_Campus_new(NULL, no_walls, just_bad, SECOND, 1, &campus) != roam_RETURNED);
 }
 
 int main(void) {

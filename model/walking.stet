@@ -1,0 +1,77 @@
+// Walks one person from seat to seat.
+
+import random
+import ./plane { Area, Point, distance_cm, point }
+
+// A length of time, or a time since the simulation began, of up to about 30 years.
+pub type Microseconds = Int where 0 <= it <= 1_000_000_000_000_000
+
+// In centimeters a second. People walk at about 140.
+pub type Pace = Int where 1 <= it <= 10_000
+
+// A class leaving one room for another. Each person sets off between `leaves_at_us` and
+// `straggle_us` later, or on finishing the move before if that's later still. They pass through
+// each point of `via` in straight lines, at a pace of their own, and sit somewhere in `to`.
+pub data Move {
+  leaves_at_us: Microseconds,
+  straggle_us: Microseconds,
+  via: List<Point>,
+  to: Area,
+  slowest_cm_per_s: Pace,
+  fastest_cm_per_s: Pace,
+} where slowest_cm_per_s <= fastest_cm_per_s
+
+// A straight walk that starts where the one before it ended.
+type Leg { to: Point, not_before_us: Int, pace: Pace }
+
+// `from` is the last point that the person reached, which they did at `reached_at_us`.
+pub type Walker { from: Point, reached_at_us: Int = 0, legs_left: Deque<Leg> }
+
+// Invents a person's seats, departures and paces.
+pub fn Walker.new(room: Area, moves: [Move], edit rng: random.Rng) -> Walker {
+  var walker = Walker { from: pick_seat(room, edit rng), legs_left: Deque() }
+  for move in moves {
+    not_before_us = move.leaves_at_us + rng.between(0, move.straggle_us)
+    pace = rng.between(move.slowest_cm_per_s, move.fastest_cm_per_s)
+    for to in move.via { walker.legs_left.push_back(Leg { to, not_before_us, pace }) }
+    walker.legs_left.push_back(Leg { to: pick_seat(move.to, edit rng), not_before_us, pace })
+  }
+
+  walker
+}
+
+fn pick_seat(room: Area, edit rng: random.Rng) -> Point {
+  x_cm = rng.between(room.low.x_cm, room.high.x_cm)
+  point(x_cm, rng.between(room.low.y_cm, room.high.y_cm))
+}
+
+// Returns where the person is at a time, which mustn't be earlier than that of the last call.
+pub fn Walker.walk_until(edit self, now_us: Int) -> Point {
+  while @legs_left.first() is some(leg) {
+    starts_at_us = max(@reached_at_us, leg.not_before_us)
+    if now_us <= starts_at_us { break }
+
+    takes_us = walking_time_us(@from, leg)
+    walked_us = now_us - starts_at_us
+    if walked_us < takes_us {
+      return point(
+        part_way(@from.x_cm, leg.to.x_cm, walked_us, takes_us),
+        part_way(@from.y_cm, leg.to.y_cm, walked_us, takes_us),
+      )
+    }
+
+    (@from, @reached_at_us) = (leg.to, starts_at_us + takes_us)
+    _ = @legs_left.pop_front()
+  }
+
+  @from
+}
+
+fn walking_time_us(from: Point, leg: Leg) -> Int {
+  (distance_cm(from, leg.to) * 1_000_000.0 / F64(leg.pace)).ceil().to_int()
+    else panic("the longest walk at the slowest pace fits in an Int")
+}
+
+fn part_way(from: Int, to: Int, done: Int, whole: Int) -> Int {
+  from + ((to - from).mul_div(done, whole, :half_even) else panic("less than the whole is done"))
+}
