@@ -3,22 +3,27 @@
 import random
 import ./model/plane { Area, Point }
 import ./model/radio { AccessPoint, Reading, Site }
+import ./model/roaming { Device, Habits, Tick, keeps_margin }
 import ./model/walking { Move, Walker }
 import ./model/walls { Wall }
 
 // The length of a tick in microseconds, up to an hour.
 pub type TickLength = Int where 1 <= it <= 3_600_000_000
 
-// People who start in `room` and make the same moves, each with one device.
-pub data Class { headcount: u32, room: Area, moves: List<Move> }
+// People who start in `room` and make the same moves, each with a device that has these habits.
+pub data Class { headcount: u32, habits: Habits, room: Area, moves: List<Move> }
 
 // The class's move at this position leaves earlier than the one before it.
 pub data MoveOutOfOrder { move: Size }
 
 // How one device did in the last tick.
-pub data DeviceReport { position: Point }
+pub data DeviceReport {
+  position: Point,
+  // The access point that it's attached to, if any, and how strong that is.
+  link: Reading?,
+}
 
-type Person { walker: Walker, position: Point }
+type Person { walker: Walker, position: Point, device: Device }
 
 // One simulated campus.
 pub type Campus {
@@ -55,7 +60,7 @@ export fn Campus.add_class(edit self, class: Class) -> Size fails MoveOutOfOrder
     var rng = random.stream(@seed, number)
     var walker = Walker(class.room, class.moves, edit rng)
     position = walker.walk_until(@now_us)
-    @people.push(Person { walker, position })
+    @people.push(Person { walker, position, device: Device(class.habits) })
   }
 
   first
@@ -63,8 +68,19 @@ export fn Campus.add_class(edit self, class: Class) -> Size fails MoveOutOfOrder
 
 // Simulates the next tick. People stay where they were at its start until it's over.
 export fn Campus.tick(edit self) {
-  for edit person in @people { person.position = person.walker.walk_until(@now_us) }
-  @now_us += @tick_us
+  // A device leaves a working connection only for one that beat it by its margin in its last scan.
+  claim @people.size == old @people.size
+  claim every number, person in @people {
+    keeps_margin((old @people)[number].device, person.device, @site, person.position)
+  }
+
+  tick = Tick { start_us: @now_us, end_us: @now_us + @tick_us }
+  for edit person in @people {
+    person.position = person.walker.walk_until(tick.start_us)
+    person.device.roam(@site, person.position, tick)
+  }
+
+  @now_us = tick.end_us
 }
 
 // Returns how much time has been simulated.
@@ -72,7 +88,12 @@ export fn Campus.elapsed_us(self) -> Int { @now_us }
 
 // Reports on each device, in order of their numbers.
 export fn Campus.devices(self) -> List<DeviceReport> {
-  @people.map(person => DeviceReport { position: person.position })
+  @people.map(person => DeviceReport { position: person.position, link: person.device.link })
+}
+
+// Lists what a device heard in its latest scan, or returns none if there's no such device.
+export fn Campus.last_scan(self, device: Int) -> List<Reading>? {
+  (try @people.get(device)).device.last_scan
 }
 
 // Lists the access points that a device would hear at a position, in order of their numbers.

@@ -1,16 +1,8 @@
+import ./model/fixtures { access_point_at, clingy, nimble, second, spot, stroll }
 import ./model/plane { point, span }
 
-const second = 1_000_000
-
-fn spot(x_cm: Int) -> Area { span(point(x_cm, 0), point(x_cm, 0)) }
-
-// Makes a move with no straggling, at one meter a second.
-fn stroll(leaves_at_us: Int, to: Area) -> Move {
-  Move { leaves_at_us, straggle_us: 0, via: [], to, slowest_cm_per_s: 100, fastest_cm_per_s: 100 }
-}
-
-fn class_of(headcount: u32, room: Area, moves: List<Move> = []) -> Class {
-  Class { headcount, room, moves }
+fn class_of(headcount: u32, room: Area, moves: List<Move> = [], habits: Habits = nimble) -> Class {
+  Class { headcount, habits, room, moves }
 }
 
 fn Campus.run_until(edit self, until_us: Int) {
@@ -50,4 +42,18 @@ test "the seed decides the seats" {
   })
 
   expect seats[0] == seats[1] and seats[0] != seats[2] and seats[0][0] != seats[0][1]
+}
+
+test "a clingy device walks right under a better access point, and a nimble one moves to it" {
+  var campus = Campus([], [access_point_at(0), access_point_at(10_000, 6)], second, 1)
+  for habits in [clingy, nimble] {
+    _ = campus.add_class(class_of(1, spot(0), [stroll(0, spot(10_000))], habits))
+  }
+
+  campus.run_until(120 * second)
+  (far, near) =
+    (Reading { access_point: 0, signal_dbm: -80 }, Reading { access_point: 1, signal_dbm: -20 })
+  expect campus.devices()[0].link == far and campus.devices()[1].link == near
+  expect campus.last_scan(1) is some(scan) and scan == [far, near]
+  expect campus.last_scan(each(-1, 2)) is none
 }

@@ -1,13 +1,5 @@
+import ./fixtures { second, spot, stroll }
 import ./plane { span }
-
-const second = 1_000_000
-
-fn spot(x_cm: Int, y_cm: Int) -> Area { span(point(x_cm, y_cm), point(x_cm, y_cm)) }
-
-// Makes a move with no straggling, at one meter a second.
-fn stroll(leaves_at_us: Microseconds, via: List<Point>, to: Area) -> Move {
-  Move { leaves_at_us, straggle_us: 0, via, to, slowest_cm_per_s: 100, fastest_cm_per_s: 100 }
-}
 
 fn walker_from(room: Area, moves: [Move], seed: Int = 1) -> Walker {
   var rng = random.new(seed)
@@ -15,7 +7,8 @@ fn walker_from(room: Area, moves: [Move], seed: Int = 1) -> Walker {
 }
 
 test "a person waits, follows the route, and stays at its end" {
-  var walker = walker_from(spot(0, 0), [stroll(10 * second, [point(300, 400)], spot(300, 0))])
+  var walker =
+    walker_from(spot(0, 0), [Move { ..stroll(10 * second, spot(300)), via: [point(300, 400)] }])
   expect [0, 10, 11, 15, 16, 19, 999].map(seconds => walker.walk_until(seconds * second))
     == [(0, 0), (0, 0), (60, 80), (300, 400), (300, 300), (300, 0), (300, 0)].map(
       ((x, y)) => point(x, y)
@@ -23,14 +16,13 @@ test "a person waits, follows the route, and stays at its end" {
 }
 
 test "someone who's late for the next move finishes the last one first" {
-  var walker =
-    walker_from(spot(0, 0), [stroll(0, [], spot(500, 0)), stroll(second, [], spot(0, 0))])
+  var walker = walker_from(spot(0, 0), [stroll(0, spot(500, 0)), stroll(second, spot(0, 0))])
   expect walker.walk_until(7 * second) == point(300, 0)
 }
 
 test "the longest and slowest walk doesn't overflow" {
   far = 1_000_000_000
-  move = Move { ..stroll(0, [], spot(far, 0)), slowest_cm_per_s: 1, fastest_cm_per_s: 1 }
+  move = Move { ..stroll(0, spot(far, 0)), slowest_cm_per_s: 1, fastest_cm_per_s: 1 }
   var walker = walker_from(spot(-far, 0), [move])
   expect walker.walk_until(far * second) == point(0, 0)
 }
@@ -38,7 +30,8 @@ test "the longest and slowest walk doesn't overflow" {
 test "nobody outruns the fastest pace, and everyone ends up in the new room" (seed: Int) {
   (hall, library) = (span(point(0, 0), point(900, 900)), span(point(2_000, 0), point(2_500, 500)))
   move = Move {
-    ..stroll(2 * second, [point(1_000, 1_000), point(1_000, 1_000)], library),
+    ..stroll(2 * second, library),
+    via: [point(1_000, 1_000), point(1_000, 1_000)],
     straggle_us: 5 * second,
     fastest_cm_per_s: 150,
   }
@@ -57,7 +50,7 @@ test "nobody outruns the fastest pace, and everyone ends up in the new room" (se
 
 test "where a person is doesn't depend on how often that's asked" (seed: Int, stride: u8) {
   room = span(point(0, 0), point(900, 900))
-  moves = [stroll(0, [point(0, 0)], room), stroll(9 * second, [], room)]
+  moves = [Move { ..stroll(0, room), via: [point(0, 0)] }, stroll(9 * second, room)]
   var watched = walker_from(room, moves, seed), unwatched = walker_from(room, moves, seed)
   for now_us in 0..14 * second by (Int(stride) + 1) * 50_000 { _ = watched.walk_until(now_us) }
   expect watched.walk_until(14 * second) == unwatched.walk_until(14 * second)

@@ -1,0 +1,34 @@
+// Values that the tests of several modules share.
+
+import ./plane { Area, point, span }
+import ./radio { AccessPoint, Channel }
+import ./roaming { Habits }
+import ./walking { Microseconds, Move }
+
+pub const second = 1_000_000
+
+// A laptop that wants all the data that it can get, and that scans and joins in no time.
+pub const nimble = Habits {
+  wanted_kbps: 100_000,
+  power_dbm: 15,
+  scan_below_dbm: 0,
+  scan_every_us: 0,
+  scan_us: 0,
+  margin_db: 6,
+  join_us: 0,
+}
+
+// This one never scans while its connection works.
+pub const clingy = Habits { ..nimble, scan_below_dbm: -90 }
+
+// On channels 1 to 13 this gives -50 dBm at 10 m and -80 dBm at 100 m, and fades out past 121 m.
+pub fn access_point_at(x_cm: Int, channel: Channel = 1) -> AccessPoint {
+  AccessPoint { position: point(x_cm, 0), channel, power_dbm: 20 }
+}
+
+pub fn spot(x_cm: Int, y_cm: Int = 0) -> Area { span(point(x_cm, y_cm), point(x_cm, y_cm)) }
+
+// Makes a straight move with no straggling, at one meter a second.
+pub fn stroll(leaves_at_us: Microseconds, to: Area) -> Move {
+  Move { leaves_at_us, straggle_us: 0, via: [], to, slowest_cm_per_s: 100, fastest_cm_per_s: 100 }
+}

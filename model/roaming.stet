@@ -1,0 +1,131 @@
+// Decides when one device scans, and which access point it's attached to.
+
+import ./plane { Point }
+import ./radio { Power, Reading, Site }
+import ./walking { Microseconds }
+import ./walls { Decibels }
+
+// How a kind of device behaves. A clingy one has a low `scan_below_dbm` or a wide `margin_db`.
+pub data Habits {
+  // How fast it would like its data, in kilobits a second. An idle device wants 0.
+  wanted_kbps: u32,
+  // How strongly it transmits, which decides how far away it competes for airtime.
+  power_dbm: Power,
+  // While it's connected, it only scans if its signal is weaker than this.
+  scan_below_dbm: Int,
+  // The least time from the start of one scan to the next, unless it loses its connection.
+  scan_every_us: Microseconds,
+  // How long a scan takes. It gets no data meanwhile.
+  scan_us: Microseconds,
+  // How much stronger another access point has to be before it will leave a working connection.
+  margin_db: Decibels,
+  // How long it takes to join an access point. It gets no data meanwhile.
+  join_us: Microseconds,
+}
+
+// One step of simulated time, which includes its start and not its end.
+pub data Tick { start_us: Int, end_us: Int }
+
+pub type Device {
+  pub readonly habits: Habits,
+  // The one access point that it's attached to, and how strong that is now.
+  pub readonly link: Reading? = none,
+  pub readonly last_scan: List<Reading> = [],
+  is_scanning: Bool = false,
+  // When its scan or its join will be over.
+  busy_until_us: Int = 0,
+  next_scan_at_us: Int = 0,
+}
+
+pub fn Device.new(habits: Habits) -> Device { Device { habits } }
+
+// Whether a scan heard `challenger` more strongly than `holder`, and by the margin or more.
+pub spec fn beat(scan: [Reading], challenger: Int, holder: Int, margin_db: Int) -> Bool {
+  any new in scan {
+    new.access_point == challenger and any own in scan {
+      own.access_point == holder
+        and new.signal_dbm > own.signal_dbm
+        and new.signal_dbm - own.signal_dbm >= margin_db
+    }
+  }
+}
+
+// Whether a tick obeyed the rule about margins: if the device's connection still worked where it
+// now is, then it has either kept it, or has one that beat it in its last scan.
+pub spec fn keeps_margin(before: Device, after: Device, site: Site, position: Point) -> Bool {
+  own = before.link else return true
+  if site.signal(own.access_point, position) is none { return true }
+  new = after.link else return false
+  new.access_point == own.access_point
+    or beat(after.last_scan, new.access_point, own.access_point, before.habits.margin_db)
+}
+
+// Takes the device through one tick, all of which it spends at `position`.
+pub fn Device.roam(edit self, site: Site, position: Point, tick: Tick) {
+  claim keeps_margin(old self, self, site, position)
+  claim @habits == old @habits
+
+  // It's never attached to an access point that it can't hear.
+  claim if @link is some(link) { site.signal(link.access_point, position) == link.signal_dbm }
+
+  if @link is some(link) {
+    @link = listen(site, link.access_point, position)
+    if @link is none { @lose_connection(tick.start_us) }
+  }
+
+  if @wants_scan(tick.start_us) { @start_scan(site.scan(position), tick.start_us) }
+  if @is_scanning and @busy_until_us < tick.end_us { @finish_scan(site, position) }
+}
+
+fn listen(site: Site, access_point: Size, position: Point) -> Reading? {
+  Reading { access_point, signal_dbm: try site.signal(access_point, position) }
+}
+
+// A join that was under way is abandoned, but a scan carries on.
+fn Device.lose_connection(edit self, now_us: Int) {
+  @next_scan_at_us = now_us
+  if not @is_scanning { @busy_until_us = now_us }
+}
+
+fn Device.wants_scan(self, now_us: Int) -> Bool {
+  if @is_scanning or now_us < @busy_until_us or now_us < @next_scan_at_us { return false }
+  link = @link else return true
+  link.signal_dbm < @habits.scan_below_dbm
+}
+
+fn Device.start_scan(edit self, take readings: List<Reading>, now_us: Int) {
+  @last_scan = readings
+  @is_scanning = true
+  @busy_until_us = now_us + @habits.scan_us
+  @next_scan_at_us = now_us + @habits.scan_every_us
+}
+
+fn Device.finish_scan(edit self, site: Site, position: Point) {
+  @is_scanning = false
+  current = @link?.access_point
+  choice = choose(@last_scan, current, @habits.margin_db) else return
+
+  // The readings are from when the scan began, and the device may have walked out of range since.
+  @link = listen(site, choice.access_point, position) else return
+  @busy_until_us += @habits.join_us
+}
+
+// Returns the access point that a device should move to after a scan, if there is one.
+pub fn choose(scan: [Reading], current: Size?, margin_db: Decibels) -> Reading? {
+  claim if result is some(choice) {
+    scan.has(choice) and every other in scan { other.signal_dbm <= choice.signal_dbm }
+  }
+
+  claim if result is some(choice) and current is some(holder) {
+    beat(scan, choice.access_point, holder, margin_db)
+  }
+
+  // A device with no connection takes whatever it can get.
+  claim if current is none { (result is none) == scan.is_empty() }
+
+  best = try scan.min_by(reading => -reading.signal_dbm)
+  holder = current else return best
+  own = try scan.first_where(reading => reading.access_point == holder)
+  lead_db = best.signal_dbm - own.signal_dbm
+  if lead_db > 0 and lead_db >= margin_db { best } else { none }
+}
