@@ -3,7 +3,7 @@
 import random
 import ./model/plane { Area, Point }
 import ./model/radio { AccessPoint, Reading, Site }
-import ./model/roaming { Device, Habits, Tick, keeps_margin }
+import ./model/roaming { Device, Gap, Habits, Tick, keeps_margin }
 import ./model/walking { Move, Walker }
 import ./model/walls { Wall }
 
@@ -95,6 +95,9 @@ export fn Campus.devices(self) -> List<DeviceReport> {
 export fn Campus.last_scan(self, device: Int) -> List<Reading>? {
   (try @people.get(device)).device.last_scan
 }
+
+// Lists a device's connection gaps so far, oldest first, or returns none if there's no such device.
+export fn Campus.gaps(self, device: Int) -> List<Gap>? { (try @people.get(device)).device.gaps() }
 
 // Lists the access points that a device would hear at a position, in order of their numbers.
 export fn Campus.survey(self, position: Point) -> List<Reading> { @site.scan(position) }

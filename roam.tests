@@ -57,3 +57,14 @@ test "a clingy device walks right under a better access point, and a nimble one 
   expect campus.last_scan(1) is some(scan) and scan == [far, near]
   expect campus.last_scan(each(-1, 2)) is none
 }
+
+test "a device that's added late has no gap from before it existed" {
+  var campus = Campus([], [], second, 1)
+  campus.run_until(5 * second)
+  _ = campus.add_class(class_of(1, spot(0)))
+  campus.tick()
+  expect campus.gaps(0) is some(gaps)
+    and gaps
+      == [Gap { cause: :first_join, start_us: 5 * second, end_us: 6 * second, is_open: true }]
+  expect campus.gaps(1) is none
+}

@@ -1,4 +1,4 @@
-// Decides when one device scans, and which access point it's attached to.
+// Decides when one device scans and which access point it's attached to, and records its gaps.
 
 import ./plane { Point }
 import ./radio { Power, Reading, Site }
@@ -26,11 +26,19 @@ pub data Habits {
 // One step of simulated time, which includes its start and not its end.
 pub data Tick { start_us: Int, end_us: Int }
 
+// Why a gap began: the device had never connected, its signal faded out, or it chose to move.
+pub type GapCause = first_join | lost_signal | switched
+
+// A time when a device had no connection. An open gap is still going on, and `end_us` is now.
+pub data Gap { cause: GapCause, start_us: Int, end_us: Int, is_open: Bool }
+
 pub type Device {
   pub readonly habits: Habits,
   // The one access point that it's attached to, and how strong that is now.
   pub readonly link: Reading? = none,
   pub readonly last_scan: List<Reading> = [],
+  pub readonly past_gaps: List<Gap> = [],
+  pub readonly open_gap: Gap? = none,
   is_scanning: Bool = false,
   // When its scan or its join will be over.
   busy_until_us: Int = 0,
@@ -68,13 +76,30 @@ pub fn Device.roam(edit self, site: Site, position: Point, tick: Tick) {
   // It's never attached to an access point that it can't hear.
   claim if @link is some(link) { site.signal(link.access_point, position) == link.signal_dbm }
 
+  // Being without a connection always counts as a gap, and a gap leaves no time for data.
+  claim if @link is none { @open_gap is not none }
+  claim if @open_gap is some(gap) { gap.end_us == tick.end_us and @usable_us(tick) == 0 }
+
   if @link is some(link) {
     @link = listen(site, link.access_point, position)
     if @link is none { @lose_connection(tick.start_us) }
+  } else {
+    @begin_gap(:first_join, tick.start_us)
   }
 
   if @wants_scan(tick.start_us) { @start_scan(site.scan(position), tick.start_us) }
   if @is_scanning and @busy_until_us < tick.end_us { @finish_scan(site, position) }
+  @extend_gap(tick.end_us)
+}
+
+// Returns how much of the tick that it has just been through was free for data.
+pub fn Device.usable_us(self, tick: Tick) -> Int {
+  if @link is none { 0 } else { max(tick.end_us - max(@busy_until_us, tick.start_us), 0) }
+}
+
+// Lists the device's gaps, oldest first.
+pub fn Device.gaps(self) -> List<Gap> {
+  if @open_gap is some(gap) { @past_gaps + [gap] } else { @past_gaps }
 }
 
 fn listen(site: Site, access_point: Size, position: Point) -> Reading? {
@@ -83,6 +108,7 @@ fn listen(site: Site, access_point: Size, position: Point) -> Reading? {
 
 // A join that was under way is abandoned, but a scan carries on.
 fn Device.lose_connection(edit self, now_us: Int) {
+  @begin_gap(:lost_signal, now_us)
   @next_scan_at_us = now_us
   if not @is_scanning { @busy_until_us = now_us }
 }
@@ -107,7 +133,29 @@ fn Device.finish_scan(edit self, site: Site, position: Point) {
 
   // The readings are from when the scan began, and the device may have walked out of range since.
   @link = listen(site, choice.access_point, position) else return
+  @begin_gap(:switched, @busy_until_us)
   @busy_until_us += @habits.join_us
+}
+
+// If a gap is already open, it carries on with its own cause.
+fn Device.begin_gap(edit self, cause: GapCause, now_us: Int) {
+  if @open_gap is none {
+    @open_gap = Gap { cause, start_us: now_us, end_us: now_us, is_open: true }
+  }
+}
+
+// Runs the open gap on to `until_us`, or closes it if a join is over by then.
+fn Device.extend_gap(edit self, until_us: Int) {
+  gap = @open_gap else return
+  if @link is none or @busy_until_us > until_us {
+    @open_gap = Gap { ..gap, end_us: until_us }
+    return
+  }
+
+  @open_gap = none
+  if @busy_until_us > gap.start_us {
+    @past_gaps.push(Gap { ..gap, end_us: @busy_until_us, is_open: false })
+  }
 }
 
 // Returns the access point that a device should move to after a scan, if there is one.

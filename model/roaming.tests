@@ -66,3 +66,57 @@ test "a join holds off the next scan, unless its access point is lost" {
   expect attachments(habits, [0, 10_000, 10_000, 10_000]) == [0, 0, 0, 1]
   expect attachments(habits, [0, 15_000]) == [0, 1]
 }
+
+const unhurried = Habits { ..nimble, scan_us: 100_000, join_us: 250_000 }
+
+fn gaps_after(habits: Habits, positions_cm: [Int]) -> List<Gap> {
+  var device = Device(habits)
+  _ = device.visit(positions_cm)
+  device.gaps()
+}
+
+fn closed(cause: GapCause, start_us: Int, end_us: Int) -> Gap {
+  Gap { cause, start_us, end_us, is_open: false }
+}
+
+test "a switch makes a gap as long as its join, and a scan alone makes none" {
+  expect gaps_after(unhurried, [0, 0, 10_000, 10_000])
+    == [closed(:first_join, 0, 350_000), closed(:switched, 2_100_000, 2_350_000)]
+}
+
+test "a dead zone is one gap, which is open until the device has joined again" {
+  expect gaps_after(unhurried, [0, 50_000, 50_000])[1]
+    == Gap { cause: :lost_signal, start_us: second, end_us: 3 * second, is_open: true }
+  expect gaps_after(unhurried, [0, 50_000, 50_000, 0])[1..]
+    == [closed(:lost_signal, second, 3_350_000)]
+}
+
+test "a join that's cut short adds to the same gap" {
+  habits = Habits { ..nimble, join_us: 2 * second }
+  expect gaps_after(habits, [0, 15_000, 15_000]) == [closed(:first_join, 0, 3 * second)]
+}
+
+test "a switch that takes no time isn't a gap" { expect gaps_after(nimble, [0, 10_000]).is_empty() }
+
+type Tenths = Int where 0 <= it <= 25
+type Stop = Int where -3 <= it <= 6
+
+test "gaps are in order, and each moment is either usable, in a gap or in a scan" (
+  stops: List<Stop>,
+  scan: Tenths,
+  join: Tenths,
+  every_tenths: Tenths,
+) {
+  (scan_us, join_us) = (scan * 100_000, join * 100_000)
+  var device = Device(Habits { ..nimble, scan_us, join_us, scan_every_us: every_tenths * 200_000 })
+  for at, stop in stops {
+    tick = Tick { start_us: at * second, end_us: (at + 1) * second }
+    device.roam(corridor(), point(stop * 4_900, 0), tick)
+
+    gaps = device.gaps()
+    in_gaps_us = gaps.sum(gap => max(gap.end_us - max(gap.start_us, tick.start_us), 0))
+    expect 0 <= second - device.usable_us(tick) - in_gaps_us <= scan_us
+    expect gaps.all(gap => gap.start_us < gap.end_us <= tick.end_us)
+    for i in 1..gaps.size { expect gaps[i - 1].end_us <= gaps[i].start_us }
+  }
+}
