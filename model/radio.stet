@@ -6,6 +6,9 @@ import ./walls { Wall, Walls }
 // A 20 MHz channel, in the 2.4 GHz band (1 to 13) or the 5 GHz band (32 to 177).
 pub type Channel = Int where 1 <= it <= 13 or 32 <= it <= 177
 
+// Channel numbers are 5 MHz apart, so a channel spills onto the three on each side of it.
+pub fn channels_overlap(a: Channel, b: Channel) -> Bool { (a - b).abs() < 4 }
+
 // How strongly a radio transmits, in dBm.
 pub type Power = Int where -30 <= it <= 40
 
