@@ -1,0 +1,150 @@
+// Shares a tick's microseconds among the devices that ask for them.
+//
+// Wi-Fi gives each device an equal turn, and not equal time. So devices that compete get the same
+// speed, and a slow one holds the channel for longer to get it.
+
+import ./radio { Rate }
+
+// The length of a tick in microseconds, up to an hour.
+pub type TickLength = Int where 1 <= it <= 3_600_000_000
+
+// The numbers of some groups, in order, with none repeated.
+pub type Groups = List<Size> where every i in 1..it.size { it[i - 1] < it[i] }
+
+// A device that could use `wanted_us` of airtime, and the groups that it competes in.
+pub data Request { device: Size, rate_kbps: Rate, wanted_us: Size, groups: Groups }
+
+// The airtime that a device was given. It counts in full against each of `groups`, which go by the
+// numbers of their access points.
+pub data Grant { device: Size, airtime_us: Size, groups: List<Size> }
+
+pub spec fn granted_in(grants: [Grant], group: Int) -> Int {
+  grants.sum(grant => if grant.groups.has(group) { grant.airtime_us } else { 0 })
+}
+
+// Answers each request, in order.
+pub fn share(take requests: List<Request>, group_count: Size, tick_us: TickLength) -> List<Grant> {
+  claim every group in 0..group_count { granted_in(result, group) <= tick_us }
+  claim result.size == requests.size
+  claim every at, grant in result {
+    grant.device == requests[at].device
+      and grant.groups == requests[at].groups
+      and grant.airtime_us <= requests[at].wanted_us
+  }
+
+  // The fair shares are worked out in floating point, so the limit doesn't rest on them. Each grant
+  // is paid for out of the whole microseconds that its groups have left.
+  fair_us = fair_shares_us(requests, group_count, tick_us)
+  var left_us = List.filled(group_count, Int(tick_us)), grants = List<Grant>()
+  for at, request in requests {
+    invariant left_us.size == group_count
+    invariant every group in 0..group_count {
+      0 <= left_us[group] <= tick_us - granted_in(grants, group)
+    }
+
+    airtime_us = withdraw(edit left_us, request.groups, min(fair_us[at], request.wanted_us))
+    grants.push(Grant { device: request.device, airtime_us, groups: request.groups })
+  }
+
+  grants
+}
+
+// Takes as much of `asked_us` as all of the groups can spare, from each of them.
+fn withdraw(edit left_us: [Int], groups: Groups, asked_us: Size) -> Size {
+  proved require every left in left_us { left >= 0 }
+  claim result <= asked_us
+  claim every group, left in left_us {
+    0 <= left <= (old left_us)[group] - if groups.has(group) { result } else { 0 }
+  }
+
+  var amount_us = asked_us
+  for at, group in groups {
+    invariant amount_us <= asked_us
+    invariant every seen in groups[..at] { seen < left_us.size and amount_us <= left_us[seen] }
+
+    amount_us = min(amount_us, left_us[group])
+  }
+
+  for at, group in groups {
+    invariant every other, left in left_us {
+      left == (old left_us)[other] - if groups[..at].has(other) { amount_us } else { 0 }
+    }
+
+    left_us[group] -= amount_us
+  }
+
+  amount_us
+}
+
+// Data is measured here in thousandths of a bit, which is a rate in kbps times microseconds.
+fn Request.wanted_data(self) -> F64 { F64(@wanted_us) * F64(@rate_kbps) }
+
+// A group is full once each of its unsettled devices has `data`, or as much as it wants.
+data Limit { data: F64, group: Size }
+
+fn is_tighter(a: Limit, b: Limit) -> Bool { (a.data, a.group) < (b.data, b.group) }
+
+// Shares are rounded down, and this keeps one that's whole from losing a microsecond to float
+// error.
+const float_slack_us = 0.001
+
+// Raises everyone's data together. When a group fills up its devices are settled, and the rest go
+// on.
+fn fair_shares_us(requests: [Request], group_count: Size, tick_us: TickLength) -> List<Size> {
+  var modest_first = List.filled_by(requests.size, at => at)
+  modest_first.sort_by(at => requests[at].wanted_data())
+  var members = List.filled(group_count, List<Size>())
+  for at in modest_first {
+    for group in requests[at].groups { members[group].push(at) }
+  }
+
+  var settled_us = List<F64?>.filled(requests.size, none)
+  var limits = Heap.of(List.filled_by(group_count, group => Limit { data: 0.0, group }), is_tighter)
+  while limits.pop(is_tighter) is some(stale) {
+    // Settling other groups only raises a limit, so it's brought up to date when it reaches the
+    // top.
+    group = stale.group
+    data = data_that_fills(members[group], requests, settled_us, tick_us) else continue
+    if limits.peek() is some(next) and next.data < data {
+      limits.push(Limit { data, group }, is_tighter)
+      continue
+    }
+
+    for at in members[group] {
+      if settled_us[at] is not none { continue }
+      settled_us[at] = min(data, requests[at].wanted_data()) / F64(requests[at].rate_kbps)
+    }
+  }
+
+  List.filled_by(requests.size, at => {
+    share_us = settled_us[at] else return requests[at].wanted_us
+    (share_us + float_slack_us).floor().to_int(0, tick_us) else panic("a share fits in its tick")
+  })
+}
+
+// Returns the data at which a group is full, or none if there's room for all that it wants.
+// Its members have to be in order of how much data they want.
+fn data_that_fills(
+  members: [Size],
+  requests: [Request],
+  settled_us: [F64?],
+  tick_us: TickLength,
+) -> F64? {
+  var free_us = F64(tick_us)
+  for at in members { free_us -= settled_us[at] else F64(requests[at].wanted_us) }
+
+  // While the group is over its tick, the greediest device is cut down to the level of the rest.
+  var level: F64? = none, us_per_data = 0.0
+  for at in reverse members {
+    if settled_us[at] is not none { continue }
+    request = requests[at]
+    is_enough = if level is some(data) { data >= request.wanted_data() } else { free_us >= 0.0 }
+    if is_enough { break }
+
+    free_us += F64(request.wanted_us)
+    us_per_data += 1.0 / F64(request.rate_kbps)
+    level = max(free_us, 0.0) / us_per_data
+  }
+
+  level
+}
