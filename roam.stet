@@ -1,14 +1,13 @@
 // Walks invented wireless devices across a campus, for a program in C.
 
 import random
+import ./model/airtime { Grant, Request, TickLength, granted_in, share }
+import ./model/groups { Connection, Radio, find_groups }
 import ./model/plane { Area, Point }
-import ./model/radio { AccessPoint, Reading, Site }
+import ./model/radio { AccessPoint, Reading, Site, rate_kbps }
 import ./model/roaming { Device, Gap, Habits, Tick, keeps_margin }
 import ./model/walking { Move, Walker }
 import ./model/walls { Wall }
-
-// The length of a tick in microseconds, up to an hour.
-pub type TickLength = Int where 1 <= it <= 3_600_000_000
 
 // People who start in `room` and make the same moves, each with a device that has these habits.
 pub data Class { headcount: u32, habits: Habits, room: Area, moves: List<Move> }
@@ -21,9 +20,29 @@ pub data DeviceReport {
   position: Point,
   // The access point that it's attached to, if any, and how strong that is.
   link: Reading?,
+  // How fast its data came, averaged over the tick.
+  speed_kbps: Int,
+  // All that it has received since it was added.
+  received_bits: Int,
 }
 
-type Person { walker: Walker, position: Point, device: Device }
+// How busy one access point was in the last tick.
+pub data AccessPointReport {
+  attached_devices: Int = 0,
+  // The airtime of its own devices.
+  airtime_us: Int = 0,
+  // The airtime of its whole group, which is 0 if its own devices asked for none.
+  group_airtime_us: Int = 0,
+}
+
+type Person {
+  walker: Walker,
+  position: Point,
+  device: Device,
+  speed_kbps: Int = 0,
+  // In thousandths of a bit, so that short ticks lose nothing to rounding.
+  received: i128 = 0,
+}
 
 // One simulated campus.
 pub type Campus {
@@ -32,7 +51,9 @@ pub type Campus {
   seed: u64,
   now_us: Int = 0,
   people: List<Person> = [],
+  grants: List<Grant> = [],
 }
+  claim every group in 0..@site.access_points.size { granted_in(@grants, group) <= @tick_us }
 
 // Makes a campus that has no devices yet. It keeps its own copy of the walls and access points.
 // The seed decides where people sit, when they leave and how fast they walk.
@@ -74,13 +95,65 @@ export fn Campus.tick(edit self) {
     keeps_margin((old @people)[number].device, person.device, @site, person.position)
   }
 
+  // Airtime only goes to a device that has a connection and isn't in a gap.
+  claim every grant in @grants {
+    grant.device < @people.size and is_connected(@people[grant.device].device)
+  }
+
+  // No device gets two grants.
+  claim every at in 1..@grants.size { @grants[at - 1].device < @grants[at].device }
+
   tick = Tick { start_us: @now_us, end_us: @now_us + @tick_us }
   for edit person in @people {
     person.position = person.walker.walk_until(tick.start_us)
     person.device.roam(@site, person.position, tick)
+    person.speed_kbps = 0
   }
 
+  @grants = share(requests_of(@people, @site, tick), @site.access_points.size, @tick_us)
+  for grant in @grants { @people[grant.device].receive(grant.airtime_us, @tick_us) }
   @now_us = tick.end_us
+}
+
+spec fn is_connected(device: Device) -> Bool { device.link is not none and device.open_gap is none }
+
+// Makes a request for each device that wants data and has some of the tick free to get it.
+fn requests_of(people: [Person], site: Site, tick: Tick) -> List<Request> {
+  claim every request in result {
+    request.device < people.size and people[request.device].device.usable_us(tick) > 0
+  }
+
+  claim every at in 1..result.size { result[at - 1].device < result[at].device }
+
+  var requests = List<Request>(), connections = List<Connection>()
+  for number, person in people {
+    device = person.device
+    link = device.link else continue
+    rate = rate_kbps(link.signal_dbm)
+    needed_us = (device.habits.wanted_kbps * i128(tick.end_us - tick.start_us) + rate - 1) / rate
+    wanted_us = Int(min(needed_us, i128(device.usable_us(tick))))
+    if wanted_us == 0 { continue }
+
+    requests.push(Request { device: number, rate_kbps: rate, wanted_us, groups: [] })
+    radio = Radio { position: person.position, power_dbm: device.habits.power_dbm }
+    connections.push(Connection { access_point: link.access_point, device: radio })
+  }
+
+  for at, groups in take find_groups(site, connections) { requests[at].groups = groups }
+  requests
+}
+
+// Returns the link of a person whose device has a grant.
+fn Person.link(self) -> Reading {
+  @device.link else panic("only an attached device gets a grant")
+}
+
+fn Person.receive(edit self, airtime_us: Size, tick_us: TickLength) {
+  // Its request was rounded up to a whole microsecond, which may carry more than it wants.
+  carried = i128(airtime_us) * rate_kbps(@link().signal_dbm)
+  received = min(carried, i128(@device.habits.wanted_kbps) * tick_us)
+  @speed_kbps = Int(received / tick_us)
+  @received += received
 }
 
 // Returns how much time has been simulated.
@@ -88,7 +161,34 @@ export fn Campus.elapsed_us(self) -> Int { @now_us }
 
 // Reports on each device, in order of their numbers.
 export fn Campus.devices(self) -> List<DeviceReport> {
-  @people.map(person => DeviceReport { position: person.position, link: person.device.link })
+  @people.map(person => DeviceReport {
+    position: person.position,
+    link: person.device.link,
+    speed_kbps: person.speed_kbps,
+    received_bits: Int(person.received / 1_000),
+  })
+}
+
+// Reports on each access point, in order of their numbers.
+export fn Campus.access_points(self) -> List<AccessPointReport> {
+  var reports = List.filled(@site.access_points.size, AccessPointReport {})
+  for person in @people {
+    if person.device.link is some(link) { reports[link.access_point].attached_devices += 1 }
+  }
+
+  for grant in @grants {
+    reports[@people[grant.device].link().access_point].airtime_us += grant.airtime_us
+    for group in grant.groups { reports[group].group_airtime_us += grant.airtime_us }
+  }
+
+  reports
+}
+
+// Lists the last tick's airtime for each device that asked for some, in order of their numbers.
+export fn Campus.grants(self) -> List<Grant> {
+  claim every group in 0..@site.access_points.size { granted_in(result, group) <= @tick_us }
+
+  @grants
 }
 
 // Lists what a device heard in its latest scan, or returns none if there's no such device.

@@ -68,3 +68,72 @@ test "a device that's added late has no gap from before it existed" {
       == [Gap { cause: :first_join, start_us: 5 * second, end_us: 6 * second, is_open: true }]
   expect campus.gaps(1) is none
 }
+
+fn Campus.speeds(self) -> List<Int> { @devices().map(device => device.speed_kbps) }
+
+test "one distant device drags a nearby one down to its own speed" {
+  var campus = Campus([], [access_point_at(0)], second, 1)
+  _ = campus.add_class(class_of(1, spot(100)))
+  campus.tick()
+  expect campus.speeds() == [52_000]
+
+  _ = campus.add_class(class_of(1, spot(10_000)))
+  campus.tick()
+  expect campus.speeds() == [3_999, 3_999]
+  expect campus.grants().map(grant => grant.airtime_us) == [76_917, 923_082]
+  expect campus.devices()[0].received_bits == 52_000_000 + 76_917 * 52
+}
+
+test "a device gets just what it wants when there's room, however short the tick" {
+  var campus = Campus([], [access_point_at(0)], each(10, 1_000, 10_000), 1)
+  for wanted_kbps in [0, 333] {
+    _ = campus.add_class(class_of(1, spot(0), habits: Habits {
+      ..nimble,
+      wanted_kbps: u32(wanted_kbps),
+    }))
+  }
+
+  campus.run_until(10_000)
+  expect campus.speeds() == [0, 333] and campus.devices()[1].received_bits == 3_330
+  expect campus.grants().map(grant => grant.device) == [1]
+}
+
+test "a device gets no data while it scans, joins or is out of range" {
+  var campus = Campus([], [access_point_at(0)], second, 1)
+  habits = Habits { ..clingy, scan_us: second, join_us: second / 4 }
+  dash = Move {
+    ..stroll(2 * second, spot(20_000)),
+    slowest_cm_per_s: 10_000,
+    fastest_cm_per_s: 10_000,
+  }
+
+  _ = campus.add_class(class_of(1, spot(0), [dash], habits))
+  for speed_kbps in [0, 39_000, 52_000, 4_333, 0] {
+    campus.tick()
+    expect campus.speeds() == [speed_kbps]
+  }
+}
+
+test "access points on one channel share it, and one on another channel doesn't" {
+  access_points = [access_point_at(0), access_point_at(2_000), access_point_at(4_000, 6)]
+  var campus = Campus([], access_points + [access_point_at(6_000)], second, 1)
+  for (headcount, x_cm) in [(3, 0), (1, 2_000), (1, 4_000)] {
+    _ = campus.add_class(class_of(u32(headcount), spot(x_cm)))
+  }
+
+  campus.tick()
+  expect campus.speeds() == [13_000, 13_000, 13_000, 13_000, 52_000]
+  expect campus.access_points().map(it => (it.attached_devices, it.airtime_us, it.group_airtime_us))
+    == [(3, 750_000, second), (1, 250_000, second), (1, second, second), (0, 0, 0)]
+}
+
+test "the greediest device and the longest tick don't overflow" {
+  var campus = Campus([], [access_point_at(0)], 3_600 * second, 1)
+  _ = campus.add_class(class_of(1, spot(0), habits: Habits {
+    ..nimble,
+    wanted_kbps: 4_294_967_295,
+  }))
+
+  campus.tick()
+  expect campus.speeds() == [52_000]
+}
