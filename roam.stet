@@ -3,9 +3,9 @@
 import random
 import ./model/airtime { Grant, Request, TickLength, granted_in, share }
 import ./model/groups { Connection, Radio, find_groups }
-import ./model/plane { Area, Point }
-import ./model/radio { AccessPoint, Reading, Site, rate_kbps }
-import ./model/roaming { Device, Gap, Habits, Tick, keeps_margin }
+import ./model/plane { Area, Point, distance_cm }
+import ./model/radio { AccessPoint, Channel, Rate, Reading, Site, rate_kbps }
+import ./model/roaming { Device, Gap, Habits, Tick, choose, keeps_margin }
 import ./model/walking { Move, Walker }
 import ./model/walls { Wall }
 
@@ -33,6 +33,22 @@ pub data AccessPointReport {
   airtime_us: Int = 0,
   // The airtime of its whole group, which is 0 if its own devices asked for none.
   group_airtime_us: Int = 0,
+}
+
+// A slow, distant device that's helping to use up most of a channel.
+pub data Hog {
+  device: Size,
+  link: Reading,
+  channel: Channel,
+  // How far it is from its access point.
+  distance_cm: Int,
+  // Its speed if it had the channel to itself.
+  rate_kbps: Rate,
+  airtime_us: Size,
+  // The airtime of all the weak devices in its group, or the most if it's in several groups.
+  together_us: Int,
+  // The strongest access point where it is now, unless that's no stronger than its own.
+  better: Reading?,
 }
 
 type Person {
@@ -189,6 +205,46 @@ export fn Campus.grants(self) -> List<Grant> {
   claim every group in 0..@site.access_points.size { granted_in(result, group) <= @tick_us }
 
   @grants
+}
+
+// Lists the devices with a signal of `weak_dbm` or less that, together, had more than half of the
+// last tick in some group. Those with the most airtime come first. -75 is a fair `weak_dbm`.
+export fn Campus.hogs(self, weak_dbm: Int) -> List<Hog> {
+  weak = @grants.filter(grant => {
+    grant.airtime_us > 0 and @people[grant.device].link().signal_dbm <= weak_dbm
+  })
+
+  var weak_us_by_group = List.filled(@site.access_points.size, 0)
+  for grant in weak {
+    for group in grant.groups { weak_us_by_group[group] += grant.airtime_us }
+  }
+
+  var hogs = List<Hog>()
+  for grant in weak {
+    together_us = grant.groups.map(group => weak_us_by_group[group]).max()
+      else panic("a device is in its own access point's group")
+    if together_us * 2 > @tick_us { hogs.push(@describe_hog(grant, together_us)) }
+  }
+
+  hogs.sort_by(hog => -hog.airtime_us)
+  hogs
+}
+
+fn Campus.describe_hog(self, grant: Grant, together_us: Int) -> Hog {
+  person = @people[grant.device]
+  link = person.link()
+  own = @site.access_points[link.access_point]
+  Hog {
+    device: grant.device,
+    link,
+    channel: own.channel,
+    distance_cm: distance_cm(own.position, person.position).round().to_int()
+      else panic("a distance on the campus fits in an Int"),
+    rate_kbps: rate_kbps(link.signal_dbm),
+    airtime_us: grant.airtime_us,
+    together_us,
+    better: choose(@site.scan(person.position), link.access_point, margin_db: 0),
+  }
 }
 
 // Lists what a device heard in its latest scan, or returns none if there's no such device.

@@ -137,3 +137,61 @@ test "the greediest device and the longest tick don't overflow" {
   campus.tick()
   expect campus.speeds() == [52_000]
 }
+
+test "a device that clings to a distant access point is named, with the better one that's idle" {
+  var campus = Campus([], [access_point_at(0), access_point_at(10_000, 6)], second, 1)
+  _ = campus.add_class(class_of(1, spot(100)))
+  _ = campus.add_class(class_of(1, spot(0), [stroll(0, spot(10_000))], clingy))
+  campus.tick()
+  expect campus.hogs(-75).is_empty()
+
+  campus.run_until(120 * second)
+  hog = Hog {
+    device: 1,
+    link: Reading { access_point: 0, signal_dbm: -80 },
+    channel: 1,
+    distance_cm: 10_000,
+    rate_kbps: 4_333,
+    airtime_us: 923_082,
+    together_us: 923_082,
+    better: Reading { access_point: 1, signal_dbm: -20 },
+  }
+
+  expect campus.hogs(-80) == [hog] and campus.hogs(-81).is_empty()
+  expect campus.access_points()[1].airtime_us == 0
+}
+
+// Runs one tick of a campus where each device is 100 m from one of the access points.
+fn hogs_wanting(wants: [(Int, Int)], channels: [Int]) -> List<Hog> {
+  access_points = List.filled_by(channels.size, at => access_point_at(at * 21_000, channels[at]))
+  var campus = Campus([], access_points, 4_333 * 1_000, 1)
+  for (x_cm, kbps) in wants {
+    _ = campus.add_class(class_of(1, spot(x_cm), habits: Habits {
+      ..nimble,
+      wanted_kbps: u32(kbps),
+    }))
+  }
+
+  campus.tick()
+  campus.hogs(-75)
+}
+
+test "weak devices are named when together they pass half, the greediest first" {
+  expect hogs_wanting([(10_000, 1_000), (10_000, 1_166)], [1]).is_empty()
+  hogs = hogs_wanting([(10_000, 1_000), (10_000, 0), (10_000, 1_167)], [1])
+  expect hogs.map(hog => (hog.device, hog.together_us)) == [(2, 2_167_000), (0, 2_167_000)]
+  expect hogs.all(hog => hog.better is none)
+}
+
+test "weak devices of different access points add up only if they compete" {
+  wants = [(10_000, 1_500), (11_000, 1_500)]
+  expect hogs_wanting(wants, [1, 1]).map(hog => hog.link.access_point) == [0, 1]
+  expect hogs_wanting(wants, [1, 6]).is_empty()
+}
+
+test "exactly half of a tick isn't most of it" {
+  var campus = Campus([], [access_point_at(0)], second, 1)
+  _ = campus.add_class(class_of(1, spot(0), habits: Habits { ..nimble, wanted_kbps: 26_000 }))
+  campus.tick()
+  expect campus.grants()[0].airtime_us == second / 2 and campus.hogs(0).is_empty()
+}
