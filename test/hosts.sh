@@ -13,3 +13,6 @@ compile() {
 
 compile tests -g
 dist/tests
+
+compile lecture_lets_out -O2
+dist/lecture_lets_out | diff hosts/c/lecture_lets_out.txt -
