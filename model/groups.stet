@@ -4,7 +4,7 @@
 // point's number, and holds every connection that has an end in earshot of a radio in the cell.
 
 import ./plane { Area, Point, span }
-import ./radio { Channel, Power, Site, channels_overlap }
+import ./radio { Channel, Power, Site, channels_overlap, reach_cm }
 
 pub data Radio { position: Point, power_dbm: Power }
 
@@ -16,6 +16,9 @@ type Cell {
   access_point: Size,
   channel: Channel,
   base: Radio,
+  // Where all of its radios are, and the power of the loudest.
+  bounds: Area,
+  loudest_dbm: Power,
   devices: List<Radio> = [],
   connections: List<Size> = [],
 }
@@ -27,6 +30,8 @@ pub fn find_groups(site: Site, connections: [Connection]) -> List<List<Size>> {
   for cell in cells {
     for other in cells {
       if not channels_overlap(cell.channel, other.channel) { continue }
+      if not cell.may_hear(other.bounds, other.loudest_dbm) { continue }
+
       is_all_heard = other.access_point == cell.access_point or cell.hears(other.base, site)
       for at, device in other.devices {
         if is_all_heard or cell.hears(device, site) {
@@ -43,20 +48,37 @@ fn busy_cells(site: Site, connections: [Connection]) -> List<Cell> {
   var cells = List<Cell>()
   for access_point, source in site.access_points {
     base = Radio { position: source.position, power_dbm: source.power_dbm }
-    cells.push(Cell { access_point, channel: source.channel, base })
+    bounds = base.spot()
+    cells.push(Cell {
+      access_point,
+      channel: source.channel,
+      base,
+      bounds,
+      loudest_dbm: base.power_dbm,
+    })
   }
 
   for at, connection in connections {
     edit cell = cells[connection.access_point]
     cell.devices.push(connection.device)
     cell.connections.push(at)
+    cell.bounds = cell.bounds.union(connection.device.spot())
+    cell.loudest_dbm = max(cell.loudest_dbm, connection.device.power_dbm)
   }
 
   cells.retain(cell => not cell.devices.is_empty())
   cells
 }
 
+fn Radio.spot(self) -> Area { span(@position, @position) }
+
+// This is a quick test, which is only false if no radio that's in `area` could be in earshot.
+fn Cell.may_hear(self, area: Area, power_dbm: Power) -> Bool {
+  @bounds.is_within(reach_cm(@channel, max(@loudest_dbm, power_dbm)), area)
+}
+
 fn Cell.hears(self, outsider: Radio, site: Site) -> Bool {
+  if not @may_hear(outsider.spot(), outsider.power_dbm) { return false }
   in_earshot(@base, outsider, @channel, site)
     or @devices.any(device => in_earshot(device, outsider, @channel, site))
 }

@@ -30,6 +30,13 @@ pub fn Area.touches(self, other: Area) -> Bool {
     and other.low.y_cm <= @high.y_cm
 }
 
+// Whether some point of this area is within `reach_cm` of some point of the other.
+pub fn Area.is_within(self, reach_cm: u32, other: Area) -> Bool {
+  across = max(max(@low.x_cm - other.high.x_cm, other.low.x_cm - @high.x_cm), 0)
+  up = max(max(@low.y_cm - other.high.y_cm, other.low.y_cm - @high.y_cm), 0)
+  across * across + up * up <= Int(reach_cm) * reach_cm
+}
+
 // This is positive if `at` is left of the line from `from` to `to`, and zero if it's on that line.
 pub fn side(from: Point, to: Point, at: Point) -> Int {
   (to.x_cm - from.x_cm) * (at.y_cm - from.y_cm) - (to.y_cm - from.y_cm) * (at.x_cm - from.x_cm)

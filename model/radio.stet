@@ -1,6 +1,6 @@
 // How strong a signal is where it arrives, and how fast a connection that makes.
 
-import ./plane { Point, distance_cm }
+import ./plane { Point, distance_cm, span }
 import ./walls { Wall, Walls }
 
 // A 20 MHz channel, in the 2.4 GHz band (1 to 13) or the 5 GHz band (32 to 177).
@@ -39,6 +39,8 @@ pub fn Site.signal_between(
   channel: Channel,
   power_dbm: Power,
 ) -> Signal? {
+  if not span(from, from).is_within(reach_cm(channel, power_dbm), span(to, to)) { return none }
+
   in_open_air_dbm = power_dbm - distance_loss_db(distance_cm(from, to), channel)
   in_open_air_dbm - try @walls.loss(from, to, in_open_air_dbm - faintest_dbm)
 }
@@ -74,6 +76,17 @@ fn distance_loss_db(centimeters: F64, channel: Channel) -> Int {
     else panic("no two points are far enough apart to lose 300 dB")
   first_meter_loss_db(channel) + beyond_db
 }
+
+// Returns a distance past which a signal can't be heard, even with no walls. It's a little
+// generous, since it's only for ruling out far radios without working out their signals.
+pub fn reach_cm(channel: Channel, power_dbm: Power) -> u32 {
+  reach_cm_by_spare_db[power_dbm - first_meter_loss_db(channel) - faintest_dbm]
+}
+
+const reach_cm_by_spare_db: List<u32> = List.filled_by(83, spare_db => {
+  meters = F64(10.0).pow((F64(spare_db) + 0.6) / loss_db_per_tenfold_distance)
+  u32((meters * 100.0).ceil().to_int() else panic("the loudest signal reaches under a kilometer"))
+})
 
 // A connection's speed when it has the channel to itself, in kilobits a second.
 pub type Rate = Int where 4_333 <= it <= 52_000

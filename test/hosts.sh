@@ -16,3 +16,8 @@ dist/tests
 
 compile lecture_lets_out -O2
 dist/lecture_lets_out | diff hosts/c/lecture_lets_out.txt -
+
+# This is run twice, since the same campus and seed have to give the same results.
+compile whole_campus -O2
+dist/whole_campus 16 40 > dist/whole_campus.txt
+dist/whole_campus 16 40 | diff dist/whole_campus.txt -
