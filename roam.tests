@@ -195,3 +195,66 @@ test "exactly half of a tick isn't most of it" {
   campus.tick()
   expect campus.grants()[0].airtime_us == second / 2 and campus.hogs(0).is_empty()
 }
+
+type Step = Int where 0 <= it <= 10
+type Few = Int where 0 <= it <= 3
+data Place { x: Step, y: Step }
+
+fn Place.point(self) -> Point { point(@x * 2_500, @y * 2_500) }
+
+// People who run from one place to another.
+data Runners { headcount: Few, from: Place, to: Place, appetite: Few, patience: Few }
+
+fn Runners.class(self) -> Class {
+  habits = Habits {
+    ..nimble,
+    wanted_kbps: u32(@appetite * 9_000),
+    scan_below_dbm: -60 - @patience * 10,
+    scan_us: @patience * 400_000,
+    join_us: @appetite * 400_000,
+  }
+
+  run = Move {
+    ..stroll(second, span(@to.point(), @from.point())),
+    via: [@to.point()],
+    slowest_cm_per_s: 2_000,
+    fastest_cm_per_s: 6_000,
+  }
+
+  class_of(u32(@headcount), span(@from.point(), @from.point()), [run], habits)
+}
+
+// This doesn't look at the groups that the library found, so it also catches one that's too small.
+test "devices that all hear one another share one tick, and none is given data it couldn't get" (
+  bases: [Place; 3],
+  classes: [Runners; 4],
+  seed: u64,
+) {
+  access_points =
+    bases.map(place => AccessPoint { position: place.point(), channel: 1, power_dbm: 20 })
+  var campus = Campus([], access_points, second, seed)
+  for runners in classes { _ = campus.add_class(runners.class()) }
+
+  for _ in 0..12 {
+    campus.tick()
+    (devices, grants) = (campus.devices(), campus.grants())
+    for center in devices {
+      // Devices hear each other for 82 m, so those within 40 m of one point all do.
+      near = grants.filter(
+        grant => distance_cm(devices[grant.device].position, center.position) <= 4_000.0
+      )
+      expect near.sum(grant => grant.airtime_us) <= second
+    }
+
+    for number, device in devices {
+      gaps = campus.gaps(number) else panic("each device has a list of gaps")
+      if device.link is some(link) {
+        start_us = campus.elapsed_us() - second
+        connected_us = second - gaps.sum(gap => max(gap.end_us - max(gap.start_us, start_us), 0))
+        expect device.speed_kbps * second <= rate_kbps(link.signal_dbm) * connected_us
+      } else {
+        expect device.speed_kbps == 0 and gaps.last() is some(gap) and gap.is_open
+      }
+    }
+  }
+}

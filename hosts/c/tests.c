@@ -37,8 +37,87 @@ static void test_unknown_channel(void) {
   EXPECT(roam_try_Campus_new(NULL, no_walls, just_bad, SECOND, 1, &campus) != roam_RETURNED);
 }
 
+static const roam_Habits clingy = {
+  .wanted_kbps = 100000,
+  .power_dbm = 15,
+  .scan_below_dbm = -90,
+  .margin_db = 6,
+  .join_us = 250000,
+};
+
+// A walk at one meter a second, to a point along the corridor.
+static roam_Move stroll(int64_t leaves_at_us, int64_t x_cm) {
+  roam_Point to = {x_cm, 0};
+  return (roam_Move){
+    .leaves_at_us = leaves_at_us, .to = {to, to}, .slowest_cm_per_s = 100, .fastest_cm_per_s = 100,
+  };
+}
+
+static void run_until(roam_Campus *campus, int64_t until_us) {
+  while (roam_Campus_elapsed_us(campus) < until_us) roam_Campus_tick(campus);
+}
+
+static void test_clingy_walk(void) {
+  roam_Campus campus;
+  make_corridor(&campus);
+  roam_Move move = stroll(0, 10000);
+  roam_Class walker = {.headcount = 1, .habits = clingy, .moves = {.data = &move, .size = 1}};
+  roam_IntOrMoveOutOfOrder first = roam_Campus_add_class(&campus, &walker);
+  EXPECT(first.kind == roam_IntOrMoveOutOfOrder_ok && first.ok == 0);
+
+  // At 90 m it still has its first access point, and uses all of that channel.
+  run_until(&campus, 91 * SECOND);
+  roam_HogList hogs = roam_Campus_hogs(&campus, -75);
+  EXPECT(hogs.size == 1 && hogs.data[0].distance_cm == 9000 && hogs.data[0].airtime_us == SECOND);
+  EXPECT(hogs.data[0].better.is_some && hogs.data[0].better.value.access_point == 1);
+  roam_drop_HogList(&hogs);
+
+  roam_GrantList grants = roam_Campus_grants(&campus);
+  EXPECT(grants.size == 1 && grants.data[0].groups.size == 1 && grants.data[0].groups.data[0] == 0);
+  roam_drop_GrantList(&grants);
+
+  // At 97 m the signal is gone, so it has to join the other one.
+  run_until(&campus, 100 * SECOND);
+  roam_GapListOrNone gaps = roam_Campus_gaps(&campus, 0);
+  EXPECT(gaps.is_some && gaps.value.size == 2);
+  roam_Gap gap = gaps.value.data[1];
+  EXPECT(gap.cause == roam_GapCause_lost_signal && !gap.is_open);
+  EXPECT(gap.start_us == 97 * SECOND && gap.end_us == 97 * SECOND + clingy.join_us);
+  roam_drop_GapListOrNone(&gaps);
+
+  roam_DeviceReportList devices = roam_Campus_devices(&campus);
+  EXPECT(devices.data[0].link.value.access_point == 1 && devices.data[0].speed_kbps == 52000);
+  roam_drop_DeviceReportList(&devices);
+  EXPECT(!roam_Campus_gaps(&campus, 1).is_some);
+  roam_drop_Campus(&campus);
+}
+
+static void test_bad_classes_change_nothing(void) {
+  roam_Campus campus;
+  make_corridor(&campus);
+  roam_Move moves[] = {stroll(SECOND, 100), stroll(0, 200)};
+  roam_Class students = {.headcount = 3, .habits = clingy, .moves = {.data = moves, .size = 2}};
+  roam_IntOrMoveOutOfOrder added = roam_Campus_add_class(&campus, &students);
+  EXPECT(added.kind == roam_IntOrMoveOutOfOrder_failed && added.failed.move == 1);
+
+  moves[1] = stroll(SECOND, 200);
+  moves[1].slowest_cm_per_s = 0;
+  EXPECT(roam_try_Campus_add_class(NULL, &campus, &students, &added) != roam_RETURNED);
+
+  moves[1] = stroll(SECOND, 200);
+  moves[1].to.high.x_cm = 0;
+  EXPECT(roam_try_Campus_add_class(NULL, &campus, &students, &added) != roam_RETURNED);
+
+  moves[1] = stroll(SECOND, 200);
+  EXPECT(roam_try_Campus_add_class(NULL, &campus, &students, &added) == roam_RETURNED);
+  EXPECT(added.kind == roam_IntOrMoveOutOfOrder_ok && added.ok == 0);
+  roam_drop_Campus(&campus);
+}
+
 int main(void) {
   test_survey();
   test_unknown_channel();
+  test_clingy_walk();
+  test_bad_classes_change_nothing();
   puts("The C tests passed.");
 }
