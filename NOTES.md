@@ -18,3 +18,37 @@
 4. A device gets no data while it has no working connection, and all such time is reported as a gap.
 5. A wall never strengthens a signal, and no signal slips through the joint between two walls.
 6. The same campus, classes and seed always give the same results.
+
+## Other rules
+Signals
+- A signal loses 40 dB in its first meter on channels 1 to 13, and 47 dB on 32 to 177. It then loses
+  30 dB for each tenfold of distance, and each wall's loss. It's rounded to whole decibels, and has
+  no noise, fading or reflections.
+- A radio that's exactly on a wall isn't weakened by that wall.
+- A radio hears down to -82 dBm, and a connection works while the device hears its access point.
+  That signal alone sets the rate, from 4,333 to 52,000 kbps.
+- Channels overlap if their numbers are less than 4 apart. Two radios on overlapping channels are in
+  earshot if either hears the other.
+
+Walking
+- People walk in straight lines through a move's points. Walls don't stop them.
+- A class is refused if one of its moves leaves earlier than the move before it.
+
+Roaming
+- A device starts unattached and scans in its first tick. It also scans as soon as it loses its
+  connection, and then needs no margin.
+- A scan starts at the start of a tick, takes its readings then, and is acted on when it's over. The
+  device picks the strongest access point, or the lowest number in a tie, and never looks at load.
+  It stays as it is if that one has gone out of range since.
+- Even with a margin of 0, the new access point has to be stronger.
+- A gap lasts until a join is over. A scan while connected pauses data but isn't a gap, and a gap of
+  no length isn't reported.
+
+Airtime
+- Devices that compete get equal speeds and not equal time, so a slow one uses more airtime. What one
+  doesn't want, or can't use because of another group, goes to the rest.
+- A device's airtime is at most the part of the tick when it isn't scanning or joining. Apart from
+  that, when things happen within a tick is ignored, so a tick much longer than a join blurs it.
+- Only data takes airtime. Beacons, scans, joins and collisions take none.
+- Shares are rounded down to whole microseconds, so a crowd's speeds come out low with ticks of less
+  than about 10 ms.

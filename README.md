@@ -1,4 +1,90 @@
 # roam
 
-A library for C programs that walks invented wireless devices across a campus. SPEC.md says what
-it's for.
+A library for C programs that shows why campus wireless crawls when a lecture lets out. You give it
+walls, access points, channels, class movements and device habits. It invents the people, walks them
+between rooms, lets their devices scan and switch, and shares out airtime. You get back speeds,
+connection gaps, and the slow, distant devices that use most of a channel. It reads no files and
+touches no equipment.
+
+## Try it
+
+    stet release roam.stet --lib c -o out
+    cc -O2 -iquote out hosts/c/lecture_lets_out.c out/roam_rt.c out/libroam.a -pthread -o out/demo
+    out/demo
+
+In the demo, sixty students move to the next hall and twenty stay behind. If their laptops cling,
+everyone falls from 600 to 196 kbps while two access points sit idle
+([the whole output](hosts/c/lecture_lets_out.txt)):
+
+    42 slow, distant devices have 72% of channel 1. The worst are:
+      device 50, 44 m from AP 0 at -78 dBm, though AP 2 gives -44 dBm
+
+## Call it
+
+This prints `4333 kbps at -80 dBm`. Compile it as you would the demo.
+
+```c
+#include <stdio.h>
+#include "roam.h"
+
+int main(void) {
+  roam_Wall wall = {.from = {500, -900}, .to = {500, 900}, .loss_db = 30};
+  roam_AccessPoint access_point = {.position = {0, 0}, .channel = 1, .power_dbm = 20};
+  int64_t tick_us = 100000, seed = 1;
+  roam_Campus campus;
+  roam_Campus_new((roam_WallSlice){&wall, 1}, (roam_AccessPointSlice){&access_point, 1},
+                  tick_us, seed, &campus);
+
+  roam_Class reader = {
+    .headcount = 1,
+    .habits = {.wanted_kbps = 20000, .power_dbm = 15, .scan_below_dbm = -85, .margin_db = 8},
+    .room = {.low = {1000, 0}, .high = {1000, 0}},
+  };
+  if (roam_Campus_add_class(&campus, &reader).kind != roam_IntOrMoveOutOfOrder_ok) return 1;
+  roam_Campus_tick(&campus);
+
+  roam_DeviceReportList devices = roam_Campus_devices(&campus);
+  roam_DeviceReport device = devices.data[0];
+  if (device.link.is_some) {
+    printf("%d kbps at %d dBm\n", (int)device.speed_kbps, (int)device.link.value.signal_dbm);
+  }
+  roam_drop_DeviceReportList(&devices);
+  roam_drop_Campus(&campus);
+}
+```
+
+| `roam_Campus_…` | What it does |
+|-|-|
+| `new`, `add_class` | Set up a campus, and add people. For a class with mixed habits, add each kind. |
+| `tick`, `elapsed_us` | Simulate one tick, and read the clock. |
+| `devices` | Each device's position, access point, signal and speed in the last tick |
+| `gaps` | One device's times without a connection, with their causes |
+| `hogs` | The weak devices that had most of a channel in the last tick, and what they could have joined |
+| `access_points`, `grants` | Airtime by access point, and by device |
+| `last_scan`, `survey` | What a device last heard, and what can be heard at a point |
+
+out/roam.h describes every field and its range. Lengths are in centimeters and times in microseconds.
+Free each result that holds a list with its `roam_drop_…`. A value that's out of range aborts the
+process, so pass unchecked data through a `roam_try_…` form, which returns a status instead. Those
+need out/roam_try.c, and [hosts/c/tests.c](hosts/c/tests.c) shows them.
+
+NOTES.md has the radio model and the choices that the spec left open. On one core, a tick of 20,000
+busy devices, 400 access points and 2,400 walls takes about 0.3 s.
+
+## What's proved
+
+These hold for every call that returns.
+
+- A device has room for only one access point, and gets at most one grant of airtime in a tick.
+- If a device's connection still works, a tick leaves it with the same access point, or with one
+  that beat it by its margin in its last scan. That scans happen when they should, and record what's
+  in the air, is only tested. So is that a device does move when it should.
+- The airtime granted in each group never exceeds the tick. Finding who is in a group is only tested,
+  against trying every pair of radios.
+- Airtime only goes to a device that's attached and isn't in a gap at the end of the tick, and a
+  device with no connection always has a gap open. When gaps start and end is only tested.
+- A stronger signal never gives a lower rate.
+
+Signal strengths, walls, walking, the fairness of the shares, speeds, hogs, the other reports and
+repeatability are only tested. Ranges are checked at run time, on every call from C. The radio model
+hasn't been compared with a real site.
