@@ -37,7 +37,6 @@ pub fn share(take requests: List<Request>, group_count: Size, tick_us: TickLengt
   fair_us = fair_shares_us(requests, group_count, tick_us)
   var left_us = List.filled(group_count, Int(tick_us)), grants = List<Grant>()
   for at, request in requests {
-    invariant left_us.size == group_count
     invariant every group in 0..group_count {
       0 <= left_us[group] <= tick_us - granted_in(grants, group)
     }
@@ -58,12 +57,7 @@ fn withdraw(edit left_us: [Int], groups: Groups, asked_us: Size) -> Size {
   }
 
   var amount_us = asked_us
-  for at, group in groups {
-    invariant amount_us <= asked_us
-    invariant every seen in groups[..at] { seen < left_us.size and amount_us <= left_us[seen] }
-
-    amount_us = min(amount_us, left_us[group])
-  }
+  for group in groups { amount_us = min(amount_us, left_us[group]) }
 
   for at, group in groups {
     invariant every other, left in left_us {
