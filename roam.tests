@@ -44,6 +44,27 @@ test "the seed decides the seats" {
   expect seats[0] == seats[1] and seats[0] != seats[2] and seats[0][0] != seats[0][1]
 }
 
+test "two classes with the same room don't get the same seats" {
+  var campus = Campus([], [], second, 1)
+  for _ in 0..2 {
+    _ = campus.add_class(class_of(5, span(point(0, 0), point(900, 900))))
+  }
+
+  expect Set.of(campus.devices().map(it => (it.position.x_cm, it.position.y_cm))).size == 10
+}
+
+test "changing one class's moves doesn't disturb another's seats" {
+  hall = span(point(0, 0), point(900, 900))
+  seats = [0, 3].map(move_count => {
+    var campus = Campus([], [], second, 1)
+    _ = campus.add_class(class_of(2, hall, List.filled(move_count, stroll(0, hall))))
+    _ = campus.add_class(class_of(5, hall))
+    campus.devices()
+  })
+
+  expect seats[0][2..] == seats[1][2..]
+}
+
 test "a clingy device walks right under a better access point, and a nimble one moves to it" {
   var campus = Campus([], [access_point_at(0), access_point_at(10_000, 6)], second, 1)
   for habits in [clingy, nimble] {
@@ -127,6 +148,20 @@ test "access points on one channel share it, and one on another channel doesn't"
     == [(3, 750_000, second), (1, 250_000, second), (1, second, second), (0, 0, 0)]
 }
 
+test "a device's own power decides how far away it competes" {
+  // The devices are 80 m apart, which takes 15 dBm, and neither reaches the other's access point.
+  (first_dbm, second_dbm, speed_kbps) = each((14, 14, 4_333), (15, 0, 2_166), (0, 15, 2_166))
+  var campus = Campus([], [access_point_at(0), access_point_at(28_000)], second, 1)
+  _ = campus.add_class(class_of(1, spot(10_000), habits: Habits { ..nimble, power_dbm: first_dbm }))
+  _ = campus.add_class(class_of(1, spot(18_000), habits: Habits {
+    ..nimble,
+    power_dbm: second_dbm,
+  }))
+
+  campus.tick()
+  expect campus.speeds() == [speed_kbps, speed_kbps]
+}
+
 test "the greediest device and the longest tick don't overflow" {
   var campus = Campus([], [access_point_at(0)], 3_600 * second, 1)
   _ = campus.add_class(class_of(1, spot(0), habits: Habits {
@@ -161,9 +196,19 @@ test "a device that clings to a distant access point is named, with the better o
   expect campus.access_points()[1].airtime_us == 0
 }
 
+test "a hog is told of a stronger access point, even one that its margin rules out" {
+  // Both access points give -71 dBm at 51 m, and the second is a decibel stronger at 52 m.
+  (x_cm, better) = each((5_100, none), (5_200, some(Reading { access_point: 1, signal_dbm: -70 })))
+  var campus = Campus([], [access_point_at(0), access_point_at(10_000, 6)], second, 1)
+  _ = campus.add_class(class_of(1, spot(0), [stroll(0, spot(x_cm))]))
+  campus.run_until(60 * second)
+  expect campus.hogs(-71) is [hog] and hog.link.access_point == 0 and hog.better == better
+}
+
 // Runs one tick of a campus where each device is 100 m from one of the access points.
-fn hogs_wanting(wants: [(Int, Int)], channels: [Int]) -> List<Hog> {
-  access_points = List.filled_by(channels.size, at => access_point_at(at * 21_000, channels[at]))
+fn hogs_wanting(wants: [(Int, Int)], channels: [Int], spacing_cm: Int = 21_000) -> List<Hog> {
+  access_points =
+    List.filled_by(channels.size, at => access_point_at(at * spacing_cm, channels[at]))
   var campus = Campus([], access_points, 4_333 * 1_000, 1)
   for (x_cm, kbps) in wants {
     _ = campus.add_class(class_of(1, spot(x_cm), habits: Habits {
@@ -187,6 +232,18 @@ test "weak devices of different access points add up only if they compete" {
   wants = [(10_000, 1_500), (11_000, 1_500)]
   expect hogs_wanting(wants, [1, 1]).map(hog => hog.link.access_point) == [0, 1]
   expect hogs_wanting(wants, [1, 6]).is_empty()
+}
+
+test "a weak device that's in several groups is judged by the fullest" {
+  // The two in the middle are in both groups, and the third is in just one.
+  wants = [(10_000, 1_000), (18_000, 1_000), (each(-10_000, 38_000), 1_000)]
+  expect hogs_wanting(wants, [1, 1], 28_000).map(hog => hog.together_us)
+    == List.filled(3, 3_000_000)
+}
+
+test "a hog's channel and distance are those of its own access point" {
+  expect hogs_wanting([(11_000, 3_000)], [1, 6]) is [hog]
+    and (hog.link.access_point, hog.channel, hog.distance_cm) == (1, 6, 10_000)
 }
 
 test "exactly half of a tick isn't most of it" {

@@ -11,7 +11,15 @@ test "a signal loses 30 dB for each tenfold of distance past the first meter" {
   expect signal_at(10_000, 1) == -80
 }
 
-test "the 5 GHz band is 7 dB weaker" { expect signal_at(1_000, 36) == -57 }
+test "the 5 GHz band is 7 dB weaker, on every channel" {
+  for channel in 1..=13 { expect signal_at(1_000, channel) == -50 }
+  for channel in 32..=177 { expect signal_at(1_000, channel) == -57 }
+}
+
+test "a signal is rounded to the nearest decibel" {
+  // The distance costs 30.49 dB at 10.38 m, and 30.51 dB at 10.40 m.
+  expect signal_at(1_038, 1) == -50 and signal_at(1_040, 1) == -51
+}
 
 test "a signal under -82 dBm isn't heard" {
   expect signal_at(12_000, 1) == -82
@@ -55,6 +63,26 @@ test rate_kbps {
   -70 => 26_000
   -60 => 43_333
   -59 => 52_000
+}
+
+test "each signal gets two thirds of the fastest 802.11ac rate that it can carry" {
+  // Each of the standard's rates has a weakest signal, and a number of bits in each 4 us symbol.
+  modes = [
+    (-82, 26),
+    (-79, 52),
+    (-77, 78),
+    (-74, 104),
+    (-70, 156),
+    (-66, 208),
+    (-65, 234),
+    (-64, 260),
+    (-59, 312),
+  ]
+
+  for signal_dbm in -82..=0 {
+    (_, bits) = modes.last_where(mode => mode.0 <= signal_dbm) else panic("-82 has a rate")
+    expect rate_kbps(signal_dbm) == (bits * 250).mul_div(2, 3, :half_even)
+  }
 }
 
 test "nothing past a radio's reach would have been heard" {

@@ -96,6 +96,14 @@ test "a join that's cut short adds to the same gap" {
   expect gaps_after(habits, [0, 15_000, 15_000]) == [closed(:first_join, 0, 3 * second)]
 }
 
+test "a scan that's under way carries on when the connection is lost" {
+  // The second scan runs from 3 s to 5.5 s, and the first access point fades out at 4 s.
+  habits = Habits { ..nimble, scan_us: 5 * second / 2 }
+  route = [0, 0, 0, 10_000, 15_000, 15_000]
+  expect attachments(habits, route) == [-1, -1, 0, 0, -1, 1]
+  expect gaps_after(habits, route)[1..] == [closed(:lost_signal, 4 * second, 5_500_000)]
+}
+
 test "a switch that takes no time isn't a gap" { expect gaps_after(nimble, [0, 10_000]).is_empty() }
 
 type Tenths = Int where 0 <= it <= 25

@@ -55,3 +55,37 @@ test "where a person is doesn't depend on how often that's asked" (seed: Int, st
   for now_us in 0..14 * second by (Int(stride) + 1) * 50_000 { _ = watched.walk_until(now_us) }
   expect watched.walk_until(14 * second) == unwatched.walk_until(14 * second)
 }
+
+// Invents 400 people who make a move from the origin, and returns how far along each is at a time.
+fn progress_cm(move: Move, now_us: Int) -> List<Int> {
+  List.filled_by(400, seed => {
+    var walker = walker_from(spot(0), [move], seed)
+    walker.walk_until(now_us).x_cm
+  })
+}
+
+// Whether 400 values are all in a range, with about 100 in each quarter of it.
+fn is_spread(values: [Int], least: Int, most: Int) -> Bool {
+  quarters = values.map(value => (value - least) * 4 / (most - least + 1))
+  values.all(value => least <= value <= most)
+    and [0, 1, 2, 3].all(quarter => 70 <= quarters.count(it => it == quarter) <= 130)
+}
+
+test "paces are spread evenly from the slowest to the fastest" {
+  move = Move { ..stroll(0, spot(9_000)), slowest_cm_per_s: 100, fastest_cm_per_s: 103 }
+  expect is_spread(progress_cm(move, second), 100, 103)
+}
+
+test "departures are spread evenly over the time for straggling" {
+  // At 9 s, someone who left between 3 s and 7 s has been walking for 2 to 6 s.
+  move = Move { ..stroll(3 * second, spot(9_000)), straggle_us: 4 * second }
+  expect is_spread(progress_cm(move, 9 * second), 200, 600)
+}
+
+test "seats are spread evenly over the room, edges included" {
+  room = span(point(10, 20), point(13, 23))
+  seats = List.filled_by(400, seed => walker_from(room, [], seed).from)
+  expect is_spread(seats.map(seat => seat.x_cm), 10, 13)
+  expect is_spread(seats.map(seat => seat.y_cm), 20, 23)
+  expect is_spread(progress_cm(stroll(0, room), 9 * second), 10, 13)
+}
