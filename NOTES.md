@@ -25,6 +25,9 @@ Signals
   30 dB for each tenfold of distance, and each wall's loss. It's rounded to whole decibels, and has
   no noise, fading or reflections.
 - A radio that's exactly on a wall isn't weakened by that wall.
+- A path that runs exactly through a wall's end, or along a wall, loses what one a hair to its north
+  (greater y) would, or to its west if it runs due north. So a grazed corner costs both walls or
+  neither.
 - A radio hears down to -82 dBm, and a connection works while the device hears its access point.
   That signal alone sets the rate, from 4,333 to 52,000 kbps.
 - Channels overlap if their numbers are less than 4 apart. Two radios on overlapping channels are in

@@ -69,3 +69,81 @@ test "the tree finds the same walls as trying each one, from either end" (
   expect Walls(plain).loss(from, to, no_limit) == expected
   expect Walls(plain).loss(to, from, no_limit) == expected
 }
+
+// The tests below work out crossings for themselves, by solving for where two lines meet.
+type Pair = (Int, Int)
+
+fn Spot.scaled(self, scale: Int = 1) -> Pair { (@x * scale, @y * scale) }
+
+fn minus(a: Pair, b: Pair) -> Pair { (a.0 - b.0, a.1 - b.1) }
+
+fn determinant(a: Pair, b: Pair) -> Int { a.0 * b.1 - a.1 * b.0 }
+
+// Whether the segments from a to b and from c to d meet somewhere between the ends of both.
+fn segments_cross(a: Pair, b: Pair, c: Pair, d: Pair) -> Bool {
+  whole = determinant(minus(b, a), minus(d, c))
+  [minus(d, c), minus(b, a)].all(direction => {
+    0 < determinant(minus(c, a), direction) * whole.sign() < whole.abs()
+  })
+}
+
+fn Spot.is_on(self, a: Spot, b: Spot) -> Bool {
+  (to_a, to_b) = (minus(a.scaled(), @scaled()), minus(b.scaled(), @scaled()))
+  determinant(to_a, to_b) == 0 and to_a.0 * to_b.0 + to_a.1 * to_b.1 <= 0
+}
+
+// Whether a path crosses a wall once it's moved a hair to the north, or to the west if it runs due
+// north. On this grid it then passes through no joint, and runs along no wall.
+fn nudged_path_crosses(a: Spot, b: Spot, from: Spot, to: Spot) -> Bool {
+  (scale, nudge) = (1_000, if a.x == b.x { (1, 0) } else { (0, -1) })
+  (start, end) = (minus(a.scaled(scale), nudge), minus(b.scaled(scale), nudge))
+  segments_cross(start, end, from.scaled(scale), to.scaled(scale))
+}
+
+test "a path loses what one just beside it would, apart from walls that a radio is on" (
+  pieces: List<(Spot, Spot, Decibels)>,
+  a: Spot,
+) {
+  walls = Walls(walls_of(pieces))
+  for b in every_spot() {
+    crossed = pieces.filter(((from, to, _)) => {
+      not a.is_on(from, to) and not b.is_on(from, to) and nudged_path_crosses(a, b, from, to)
+    })
+
+    expect walls.loss(a.point(), b.point(), no_limit) == crossed.sum(piece => piece.2)
+  }
+}
+
+fn every_spot() -> List<Spot> { List.filled_by(81, at => Spot { x: at % 9, y: at / 9 }) }
+
+// An outline may cross or retrace itself. A point is inside if a ray from it crosses the outline an
+// odd number of times, and this ray's slope misses every other point of the grid.
+fn Spot.is_inside(self, outline: [(Spot, Spot, Decibels)]) -> Bool {
+  outline.count(((from, to, _)) => {
+    segments_cross(@scaled(), (@x + 100, @y + 1), from.scaled(), to.scaled())
+  }) % 2 == 1
+}
+
+test "no signal gets into or out of a room of any shape without crossing a wall" (
+  corners: List<Spot>,
+  a: Spot,
+) {
+  outline = List.filled_by(corners.size, at => {
+    (corners[at], corners[(at + 1) % corners.size], Decibels(1))
+  })
+
+  walls = Walls(walls_of(outline))
+  for b in every_spot() {
+    if outline.any(((from, to, _)) => a.is_on(from, to) or b.is_on(from, to)) { continue }
+    crossings = walls.loss(a.point(), b.point(), no_limit) else panic("there's no limit")
+    expect (crossings % 2 == 1) == (a.is_inside(outline) != b.is_inside(outline))
+  }
+}
+
+test "a path that only grazes a corner loses both walls or neither" {
+  path = (point(0, 0), point(8, 0))
+  for (y_cm, loss_db) in [(3, 5 + 7), (-3, 0)] {
+    walls = Walls([wall(point(2, y_cm), point(4, 0), 5), wall(point(4, 0), point(6, y_cm), 7)])
+    expect walls.loss(path.0, path.1, no_limit) == loss_db
+  }
+}
