@@ -5,7 +5,9 @@ import ./model/airtime { Grant, Request, TickLength, granted_in, share }
 import ./model/groups { Connection, Radio, find_groups }
 import ./model/plane { Area, Point, distance_cm }
 import ./model/radio { AccessPoint, Channel, Rate, Reading, Site, rate_kbps }
-import ./model/roaming { Device, Gap, Habits, Tick, choose, keeps_margin }
+import ./model/roaming {
+  Device, Gap, Habits, Tick, choose, keeps_margin, moves_when_beaten, scans_when_due,
+}
 import ./model/walking { Move, Walker }
 import ./model/walls { Wall }
 
@@ -70,6 +72,7 @@ pub type Campus {
   grants: List<Grant> = [],
 }
   claim every group in 0..@site.access_points.size { granted_in(@grants, group) <= @tick_us }
+  claim @now_us >= 0 and every person in @people { person.device.is_at(@now_us) }
 
 // Makes a campus that has no devices yet. It keeps its own copy of the walls and access points.
 // The seed decides where people sit, when they leave and how fast they walk.
@@ -85,6 +88,18 @@ export fn Campus.new(
 // Invents a class's devices, and returns the number of the first. The others follow it in order.
 // A class that's added late appears wherever its moves would have taken it by now.
 export fn Campus.add_class(edit self, class: Class) -> Size fails MoveOutOfOrder {
+  // Nothing that's already there changes, and each new device starts afresh with the class's
+  // habits.
+  claim identical(self, Campus { ..old self, people: @people })
+  claim @people.size == old @people.size + if succeeds { class.headcount } else { 0 }
+  claim every number, person in @people {
+    if number < old @people.size {
+      identical(person, (old @people)[number])
+    } else {
+      person.device == Device(class.habits)
+    }
+  }
+
   for move in 1..class.moves.size {
     if class.moves[move].leaves_at_us < class.moves[move - 1].leaves_at_us {
       fail MoveOutOfOrder { move }
@@ -109,6 +124,22 @@ export fn Campus.tick(edit self) {
   claim @people.size == old @people.size
   claim every number, person in @people {
     keeps_margin((old @people)[number].device, person.device, @site, person.position)
+  }
+
+  // The site and each device's habits stay as they are, and the clock moves on by one tick.
+  claim identical(@site, old @site) and @tick_us == old @tick_us
+  claim every number, person in @people {
+    person.device.habits == (old @people)[number].device.habits
+  }
+
+  claim @now_us == old @now_us + @tick_us
+
+  // A scan begins when it's due and records what's in the air, and a device moves when one says to.
+  spec this_tick = Tick { start_us: old @now_us, end_us: old @now_us + old @tick_us }
+  claim every number, person in @people {
+    before = (old @people)[number].device
+    scans_when_due(before, person.device, @site, person.position, this_tick)
+      and moves_when_beaten(before, person.device, @site, person.position, this_tick)
   }
 
   // Airtime only goes to a device that has a connection and isn't in a gap.
@@ -249,6 +280,8 @@ fn Campus.describe_hog(self, grant: Grant, together_us: Int) -> Hog {
 
 // Lists what a device heard in its latest scan, or returns none if there's no such device.
 export fn Campus.last_scan(self, device: Int) -> List<Reading>? {
+  claim result == @people.get(device)?.device.last_scan
+
   (try @people.get(device)).device.last_scan
 }
 
@@ -256,4 +289,8 @@ export fn Campus.last_scan(self, device: Int) -> List<Reading>? {
 export fn Campus.gaps(self, device: Int) -> List<Gap>? { (try @people.get(device)).device.gaps() }
 
 // Lists the access points that a device would hear at a position, in order of their numbers.
-export fn Campus.survey(self, position: Point) -> List<Reading> { @site.scan(position) }
+export fn Campus.survey(self, position: Point) -> List<Reading> {
+  claim @site.is_survey(result, position)
+
+  @site.scan(position)
+}

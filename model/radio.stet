@@ -51,8 +51,33 @@ pub fn Site.signal(self, access_point: Size, position: Point) -> Signal? {
   @signal_between(source.position, position, source.channel, source.power_dbm)
 }
 
+// Whether readings are in order of their access points, with none repeated.
+pub spec fn is_in_order(readings: [Reading]) -> Bool {
+  every j in 0..readings.size {
+    every i in 0..j { readings[i].access_point < readings[j].access_point }
+  }
+}
+
+// Whether an access point is heard at a position just as strongly as a reading says.
+pub spec fn Site.bears_out(self, reading: Reading, position: Point) -> Bool {
+  reading.access_point < @access_points.size
+    and @signal(reading.access_point, position) == reading.signal_dbm
+}
+
+// Whether readings are all that's in the air at a position, and nothing else.
+pub spec fn Site.is_survey(self, readings: [Reading], position: Point) -> Bool {
+  is_in_order(readings)
+    and every reading in readings { @bears_out(reading, position) }
+    and every access_point in 0..@access_points.size {
+      @signal(access_point, position) is none
+        or any reading in readings { reading.access_point == access_point }
+    }
+}
+
 // Lists the access points that can be heard at a position, in order of their numbers.
 pub fn Site.scan(self, position: Point) -> List<Reading> {
+  claim @is_survey(result, position)
+
   var readings = List<Reading>()
   for access_point in 0..@access_points.size {
     signal_dbm = @signal(access_point, position) else continue

@@ -1,7 +1,9 @@
 // Decides when one device scans and which access point it's attached to, and records its gaps.
 
+part roaming_rules
+
 import ./plane { Point }
-import ./radio { Power, Reading, Site }
+import ./radio { Power, Reading, Site, is_in_order }
 import ./walking { Microseconds }
 import ./walls { Decibels }
 
@@ -47,30 +49,13 @@ pub type Device {
 
 pub fn Device.new(habits: Habits) -> Device { Device { habits } }
 
-// Whether a scan heard `challenger` more strongly than `holder`, and by the margin or more.
-pub spec fn beat(scan: [Reading], challenger: Int, holder: Int, margin_db: Int) -> Bool {
-  any new in scan {
-    new.access_point == challenger and any own in scan {
-      own.access_point == holder
-        and new.signal_dbm > own.signal_dbm
-        and new.signal_dbm - own.signal_dbm >= margin_db
-    }
-  }
-}
-
-// Whether a tick obeyed the rule about margins: if the device's connection still worked where it
-// now is, then it has either kept it, or has one that beat it in its last scan.
-pub spec fn keeps_margin(before: Device, after: Device, site: Site, position: Point) -> Bool {
-  own = before.link else return true
-  if site.signal(own.access_point, position) is none { return true }
-  new = after.link else return false
-  new.access_point == own.access_point
-    or beat(after.last_scan, new.access_point, own.access_point, before.habits.margin_db)
-}
-
 // Takes the device through one tick, all of which it spends at `position`.
 pub fn Device.roam(edit self, site: Site, position: Point, tick: Tick) {
+  proved require @is_at(tick.start_us) and tick.start_us < tick.end_us
+  claim @is_at(tick.end_us)
   claim keeps_margin(old self, self, site, position)
+  claim scans_when_due(old self, self, site, position, tick)
+  claim moves_when_beaten(old self, self, site, position, tick)
   claim @habits == old @habits
 
   // It's never attached to an access point that it can't hear.
@@ -166,6 +151,16 @@ pub fn choose(scan: [Reading], current: Size?, margin_db: Decibels) -> Reading? 
 
   claim if result is some(choice) and current is some(holder) {
     beat(scan, choice.access_point, holder, margin_db)
+  }
+
+  // It passes up no lead of the margin, and picks the lowest number in a tie.
+  claim if is_in_order(scan) {
+    every best in scan {
+      if is_best(best, scan) {
+        is_held = current is some(holder) and not beat(scan, best.access_point, holder, margin_db)
+        is_held or result == best
+      }
+    }
   }
 
   // A device with no connection takes whatever it can get.

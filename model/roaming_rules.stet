@@ -1,0 +1,111 @@
+// The rules that each tick of a device is proved to follow. None of this is run.
+
+part of roaming
+
+// Whether a scan heard `challenger` more strongly than `holder`, and by the margin or more.
+pub spec fn beat(scan: [Reading], challenger: Int, holder: Int, margin_db: Int) -> Bool {
+  any new in scan {
+    new.access_point == challenger and any own in scan {
+      own.access_point == holder
+        and new.signal_dbm > own.signal_dbm
+        and new.signal_dbm - own.signal_dbm >= margin_db
+    }
+  }
+}
+
+// Whether a tick obeyed the rule about margins: if the device's connection still worked where it
+// now is, then it has either kept it, or has one that beat it in its last scan.
+pub spec fn keeps_margin(before: Device, after: Device, site: Site, position: Point) -> Bool {
+  own = before.link else return true
+  if site.signal(own.access_point, position) is none { return true }
+  new = after.link else return false
+  new.access_point == own.access_point
+    or beat(after.last_scan, new.access_point, own.access_point, before.habits.margin_db)
+}
+
+// What's true of a device between two ticks.
+pub spec fn Device.is_at(self, now_us: Int) -> Bool {
+  is_in_order(@last_scan)
+    and if @is_scanning {
+      @busy_until_us >= now_us and not @is_joining()
+    } else {
+      (@busy_until_us > now_us) == @is_joining()
+    }
+}
+
+spec fn Device.is_joining(self) -> Bool { @link is not none and @open_gap is not none }
+
+// Whether the device is attached to an access point that it can hear from a position.
+spec fn Device.hears_own(self, site: Site, position: Point) -> Bool {
+  @link is some(own) and site.signal(own.access_point, position) is not none
+}
+
+spec fn Device.is_due_to_scan(self, site: Site, position: Point, now_us: Int) -> Bool {
+  if @is_scanning { return false }
+  own = @link else return now_us >= @next_scan_at_us
+  signal_dbm = site.signal(own.access_point, position) else return true
+  not @is_joining() and signal_dbm < @habits.scan_below_dbm and now_us >= @next_scan_at_us
+}
+
+// Returns the end of the scan that's under way at `now_us`, or that begins then, if there is one.
+spec fn Device.scan_end_us(self, site: Site, position: Point, now_us: Int) -> Int? {
+  if @is_scanning { return @busy_until_us }
+  if @is_due_to_scan(site, position, now_us) { now_us + @habits.scan_us } else { none }
+}
+
+// Whether a device scanned just if it was due to. A scan's readings are what's in the air where it
+// begins, and nothing else changes them. It lasts for its whole time, whatever happens meanwhile.
+pub spec fn scans_when_due(
+  before: Device,
+  after: Device,
+  site: Site,
+  position: Point,
+  tick: Tick,
+) -> Bool {
+  opaque
+
+  has_true_readings = if before.is_due_to_scan(site, position, tick.start_us) {
+    site.is_survey(after.last_scan, position)
+      and after.next_scan_at_us == tick.start_us + before.habits.scan_every_us
+  } else {
+    has_lost_link = before.link is not none and not before.hears_own(site, position)
+    next_us = if has_lost_link { tick.start_us } else { before.next_scan_at_us }
+    after.last_scan == before.last_scan and after.next_scan_at_us == next_us
+  }
+
+  if not has_true_readings { return false }
+  end_us = before.scan_end_us(site, position, tick.start_us) else return not after.is_scanning
+  if end_us < tick.end_us { return not after.is_scanning }
+  after.is_scanning and after.busy_until_us == end_us
+}
+
+// Whether a reading is the strongest of a scan, or has the lowest number of those that tie.
+spec fn is_best(reading: Reading, scan: [Reading]) -> Bool {
+  every other in scan {
+    other.signal_dbm < reading.signal_dbm
+      or (other.signal_dbm == reading.signal_dbm and other.access_point >= reading.access_point)
+  }
+}
+
+// Whether a device whose scan ended in this tick moved to the best access point in it, provided
+// that this is still in range, and that it beat the device's own by the margin or the device had
+// none.
+pub spec fn moves_when_beaten(
+  before: Device,
+  after: Device,
+  site: Site,
+  position: Point,
+  tick: Tick,
+) -> Bool {
+  opaque
+
+  end_us = before.scan_end_us(site, position, tick.start_us) else return true
+  end_us >= tick.end_us or every best in after.last_scan {
+    if is_best(best, after.last_scan) and site.signal(best.access_point, position) is not none {
+      is_held = before.link is some(own)
+        and before.hears_own(site, position)
+        and not beat(after.last_scan, best.access_point, own.access_point, before.habits.margin_db)
+      is_held or (after.link is some(new) and new.access_point == best.access_point)
+    }
+  }
+}
