@@ -18,6 +18,10 @@ pub fn span(a: Point, b: Point) -> Area {
   }
 }
 
+pub spec fn Area.holds(self, at: Point) -> Bool {
+  @low.x_cm <= at.x_cm <= @high.x_cm and @low.y_cm <= at.y_cm <= @high.y_cm
+}
+
 // Returns the smallest area that holds both areas.
 pub fn Area.union(self, other: Area) -> Area {
   Area { low: span(@low, other.low).low, high: span(@high, other.high).high }

@@ -1,5 +1,7 @@
 // Works out how much the walls between two points weaken a signal.
 
+part proofs/walls
+
 import ./plane { Area, Point, side, span }
 
 pub type Decibels = Int where 0 <= it <= 200
@@ -8,45 +10,86 @@ pub type Decibels = Int where 0 <= it <= 200
 pub data Wall { from: Point, to: Point, loss_db: Decibels }
 
 // The walls are kept in a tree of bounding boxes, so that a path only meets those that are near it.
-pub type Walls { walls: List<Wall>, nodes: List<Node> }
+pub type Walls { pub readonly walls: List<Wall>, nodes: List<Node> }
+  claim walls_before(@nodes, @nodes.size) == @walls.size
+  claim every at in 0..@nodes.size { is_sound(@nodes, at, @walls, @walls.size) }
 
 // Nodes are stored parent first, and `after` is the first node that isn't inside this one. Only a
 // leaf has walls of its own, which are `walls[first_wall..end_wall]`.
-type Node { bounds: Area, after: Size = 0, first_wall: Size = 0, end_wall: Size = 0 }
+type Node { bounds: Area, after: Size = 0, first_wall: Size, end_wall: Size }
 
 const walls_per_leaf = 4
 
 pub fn Walls.new(walls: [Wall]) -> Walls {
-  var tree = Walls { walls, nodes: [] }
-  if not walls.is_empty() { tree.add_nodes(0, walls.size) }
-  tree
+  claim is_permutation(result.walls, walls)
+
+  var arranged = copy walls, nodes = List<Node>()
+  if not walls.is_empty() { add_nodes(edit nodes, edit arranged, 0, walls.size) }
+  Walls { walls: arranged, nodes }
 }
 
-fn Walls.add_nodes(edit self, first: Size, end: Size) {
-  var bounds = span(@walls[first].from, @walls[first].to)
-  for wall in @walls[first..end] { bounds = bounds.union(span(wall.from, wall.to)) }
+// Adds the tree for `walls[first..end]`, and puts those walls in the order of its leaves.
+fn add_nodes(edit nodes: List<Node>, edit walls: [Wall], first: Size, end: Size) {
+  proved require first < end <= walls.size and walls_before(nodes, nodes.size) == first
+  claim nodes.size > old nodes.size
+    and every at in 0..old nodes.size { nodes[at] == (old nodes)[at] }
+  claim walls_before(nodes, nodes.size) == end
+  claim every at in old nodes.size..nodes.size {
+    nodes[at].first_wall >= first and is_sound(nodes, at, walls, end)
+  }
 
-  at = @nodes.size
+  claim is_permutation(walls[first..end], (old walls)[first..end])
+  claim every i, wall in walls { first <= i < end or wall == (old walls)[i] }
+
+  bounds = bounds_of(walls[first..end])
+  at = nodes.size
   if end - first <= walls_per_leaf {
-    @nodes.push(Node { bounds, after: at + 1, first_wall: first, end_wall: end })
+    nodes.push(Node { bounds, after: at + 1, first_wall: first, end_wall: end })
     return
   }
 
   is_wide = bounds.high.x_cm - bounds.low.x_cm >= bounds.high.y_cm - bounds.low.y_cm
-  @walls[first..end].sort_by(wall => {
+  walls[first..end].sort_by(wall => {
     if is_wide { wall.from.x_cm + wall.to.x_cm } else { wall.from.y_cm + wall.to.y_cm }
   })
 
   middle = (first + end) / 2
-  @nodes.push(Node { bounds })
-  @add_nodes(first, middle)
-  @add_nodes(middle, end)
-  @nodes[at].after = @nodes.size
+  nodes.push(Node { bounds, first_wall: first, end_wall: first })
+  spec sorted = walls
+  add_nodes(edit nodes, edit walls, first, middle)
+  spec half_done = walls
+  add_nodes(edit nodes, edit walls, middle, end)
+  prove half_done[middle..end] == sorted[middle..end]
+    and walls[first..middle] == half_done[first..middle]
+  proof halves_permuted(walls, sorted, first, middle, end)
+  nodes[at].after = nodes.size
+}
+
+fn bounds_of(walls: [Wall]) -> Area {
+  claim every wall in walls { wall.is_in(result) }
+
+  var bounds = span(walls[0].from, walls[0].to)
+  for wall in walls { bounds = bounds.union(span(wall.from, wall.to)) }
+  bounds
+}
+
+// Returns what a signal loses between two points, by trying every wall.
+pub spec fn loss_through(walls: [Wall], a: Point, b: Point) -> Int {
+  claim result >= 0
+
+  walls.sum(wall => if wall.is_between(a, b) { wall.loss_db } else { 0 })
 }
 
 // Returns the decibels lost to walls between two points, or none if that's more than `limit_db`.
 pub fn Walls.loss(self, a: Point, b: Point, limit_db: Int) -> Int? {
   claim if result is some(loss_db) { 0 <= loss_db <= limit_db }
+  claim match result {
+    some(loss_db) => loss_db == loss_through(@walls, a, b)
+    none => loss_through(@walls, a, b) > limit_db
+  }
+
+  claim never panics
+  claim terminates
 
   if limit_db < 0 { return none }
 
@@ -55,16 +98,33 @@ pub fn Walls.loss(self, a: Point, b: Point, limit_db: Int) -> Int? {
   path_bounds = span(from, to)
   var loss_db = 0, at = 0
   while at < @nodes.size {
+    invariant 0 <= at <= @nodes.size and walls_before(@nodes, at) <= @walls.size
+    invariant loss_db == loss_through(@walls[..walls_before(@nodes, at)], a, b)
+      and loss_db <= limit_db
+    decreases @nodes.size - at
+
     node = @nodes[at]
+    prove is_sound(@nodes, at, @walls, @walls.size)
     if not node.bounds.touches(path_bounds) {
+      proof far_walls_cost_nothing(
+        @walls,
+        node.first_wall,
+        walls_before(@nodes, node.after),
+        node.bounds,
+        a,
+        b,
+      )
       at = node.after
       continue
     }
 
-    for wall in @walls[node.first_wall..node.end_wall] {
+    for i, wall in @walls[node.first_wall..node.end_wall] {
+      invariant loss_db == loss_through(@walls[..node.first_wall + i], a, b)
+
       if wall.blocks(from, to) { loss_db += wall.loss_db }
     }
 
+    proof loss_adds_up(@walls, node.end_wall, a, b)
     if loss_db > limit_db { return none }
     at += 1
   }
@@ -77,4 +137,15 @@ pub fn Walls.loss(self, a: Point, b: Point, limit_db: Int) -> Int? {
 fn Wall.blocks(self, from: Point, to: Point) -> Bool {
   (side(from, to, @from) > 0) != (side(from, to, @to) > 0)
     and side(@from, @to, from).sign() * side(@from, @to, to).sign() < 0
+}
+
+// Whether a signal between two points passes through the wall.
+pub spec fn Wall.is_between(self, a: Point, b: Point) -> Bool {
+  opaque
+
+  if a.x_cm < b.x_cm or (a.x_cm == b.x_cm and a.y_cm <= b.y_cm) {
+    @blocks(a, b)
+  } else {
+    @blocks(b, a)
+  }
 }
