@@ -82,6 +82,9 @@ export fn Campus.new(
   tick_us: TickLength,
   seed: u64,
 ) -> Campus {
+  claim result.site.has_walls(walls) and result.site.access_points == access_points
+  claim result.tick_us == tick_us and result.now_us == 0 and result.people.is_empty()
+
   Campus { site: Site(walls, access_points), tick_us, seed }
 }
 

@@ -46,6 +46,11 @@ pub fn side(from: Point, to: Point, at: Point) -> Int {
   (to.x_cm - from.x_cm) * (at.y_cm - from.y_cm) - (to.y_cm - from.y_cm) * (at.x_cm - from.x_cm)
 }
 
+// Whether a point is on the straight line from `a` to `b`, and isn't at either end.
+pub spec fn Point.is_between(self, a: Point, b: Point) -> Bool {
+  side(a, b, self) == 0 and span(a, b).holds(self) and self != a and self != b
+}
+
 pub fn distance_cm(a: Point, b: Point) -> F64 {
   (across, up) = (b.x_cm - a.x_cm, b.y_cm - a.y_cm)
   F64(across * across + up * up).sqrt()

@@ -1,7 +1,7 @@
 // How strong a signal is where it arrives, and how fast a connection that makes.
 
 import ./plane { Point, distance_cm, span }
-import ./walls { Wall, Walls }
+import ./walls { Wall, Walls, loss_through }
 
 // A 20 MHz channel, in the 2.4 GHz band (1 to 13) or the 5 GHz band (32 to 177).
 pub type Channel = Int where 1 <= it <= 13 or 32 <= it <= 177
@@ -27,7 +27,12 @@ pub data Reading { access_point: Size, signal_dbm: Signal }
 // The parts of the campus that never move.
 pub type Site { walls: Walls, pub readonly access_points: List<AccessPoint> }
 
+// Whether these are all of the site's walls, in any order.
+pub spec fn Site.has_walls(self, walls: [Wall]) -> Bool { is_permutation(@walls.walls, walls) }
+
 pub fn Site.new(walls: [Wall], access_points: [AccessPoint]) -> Site {
+  claim result.has_walls(walls) and result.access_points == access_points
+
   Site { walls: Walls(walls), access_points }
 }
 
@@ -39,16 +44,81 @@ pub fn Site.signal_between(
   channel: Channel,
   power_dbm: Power,
 ) -> Signal? {
+  // It's what would arrive in open air, less the loss of each wall on the way.
+  claim match in_open_air(from, to, channel, power_dbm) {
+    some(open_dbm) => {
+      signal_dbm = open_dbm - loss_through(@walls.walls, from, to)
+      if signal_dbm >= faintest_dbm { result == signal_dbm } else { result is none }
+    }
+    none => result is none
+  }
+
+  claim never panics
+
+  open_dbm = try in_open_air(from, to, channel, power_dbm)
+  open_dbm - try @walls.loss(from, to, open_dbm - faintest_dbm)
+}
+
+// Returns a signal's strength if there were no walls, or none if it's far out of reach.
+fn in_open_air(from: Point, to: Point, channel: Channel, power_dbm: Power) -> Int? {
   if not span(from, from).is_within(reach_cm(channel, power_dbm), span(to, to)) { return none }
 
-  in_open_air_dbm = power_dbm - distance_loss_db(distance_cm(from, to), channel)
-  in_open_air_dbm - try @walls.loss(from, to, in_open_air_dbm - faintest_dbm)
+  power_dbm - try distance_loss_db(distance_cm(from, to), channel)
+}
+
+// Whatever is heard with a wall is heard at least as strongly without it.
+pub proof fn a_wall_never_strengthens(
+  walls: [Wall],
+  removed: Size,
+  site: Site,
+  opened: Site,
+  from: Point,
+  to: Point,
+  channel: Channel,
+  power_dbm: Power,
+) {
+  require removed < walls.size
+  require site.has_walls(walls), opened.has_walls(walls.without(removed))
+  claim if site.signal_between(from, to, channel, power_dbm) is some(walled_dbm) {
+    opened.signal_between(from, to, channel, power_dbm) is some(open_dbm) and open_dbm >= walled_dbm
+  }
+}
+
+// If either of two radios hears the other, then the louder one is heard. That's so on any two
+// channels that overlap.
+pub proof fn the_louder_is_heard(
+  site: Site,
+  a: Point,
+  b: Point,
+  channel: Channel,
+  other: Channel,
+  power_dbm: Power,
+  louder_dbm: Power,
+) {
+  require channels_overlap(channel, other), power_dbm <= louder_dbm
+  claim if site.signal_between(a, b, channel, power_dbm) is not none {
+    site.signal_between(a, b, other, louder_dbm) is not none
+      and site.signal_between(b, a, other, louder_dbm) is not none
+  }
+
+  louder_reaches_further(channel, power_dbm, louder_dbm)
+  prove identical(distance_cm(a, b), distance_cm(b, a))
+  prove loss_through(site.walls.walls, a, b) == loss_through(site.walls.walls, b, a)
+  prove if in_open_air(a, b, channel, power_dbm) is some(quiet_dbm) {
+    in_open_air(a, b, other, louder_dbm) is some(loud_dbm)
+      and loud_dbm >= quiet_dbm
+      and in_open_air(b, a, other, louder_dbm) == loud_dbm
+  }
 }
 
 // Returns the strength of an access point at a position, or none if it can't be heard there.
 pub fn Site.signal(self, access_point: Size, position: Point) -> Signal? {
   source = @access_points[access_point]
   @signal_between(source.position, position, source.channel, source.power_dbm)
+}
+
+pub spec fn Site.is_in_range(self, access_point: Size, position: Point) -> Bool {
+  access_point < @access_points.size and @signal(access_point, position) is not none
 }
 
 // Whether readings are in order of their access points, with none repeated.
@@ -94,11 +164,10 @@ fn first_meter_loss_db(channel: Channel) -> Int {
 }
 
 // This is the log-distance model, in whole decibels. Anything nearer than a meter counts as a
-// meter.
-fn distance_loss_db(centimeters: F64, channel: Channel) -> Int {
+// meter. It returns none for a loss of over 300 dB, which nothing could be heard through.
+fn distance_loss_db(centimeters: F64, channel: Channel) -> Int? {
   tenfolds = max(centimeters / 100.0, 1.0).log10()
-  beyond_db = (loss_db_per_tenfold_distance * tenfolds).round().to_int(0, 300)
-    else panic("no two points are far enough apart to lose 300 dB")
+  beyond_db = try (loss_db_per_tenfold_distance * tenfolds).round().to_int(0, 300)
   first_meter_loss_db(channel) + beyond_db
 }
 
@@ -112,6 +181,17 @@ const reach_cm_by_spare_db: List<u32> = List.filled_by(83, spare_db => {
   meters = F64(10.0).pow((F64(spare_db) + 0.6) / loss_db_per_tenfold_distance)
   u32((meters * 100.0).ceil().to_int() else panic("the loudest signal reaches under a kilometer"))
 })
+
+const is_reach_rising: Bool = every j in 0..reach_cm_by_spare_db.size {
+  every i in 0..j { reach_cm_by_spare_db[i] <= reach_cm_by_spare_db[j] }
+}
+
+pub proof fn louder_reaches_further(channel: Channel, power_dbm: Power, louder_dbm: Power) {
+  require power_dbm <= louder_dbm
+  claim reach_cm(channel, power_dbm) <= reach_cm(channel, louder_dbm)
+
+  prove is_reach_rising
+}
 
 // A connection's speed when it has the channel to itself, in kilobits a second.
 pub type Rate = Int where 4_333 <= it <= 52_000

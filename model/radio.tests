@@ -89,7 +89,7 @@ test "nothing past a radio's reach would have been heard" {
   for channel in [1, 36] {
     for power_dbm in -30..=40 {
       loss_db = distance_loss_db(F64(reach_cm(channel, power_dbm)), channel)
-      expect power_dbm - loss_db == faintest_dbm - 1
+      expect loss_db == power_dbm - faintest_dbm + 1
     }
   }
 }

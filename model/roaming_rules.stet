@@ -37,7 +37,7 @@ spec fn Device.is_joining(self) -> Bool { @link is not none and @open_gap is not
 
 // Whether the device is attached to an access point that it can hear from a position.
 spec fn Device.hears_own(self, site: Site, position: Point) -> Bool {
-  @link is some(own) and site.signal(own.access_point, position) is not none
+  @link is some(own) and site.is_in_range(own.access_point, position)
 }
 
 spec fn Device.is_due_to_scan(self, site: Site, position: Point, now_us: Int) -> Bool {
@@ -101,7 +101,7 @@ pub spec fn moves_when_beaten(
 
   end_us = before.scan_end_us(site, position, tick.start_us) else return true
   end_us >= tick.end_us or every best in after.last_scan {
-    if is_best(best, after.last_scan) and site.signal(best.access_point, position) is not none {
+    if is_best(best, after.last_scan) and site.is_in_range(best.access_point, position) {
       is_held = before.link is some(own)
         and before.hears_own(site, position)
         and not beat(after.last_scan, best.access_point, own.access_point, before.habits.margin_db)

@@ -149,3 +149,13 @@ pub spec fn Wall.is_between(self, a: Point, b: Point) -> Bool {
     @blocks(b, a)
   }
 }
+
+// A path through the joint of two walls that lead off to either side of it crosses exactly one of
+// them, whichever way each is drawn.
+pub proof fn joints_are_tight(one: Wall, other: Wall, joint: Point, a: Point, b: Point) {
+  require one.from == joint or one.to == joint, other.from == joint or other.to == joint
+  require joint.is_between(a, b)
+  require side(a, b, one.from) > 0 or side(a, b, one.to) > 0
+  require side(a, b, other.from) < 0 or side(a, b, other.to) < 0
+  claim one.is_between(a, b) != other.is_between(a, b)
+}
