@@ -38,7 +38,7 @@ pub fn Area.touches(self, other: Area) -> Bool {
 pub fn Area.is_within(self, reach_cm: u32, other: Area) -> Bool {
   across = max(max(@low.x_cm - other.high.x_cm, other.low.x_cm - @high.x_cm), 0)
   up = max(max(@low.y_cm - other.high.y_cm, other.low.y_cm - @high.y_cm), 0)
-  across * across + up * up <= Int(reach_cm) * reach_cm
+  u64(across * across + up * up) <= u64(reach_cm) * reach_cm
 }
 
 // This is positive if `at` is left of the line from `from` to `to`, and zero if it's on that line.
