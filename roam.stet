@@ -1,8 +1,10 @@
 // Walks invented wireless devices across a campus, for a program in C.
 
+part rules, proofs/roam
+
 import random
 import ./model/airtime { Grant, Request, TickLength, granted_in, share }
-import ./model/groups { Connection, Radio, find_groups }
+import ./model/groups { Connection, Radio, belongs_in, compete, find_groups }
 import ./model/plane { Area, Point, distance_cm }
 import ./model/radio { AccessPoint, Channel, Rate, Reading, Site, rate_kbps }
 import ./model/roaming {
@@ -73,6 +75,11 @@ pub type Campus {
 }
   claim every group in 0..@site.access_points.size { granted_in(@grants, group) <= @tick_us }
   claim @now_us >= 0 and every person in @people { person.device.is_at(@now_us) }
+  // Each grant is for a connected device, and its groups go by who really competes with it.
+  claim every grant in @grants {
+    grant.device < @people.size and is_connected(@people[grant.device].device, @site)
+  }
+  claim has_true_groups(@grants, @people, @site)
 
 // Makes a campus that has no devices yet. It keeps its own copy of the walls and access points.
 // The seed decides where people sit, when they leave and how fast they walk.
@@ -145,9 +152,11 @@ export fn Campus.tick(edit self) {
       and moves_when_beaten(before, person.device, @site, person.position, this_tick)
   }
 
-  // Airtime only goes to a device that has a connection and isn't in a gap.
-  claim every grant in @grants {
-    grant.device < @people.size and is_connected(@people[grant.device].device)
+  // Each device that wants data, and has some of the tick free, has a grant.
+  claim every number, person in @people {
+    if person.wants_airtime(this_tick) {
+      any grant in @grants { grant.device == number }
+    }
   }
 
   // No device gets two grants.
@@ -160,23 +169,85 @@ export fn Campus.tick(edit self) {
     person.speed_kbps = 0
   }
 
-  @grants = share(requests_of(@people, @site, tick), @site.access_points.size, @tick_us)
-  for grant in @grants { @people[grant.device].receive(grant.airtime_us, @tick_us) }
+  @grants = grant_airtime(@people, @site, tick, @tick_us)
+  spec roamed = @people
+  deliver(edit @people, @grants, @tick_us)
+  proof groups_stay_true(@grants, roamed, @people, @site)
   @now_us = tick.end_us
 }
 
-spec fn is_connected(device: Device) -> Bool { device.link is not none and device.open_gap is none }
+fn grant_airtime(people: [Person], site: Site, tick: Tick, tick_us: TickLength) -> List<Grant> {
+  proved require tick.start_us < tick.end_us
+  claim every group in 0..site.access_points.size { granted_in(result, group) <= tick_us }
+  claim every grant in result {
+    grant.device < people.size and people[grant.device].wants_airtime(tick)
+  }
+
+  claim every number, person in people {
+    if person.wants_airtime(tick) {
+      any grant in result { grant.device == number }
+    }
+  }
+
+  claim every at in 1..result.size { result[at - 1].device < result[at].device }
+  claim has_true_groups(result, people, site)
+
+  share(requests_of(people, site, tick), site.access_points.size, tick_us)
+}
+
+fn deliver(edit people: [Person], grants: [Grant], tick_us: TickLength) {
+  claim every number, person in people {
+    person.device == (old people)[number].device
+      and person.position == (old people)[number].position
+  }
+
+  for grant in grants { people[grant.device].receive(grant.airtime_us, tick_us) }
+}
 
 // Makes a request for each device that wants data and has some of the tick free to get it.
 fn requests_of(people: [Person], site: Site, tick: Tick) -> List<Request> {
+  proved require tick.start_us < tick.end_us
   claim every request in result {
-    request.device < people.size and people[request.device].device.usable_us(tick) > 0
+    request.device < people.size and people[request.device].wants_airtime(tick)
+  }
+
+  claim every number, person in people {
+    if person.wants_airtime(tick) {
+      any request in result { request.device == number }
+    }
+  }
+
+  claim every request in result {
+    every group: Size {
+      request.groups.has(group) == any own in result {
+        draws_into(
+          group,
+          connection_of(people, own.device),
+          connection_of(people, request.device),
+          site,
+        )
+      }
+    }
   }
 
   claim every at in 1..result.size { result[at - 1].device < result[at].device }
 
   var requests = List<Request>(), connections = List<Connection>()
   for number, person in people {
+    invariant requests.size == connections.size
+    invariant every at, request in requests {
+      request.device < number
+        and people[request.device].wants_airtime(tick)
+        and connection_of(people, request.device) == connections[at]
+    }
+
+    invariant every at in 1..requests.size { requests[at - 1].device < requests[at].device }
+    invariant every i in 0..number {
+      if people[i].wants_airtime(tick) {
+        any request in requests { request.device == i }
+      }
+    }
+
     device = person.device
     link = device.link else continue
     rate = rate_kbps(link.signal_dbm)
@@ -189,7 +260,22 @@ fn requests_of(people: [Person], site: Site, tick: Tick) -> List<Request> {
     connections.push(Connection { access_point: link.access_point, device: radio })
   }
 
-  for at, groups in take find_groups(site, connections) { requests[at].groups = groups }
+  spec ungrouped = requests
+  for at, groups in take find_groups(site, connections) {
+    invariant requests.size == ungrouped.size
+    invariant every i, request in requests {
+      request.device == ungrouped[i].device and request.wanted_us == ungrouped[i].wanted_us
+    }
+
+    invariant every i in 0..at {
+      every group: Size {
+        requests[i].groups.has(group) == belongs_in(group, connections[i], connections, site)
+      }
+    }
+
+    requests[at].groups = groups
+  }
+
   requests
 }
 
@@ -237,6 +323,16 @@ export fn Campus.access_points(self) -> List<AccessPointReport> {
 // Lists the last tick's airtime for each device that asked for some, in order of their numbers.
 export fn Campus.grants(self) -> List<Grant> {
   claim every group in 0..@site.access_points.size { granted_in(result, group) <= @tick_us }
+  claim result == @grants
+
+  // A device and all that compete with it never have more than the tick between them.
+  claim every grant in result {
+    connection_of(@people, grant.device) is some(own)
+      and grant.groups.has(own.access_point)
+      and airtime_around(own, result, @people, @site) <= @tick_us
+  } by {
+    rivals_are_in_own_group(grant, @grants, @people, @site)
+  }
 
   @grants
 }
