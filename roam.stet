@@ -7,9 +7,7 @@ import ./model/airtime { Grant, Request, TickLength, granted_in, share }
 import ./model/groups { Connection, Radio, belongs_in, compete, find_groups }
 import ./model/plane { Area, Point, distance_cm }
 import ./model/radio { AccessPoint, Channel, Rate, Reading, Site, rate_kbps }
-import ./model/roaming {
-  Device, Gap, Habits, Tick, choose, keeps_margin, moves_when_beaten, scans_when_due,
-}
+import ./model/roaming { Device, Gap, Habits, Tick, choose, follows_rules, keeps_margin }
 import ./model/walking { Move, Walker }
 import ./model/walls { Wall }
 
@@ -144,12 +142,11 @@ export fn Campus.tick(edit self) {
 
   claim @now_us == old @now_us + @tick_us
 
-  // A scan begins when it's due and records what's in the air, and a device moves when one says to.
+  // Each device scans, moves and joins when it should, and all its time cut off is reported as a
+  // gap.
   spec this_tick = Tick { start_us: old @now_us, end_us: old @now_us + old @tick_us }
   claim every number, person in @people {
-    before = (old @people)[number].device
-    scans_when_due(before, person.device, @site, person.position, this_tick)
-      and moves_when_beaten(before, person.device, @site, person.position, this_tick)
+    follows_rules((old @people)[number].device, person.device, @site, person.position, this_tick)
   }
 
   // Each device that wants data, and has some of the tick free, has a grant.
@@ -163,7 +160,17 @@ export fn Campus.tick(edit self) {
   claim every at in 1..@grants.size { @grants[at - 1].device < @grants[at].device }
 
   tick = Tick { start_us: @now_us, end_us: @now_us + @tick_us }
-  for edit person in @people {
+  for number, edit person in @people {
+    invariant every i in 0..number {
+      follows_rules(
+        (old @people)[i].device,
+        @people[i].device,
+        @site,
+        @people[i].position,
+        this_tick,
+      )
+    }
+
     person.position = person.walker.walk_until(tick.start_us)
     person.device.roam(@site, person.position, tick)
     person.speed_kbps = 0
@@ -197,7 +204,7 @@ fn grant_airtime(people: [Person], site: Site, tick: Tick, tick_us: TickLength) 
 
 fn deliver(edit people: [Person], grants: [Grant], tick_us: TickLength) {
   claim every number, person in people {
-    person.device == (old people)[number].device
+    identical(person.device, (old people)[number].device)
       and person.position == (old people)[number].position
   }
 
@@ -385,7 +392,15 @@ export fn Campus.last_scan(self, device: Int) -> List<Reading>? {
 }
 
 // Lists a device's connection gaps so far, oldest first, or returns none if there's no such device.
-export fn Campus.gaps(self, device: Int) -> List<Gap>? { (try @people.get(device)).device.gaps() }
+export fn Campus.gaps(self, device: Int) -> List<Gap>? {
+  claim if @people.get(device) is some(person) {
+    result is some(gaps) and gaps == person.device.all_gaps()
+  } else {
+    result is none
+  }
+
+  (try @people.get(device)).device.gaps()
+}
 
 // Lists the access points that a device would hear at a position, in order of their numbers.
 export fn Campus.survey(self, position: Point) -> List<Reading> {

@@ -54,8 +54,7 @@ pub fn Device.roam(edit self, site: Site, position: Point, tick: Tick) {
   proved require @is_at(tick.start_us) and tick.start_us < tick.end_us
   claim @is_at(tick.end_us)
   claim keeps_margin(old self, self, site, position)
-  claim scans_when_due(old self, self, site, position, tick)
-  claim moves_when_beaten(old self, self, site, position, tick)
+  claim follows_rules(old self, self, site, position, tick)
   claim @habits == old @habits
 
   // It's never attached to an access point that it can't hear.
@@ -64,6 +63,7 @@ pub fn Device.roam(edit self, site: Site, position: Point, tick: Tick) {
   // Being without a connection always counts as a gap, and a gap leaves no time for data.
   claim if @link is none { @open_gap is not none }
   claim if @open_gap is some(gap) { gap.end_us == tick.end_us and @usable_us(tick) == 0 }
+  claim every gap in @all_gaps() { @usable_us(tick) <= tick.end_us - gap.end_us }
 
   if @link is some(link) {
     @link = listen(site, link.access_point, position)
@@ -84,6 +84,8 @@ pub fn Device.usable_us(self, tick: Tick) -> Int {
 
 // Lists the device's gaps, oldest first.
 pub fn Device.gaps(self) -> List<Gap> {
+  claim result == @all_gaps()
+
   if @open_gap is some(gap) { @past_gaps + [gap] } else { @past_gaps }
 }
 

@@ -23,9 +23,29 @@ pub spec fn keeps_margin(before: Device, after: Device, site: Site, position: Po
     or beat(after.last_scan, new.access_point, own.access_point, before.habits.margin_db)
 }
 
+// Whether a tick obeyed the rules below about scans, moves, joins and gaps.
+pub spec fn follows_rules(
+  before: Device,
+  after: Device,
+  site: Site,
+  position: Point,
+  tick: Tick,
+) -> Bool {
+  opaque
+
+  scans_when_due(before, after, site, position, tick)
+    and moves_when_beaten(before, after, site, position, tick)
+    and joins_on_time(before, after, site, position, tick)
+    and reports_every_gap(before, after, site, position, tick)
+}
+
 // What's true of a device between two ticks.
 pub spec fn Device.is_at(self, now_us: Int) -> Bool {
   is_in_order(@last_scan)
+    and every gap in @past_gaps { not gap.is_open and gap.start_us < gap.end_us <= now_us }
+    and if @open_gap is some(gap) {
+      gap.is_open and gap.start_us < gap.end_us and gap.end_us == now_us
+    }
     and if @is_scanning {
       @busy_until_us >= now_us and not @is_joining()
     } else {
@@ -55,15 +75,13 @@ spec fn Device.scan_end_us(self, site: Site, position: Point, now_us: Int) -> In
 
 // Whether a device scanned just if it was due to. A scan's readings are what's in the air where it
 // begins, and nothing else changes them. It lasts for its whole time, whatever happens meanwhile.
-pub spec fn scans_when_due(
+spec fn scans_when_due(
   before: Device,
   after: Device,
   site: Site,
   position: Point,
   tick: Tick,
 ) -> Bool {
-  opaque
-
   has_true_readings = if before.is_due_to_scan(site, position, tick.start_us) {
     site.is_survey(after.last_scan, position)
       and after.next_scan_at_us == tick.start_us + before.habits.scan_every_us
@@ -90,15 +108,13 @@ spec fn is_best(reading: Reading, scan: [Reading]) -> Bool {
 // Whether a device whose scan ended in this tick moved to the best access point in it, provided
 // that this is still in range, and that it beat the device's own by the margin or the device had
 // none.
-pub spec fn moves_when_beaten(
+spec fn moves_when_beaten(
   before: Device,
   after: Device,
   site: Site,
   position: Point,
   tick: Tick,
 ) -> Bool {
-  opaque
-
   end_us = before.scan_end_us(site, position, tick.start_us) else return true
   end_us >= tick.end_us or every best in after.last_scan {
     if is_best(best, after.last_scan) and site.is_in_range(best.access_point, position) {
@@ -107,5 +123,77 @@ pub spec fn moves_when_beaten(
         and not beat(after.last_scan, best.access_point, own.access_point, before.habits.margin_db)
       is_held or (after.link is some(new) and new.access_point == best.access_point)
     }
+  }
+}
+
+// All of a device's gaps, oldest first.
+pub spec fn Device.all_gaps(self) -> [Gap] {
+  if @open_gap is some(gap) { @past_gaps + [gap] } else { @past_gaps }
+}
+
+spec fn Device.reports_gap_at(self, at_us: Int) -> Bool {
+  (@open_gap is some(open) and open.start_us <= at_us < open.end_us)
+    or any gap in @past_gaps { gap.start_us <= at_us < gap.end_us }
+}
+
+// Whether the device ends a tick with the same working connection that it began it with.
+spec fn has_stayed(before: Device, after: Device, site: Site, position: Point) -> Bool {
+  before.hears_own(site, position) and after.link?.access_point == before.link?.access_point
+}
+
+// Whether a device has no working connection at a moment in a tick. This goes by its signal, its
+// scan and its join, and not by the gaps that it reports.
+spec fn is_cut_off(
+  before: Device,
+  after: Device,
+  site: Site,
+  position: Point,
+  tick: Tick,
+  at_us: Int,
+) -> Bool {
+  if after.link is none { return true }
+  if has_stayed(before, after, site, position) {
+    return not before.is_scanning and at_us < before.busy_until_us
+  }
+
+  joins_at_us = before.scan_end_us(site, position, tick.start_us) else return true
+  (at_us >= joins_at_us or not before.hears_own(site, position))
+    and at_us < joins_at_us + before.habits.join_us
+}
+
+// Whether the device's gaps have grown by just the microseconds of the tick when it was cut off.
+spec fn reports_every_gap(
+  before: Device,
+  after: Device,
+  site: Site,
+  position: Point,
+  tick: Tick,
+) -> Bool {
+  before.past_gaps.is_prefix_of(after.past_gaps) and every at_us: Int {
+    after.reports_gap_at(at_us)
+      == if at_us < tick.start_us {
+        before.reports_gap_at(at_us)
+      } else {
+        at_us < tick.end_us and is_cut_off(before, after, site, position, tick, at_us)
+      }
+  }
+}
+
+// Whether a device only joined an access point as a scan ended, and takes its whole time to join.
+spec fn joins_on_time(
+  before: Device,
+  after: Device,
+  site: Site,
+  position: Point,
+  tick: Tick,
+) -> Bool {
+  if after.link is none { return true }
+  scan_end_us = before.scan_end_us(site, position, tick.start_us)
+  if has_stayed(before, after, site, position) {
+    after.busy_until_us == (scan_end_us else before.busy_until_us)
+  } else {
+    scan_end_us is some(end_us)
+      and end_us < tick.end_us
+      and after.busy_until_us == end_us + before.habits.join_us
   }
 }
