@@ -73,11 +73,22 @@ pub type Campus {
 }
   claim every group in 0..@site.access_points.size { granted_in(@grants, group) <= @tick_us }
   claim @now_us >= 0 and every person in @people { person.device.is_at(@now_us) }
-  // Each grant is for a connected device, and its groups go by who really competes with it.
-  claim every grant in @grants {
-    grant.device < @people.size and is_connected(@people[grant.device].device, @site)
+  // A device is never attached to an access point that it can't hear.
+  claim every person in @people {
+    if person.device.link is some(link) { @site.bears_out(link, person.position) }
   }
+  // Each grant is for a connected device, and fits in the time since its last gap.
+  claim every grant in @grants {
+    grant.device < @people.size and @people[grant.device].could_use(grant.airtime_us, @now_us)
+  }
+  // A grant's groups go by who really competes with it.
   claim has_true_groups(@grants, @people, @site)
+  // A device's speed is what its grant carries, or 0 if it has none.
+  claim every grant in @grants {
+    person = @people[grant.device]
+    person.speed_kbps == person.data_in(grant.airtime_us, @tick_us) / @tick_us
+  }
+  claim every number, person in @people { has_grant(@grants, number) or person.speed_kbps == 0 }
 
 // Makes a campus that has no devices yet. It keeps its own copy of the walls and access points.
 // The seed decides where people sit, when they leave and how fast they walk.
@@ -104,7 +115,7 @@ export fn Campus.add_class(edit self, class: Class) -> Size fails MoveOutOfOrder
     if number < old @people.size {
       identical(person, (old @people)[number])
     } else {
-      person.device == Device(class.habits)
+      person.device == Device(class.habits) and person.received == 0
     }
   }
 
@@ -151,10 +162,11 @@ export fn Campus.tick(edit self) {
 
   // Each device that wants data, and has some of the tick free, has a grant.
   claim every number, person in @people {
-    if person.wants_airtime(this_tick) {
-      any grant in @grants { grant.device == number }
-    }
+    if person.wants_airtime(this_tick) { has_grant(@grants, number) }
   }
+
+  // It receives what its grant carries, and nothing else.
+  claim receives_grants(old @people, @people, @grants, @tick_us)
 
   // No device gets two grants.
   claim every at in 1..@grants.size { @grants[at - 1].device < @grants[at].device }
@@ -187,13 +199,13 @@ fn grant_airtime(people: [Person], site: Site, tick: Tick, tick_us: TickLength) 
   proved require tick.start_us < tick.end_us
   claim every group in 0..site.access_points.size { granted_in(result, group) <= tick_us }
   claim every grant in result {
-    grant.device < people.size and people[grant.device].wants_airtime(tick)
+    grant.device < people.size
+      and people[grant.device].wants_airtime(tick)
+      and grant.airtime_us <= people[grant.device].device.usable_us(tick)
   }
 
   claim every number, person in people {
-    if person.wants_airtime(tick) {
-      any grant in result { grant.device == number }
-    }
+    if person.wants_airtime(tick) { has_grant(result, number) }
   }
 
   claim every at in 1..result.size { result[at - 1].device < result[at].device }
@@ -203,19 +215,48 @@ fn grant_airtime(people: [Person], site: Site, tick: Tick, tick_us: TickLength) 
 }
 
 fn deliver(edit people: [Person], grants: [Grant], tick_us: TickLength) {
+  proved require every at in 1..grants.size { grants[at - 1].device < grants[at].device }
+  claim receives_grants(old people, people, grants, tick_us)
+  claim every grant in grants {
+    people[grant.device].speed_kbps
+      == people[grant.device].data_in(grant.airtime_us, tick_us) / tick_us
+  }
+
+  claim every number, person in people {
+    has_grant(grants, number) or person.speed_kbps == (old people)[number].speed_kbps
+  }
+
   claim every number, person in people {
     identical(person.device, (old people)[number].device)
       and person.position == (old people)[number].position
   }
 
-  for grant in grants { people[grant.device].receive(grant.airtime_us, tick_us) }
+  prove every j in 0..grants.size {
+    every i in 0..j { grants[i].device < grants[j].device }
+  }
+
+  for at, grant in grants {
+    invariant receives_grants(old people, people, grants[..at], tick_us)
+    invariant every done in grants[..at] {
+      people[done.device].speed_kbps
+        == people[done.device].data_in(done.airtime_us, tick_us) / tick_us
+    }
+
+    invariant every number, person in people {
+      has_grant(grants[..at], number) or person.speed_kbps == (old people)[number].speed_kbps
+    }
+
+    people[grant.device].receive(grant.airtime_us, tick_us)
+  }
 }
 
 // Makes a request for each device that wants data and has some of the tick free to get it.
 fn requests_of(people: [Person], site: Site, tick: Tick) -> List<Request> {
   proved require tick.start_us < tick.end_us
   claim every request in result {
-    request.device < people.size and people[request.device].wants_airtime(tick)
+    request.device < people.size
+      and people[request.device].wants_airtime(tick)
+      and request.wanted_us <= people[request.device].device.usable_us(tick)
   }
 
   claim every number, person in people {
@@ -245,6 +286,7 @@ fn requests_of(people: [Person], site: Site, tick: Tick) -> List<Request> {
     invariant every at, request in requests {
       request.device < number
         and people[request.device].wants_airtime(tick)
+        and request.wanted_us <= people[request.device].device.usable_us(tick)
         and connection_of(people, request.device) == connections[at]
     }
 
@@ -304,6 +346,25 @@ export fn Campus.elapsed_us(self) -> Int { @now_us }
 
 // Reports on each device, in order of their numbers.
 export fn Campus.devices(self) -> List<DeviceReport> {
+  claim result.size == @people.size
+  claim every number, report in result {
+    person = @people[number]
+    (report.position, report.link) == (person.position, person.device.link)
+      and report.speed_kbps == person.speed_kbps
+      and report.received_bits == person.received / 1_000
+  }
+
+  // A device's speed is no more than its signal could have carried since its last gap.
+  claim every number, report in result {
+    if report.link is some(link) {
+      every gap in @people[number].device.all_gaps() {
+        report.speed_kbps * @tick_us <= rate_kbps(link.signal_dbm) * (@now_us - gap.end_us)
+      }
+    } else {
+      report.speed_kbps == 0
+    }
+  }
+
   @people.map(person => DeviceReport {
     position: person.position,
     link: person.device.link,

@@ -46,13 +46,38 @@ spec fn airtime_around(own: Connection, grants: [Grant], people: [Person], site:
   })
 }
 
-// Whether a device is attached to one of the site's access points, and isn't in a gap.
-spec fn is_connected(device: Device, site: Site) -> Bool {
-  device.link is some(link)
-    and link.access_point < site.access_points.size
-    and device.open_gap is none
+// Whether a device is attached and isn't in a gap, and has been out of one for at least this long.
+spec fn Person.could_use(self, airtime_us: Int, now_us: Int) -> Bool {
+  @device.link is not none
+    and @device.open_gap is none
+    and every gap in @device.all_gaps() { airtime_us <= now_us - gap.end_us }
 }
 
 spec fn Person.wants_airtime(self, tick: Tick) -> Bool {
   @device.habits.wanted_kbps > 0 and @device.usable_us(tick) > 0
+}
+
+spec fn has_grant(grants: [Grant], device: Int) -> Bool {
+  any grant in grants { grant.device == device }
+}
+
+// Returns the thousandths of a bit that some airtime carries, up to what the device wants in a
+// tick.
+spec fn Person.data_in(self, airtime_us: Int, tick_us: Int) -> Int {
+  link = @device.link else return 0
+  min(airtime_us * rate_kbps(link.signal_dbm), @device.habits.wanted_kbps * tick_us)
+}
+
+// Whether each device has received what its grant carries, and those with no grant have had
+// nothing.
+spec fn receives_grants(before: [Person], after: [Person], grants: [Grant], tick_us: Int) -> Bool {
+  before.size == after.size
+    and every grant in grants {
+      after.get(grant.device) is some(person)
+        and person.received
+          == before[grant.device].received + person.data_in(grant.airtime_us, tick_us)
+    }
+    and every number, person in after {
+      has_grant(grants, number) or person.received == before[number].received
+    }
 }
