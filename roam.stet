@@ -1,4 +1,6 @@
 // Walks invented wireless devices across a campus, for a program in C.
+//
+// Each export says `uses nothing`, so no result can depend on the clock or on real randomness.
 
 part rules, proofs/roam
 
@@ -97,7 +99,7 @@ export fn Campus.new(
   access_points: [AccessPoint],
   tick_us: TickLength,
   seed: u64,
-) -> Campus {
+) -> Campus uses nothing {
   claim result.site.has_walls(walls) and result.site.access_points == access_points
   claim result.tick_us == tick_us and result.now_us == 0 and result.people.is_empty()
 
@@ -106,7 +108,7 @@ export fn Campus.new(
 
 // Invents a class's devices, and returns the number of the first. The others follow it in order.
 // A class that's added late appears wherever its moves would have taken it by now.
-export fn Campus.add_class(edit self, class: Class) -> Size fails MoveOutOfOrder {
+export fn Campus.add_class(edit self, class: Class) -> Size fails MoveOutOfOrder uses nothing {
   // Nothing that's already there changes, and each new device starts afresh with the class's
   // habits.
   claim identical(self, Campus { ..old self, people: @people })
@@ -138,7 +140,7 @@ export fn Campus.add_class(edit self, class: Class) -> Size fails MoveOutOfOrder
 }
 
 // Simulates the next tick. People stay where they were at its start until it's over.
-export fn Campus.tick(edit self) {
+export fn Campus.tick(edit self) uses nothing {
   // A device leaves a working connection only for one that beat it by its margin in its last scan.
   claim @people.size == old @people.size
   claim every number, person in @people {
@@ -342,10 +344,10 @@ fn Person.receive(edit self, airtime_us: Size, tick_us: TickLength) {
 }
 
 // Returns how much time has been simulated.
-export fn Campus.elapsed_us(self) -> Int { @now_us }
+export fn Campus.elapsed_us(self) -> Int uses nothing { @now_us }
 
 // Reports on each device, in order of their numbers.
-export fn Campus.devices(self) -> List<DeviceReport> {
+export fn Campus.devices(self) -> List<DeviceReport> uses nothing {
   claim result.size == @people.size
   claim every number, report in result {
     person = @people[number]
@@ -374,7 +376,7 @@ export fn Campus.devices(self) -> List<DeviceReport> {
 }
 
 // Reports on each access point, in order of their numbers.
-export fn Campus.access_points(self) -> List<AccessPointReport> {
+export fn Campus.access_points(self) -> List<AccessPointReport> uses nothing {
   var reports = List.filled(@site.access_points.size, AccessPointReport {})
   for person in @people {
     if person.device.link is some(link) { reports[link.access_point].attached_devices += 1 }
@@ -389,7 +391,7 @@ export fn Campus.access_points(self) -> List<AccessPointReport> {
 }
 
 // Lists the last tick's airtime for each device that asked for some, in order of their numbers.
-export fn Campus.grants(self) -> List<Grant> {
+export fn Campus.grants(self) -> List<Grant> uses nothing {
   claim every group in 0..@site.access_points.size { granted_in(result, group) <= @tick_us }
   claim result == @grants
 
@@ -407,7 +409,7 @@ export fn Campus.grants(self) -> List<Grant> {
 
 // Lists the devices with a signal of `weak_dbm` or less that, together, had more than half of the
 // last tick in some group. Those with the most airtime come first. -75 is a fair `weak_dbm`.
-export fn Campus.hogs(self, weak_dbm: Int) -> List<Hog> {
+export fn Campus.hogs(self, weak_dbm: Int) -> List<Hog> uses nothing {
   weak = @grants.filter(grant => {
     grant.airtime_us > 0 and @people[grant.device].link().signal_dbm <= weak_dbm
   })
@@ -446,14 +448,14 @@ fn Campus.describe_hog(self, grant: Grant, together_us: Int) -> Hog {
 }
 
 // Lists what a device heard in its latest scan, or returns none if there's no such device.
-export fn Campus.last_scan(self, device: Int) -> List<Reading>? {
+export fn Campus.last_scan(self, device: Int) -> List<Reading>? uses nothing {
   claim result == @people.get(device)?.device.last_scan
 
   (try @people.get(device)).device.last_scan
 }
 
 // Lists a device's connection gaps so far, oldest first, or returns none if there's no such device.
-export fn Campus.gaps(self, device: Int) -> List<Gap>? {
+export fn Campus.gaps(self, device: Int) -> List<Gap>? uses nothing {
   claim if @people.get(device) is some(person) {
     result is some(gaps) and gaps == person.device.all_gaps()
   } else {
@@ -464,7 +466,7 @@ export fn Campus.gaps(self, device: Int) -> List<Gap>? {
 }
 
 // Lists the access points that a device would hear at a position, in order of their numbers.
-export fn Campus.survey(self, position: Point) -> List<Reading> {
+export fn Campus.survey(self, position: Point) -> List<Reading> uses nothing {
   claim @site.is_survey(result, position)
 
   @site.scan(position)

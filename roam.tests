@@ -281,17 +281,21 @@ fn Runners.class(self) -> Class {
   class_of(u32(@headcount), span(@from.point(), @from.point()), [run], habits)
 }
 
+fn campus_of(bases: [Place], classes: [Runners], seed: u64) -> Campus {
+  access_points =
+    bases.map(place => AccessPoint { position: place.point(), channel: 1, power_dbm: 20 })
+  var campus = Campus([], access_points, second, seed)
+  for runners in classes { _ = campus.add_class(runners.class()) }
+  campus
+}
+
 // This doesn't look at the groups that the library found, so it also catches one that's too small.
 test "devices that all hear one another share one tick, and none is given data it couldn't get" (
   bases: [Place; 3],
   classes: [Runners; 4],
   seed: u64,
 ) {
-  access_points =
-    bases.map(place => AccessPoint { position: place.point(), channel: 1, power_dbm: 20 })
-  var campus = Campus([], access_points, second, seed)
-  for runners in classes { _ = campus.add_class(runners.class()) }
-
+  var campus = campus_of(bases, classes, seed)
   for _ in 0..12 {
     campus.tick()
     (devices, grants) = (campus.devices(), campus.grants())
@@ -314,4 +318,34 @@ test "devices that all hear one another share one tick, and none is given data i
       }
     }
   }
+}
+
+test "the same campus and seed give the same results, whatever else runs meanwhile" (
+  bases: [Place; 3],
+  classes: [Runners; 4],
+  seed: u64,
+) {
+  var alone = campus_of(bases, classes, seed)
+  alone.run_until(8 * second)
+
+  var again = campus_of(bases, classes, seed), other = campus_of(bases, classes, seed +% 1)
+  for _ in 0..8 {
+    other.tick()
+    again.tick()
+  }
+
+  expect again.devices() == alone.devices() and again.grants() == alone.grants()
+  expect again.hogs(-70) == alone.hogs(-70) and again.access_points() == alone.access_points()
+  for number in 0..alone.devices().size {
+    expect again.gaps(number) == alone.gaps(number)
+      and again.last_scan(number) == alone.last_scan(number)
+  }
+}
+
+test "every bit of the seed counts" {
+  class = class_of(2, span(point(0, 0), point(900, 900)))
+  var first = Campus([], [], second, 0), other = Campus([], [], second, u64(1) << each(0..64))
+  _ = first.add_class(class)
+  _ = other.add_class(class)
+  expect first.devices() != other.devices()
 }
