@@ -109,6 +109,11 @@ export fn Campus.new(
 // Invents a class's devices, and returns the number of the first. The others follow it in order.
 // A class that's added late appears wherever its moves would have taken it by now.
 export fn Campus.add_class(edit self, class: Class) -> Size fails MoveOutOfOrder uses nothing {
+  // It's refused just if a move leaves earlier than the one before it.
+  claim fails == any move in 1..class.moves.size {
+    class.moves[move].leaves_at_us < class.moves[move - 1].leaves_at_us
+  }
+
   // Nothing that's already there changes, and each new device starts afresh with the class's
   // habits.
   claim identical(self, Campus { ..old self, people: @people })
@@ -377,14 +382,40 @@ export fn Campus.devices(self) -> List<DeviceReport> uses nothing {
 
 // Reports on each access point, in order of their numbers.
 export fn Campus.access_points(self) -> List<AccessPointReport> uses nothing {
+  claim result.size == @site.access_points.size
+  claim every number, report in result {
+    report.attached_devices == @people.count(person => person.is_attached_to(number))
+      and report.airtime_us == granted_at(@grants, @people, number)
+      and report.group_airtime_us == granted_in(@grants, number)
+  }
+
   var reports = List.filled(@site.access_points.size, AccessPointReport {})
-  for person in @people {
+  for at, person in @people {
+    invariant every number, report in reports {
+      report.attached_devices == @people[..at].count(done => done.is_attached_to(number))
+        and report.airtime_us == 0
+        and report.group_airtime_us == 0
+    }
+
     if person.device.link is some(link) { reports[link.access_point].attached_devices += 1 }
   }
 
-  for grant in @grants {
+  for at, grant in @grants {
+    invariant every number, report in reports {
+      report.airtime_us == granted_at(@grants[..at], @people, number)
+        and report.group_airtime_us == granted_in(@grants[..at], number)
+    }
+
     reports[@people[grant.device].link().access_point].airtime_us += grant.airtime_us
-    for group in grant.groups { reports[group].group_airtime_us += grant.airtime_us }
+    for i, group in grant.groups {
+      invariant every number, report in reports {
+        report.group_airtime_us
+          == granted_in(@grants[..at], number)
+            + if grant.groups[..i].has(number) { grant.airtime_us } else { 0 }
+      }
+
+      reports[group].group_airtime_us += grant.airtime_us
+    }
   }
 
   reports

@@ -24,6 +24,13 @@ test "a class whose moves are out of order is refused whole" {
   expect campus.devices().is_empty()
 }
 
+test "each move is held to the one just before it" {
+  (times, move) = each(([5, 4, 6], 1), ([1, 5, 4], 2))
+  var campus = Campus([], [], second, 1)
+  class = class_of(1, spot(0), times.map(leaves_at_us => stroll(leaves_at_us, spot(0))))
+  expect campus.add_class(class) fails MoveOutOfOrder { move: move }
+}
+
 test "a class that's added late catches up with its timetable" {
   var campus = Campus([], [], second, 1)
   class = class_of(1, spot(0), [stroll(0, spot(9_000))])
@@ -160,6 +167,16 @@ test "a device's own power decides how far away it competes" {
 
   campus.tick()
   expect campus.speeds() == [speed_kbps, speed_kbps]
+}
+
+test "a device that's idle or still joining counts as attached" {
+  var campus = Campus([], [access_point_at(0)], second, 1)
+  for habits in [Habits { ..nimble, wanted_kbps: 0 }, Habits { ..nimble, join_us: 2 * second }] {
+    _ = campus.add_class(class_of(1, spot(0), habits: habits))
+  }
+
+  campus.tick()
+  expect campus.access_points() == [AccessPointReport { attached_devices: 2 }]
 }
 
 test "the greediest device and the longest tick don't overflow" {

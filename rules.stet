@@ -81,3 +81,18 @@ spec fn receives_grants(before: [Person], after: [Person], grants: [Grant], tick
       has_grant(grants, number) or person.received == before[number].received
     }
 }
+
+spec fn Person.is_attached_to(self, access_point: Int) -> Bool {
+  @device.link is some(link) and link.access_point == access_point
+}
+
+// Returns the airtime of an access point's own devices.
+spec fn granted_at(grants: [Grant], people: [Person], access_point: Int) -> Int {
+  grants.sum(
+    grant => if people.get(grant.device) is some(person) and person.is_attached_to(access_point) {
+      grant.airtime_us
+    } else {
+      0
+    }
+  )
+}

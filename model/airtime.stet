@@ -16,7 +16,7 @@ pub data Request { device: Size, rate_kbps: Rate, wanted_us: Size, groups: Group
 
 // The airtime that a device was given. It counts in full against each of `groups`, which go by the
 // numbers of their access points.
-pub data Grant { device: Size, airtime_us: Size, groups: List<Size> }
+pub data Grant { device: Size, airtime_us: Size, groups: Groups }
 
 pub spec fn granted_in(grants: [Grant], group: Int) -> Int {
   grants.sum(grant => if grant.groups.has(group) { grant.airtime_us } else { 0 })
