@@ -167,9 +167,13 @@ export fn Campus.tick(edit self) uses nothing {
     follows_rules((old @people)[number].device, person.device, @site, person.position, this_tick)
   }
 
-  // Each device that wants data, and has some of the tick free, has a grant.
+  // Each device that wants data, and has some of the tick free, has a grant that fits in that time.
   claim every number, person in @people {
     if person.wants_airtime(this_tick) { has_grant(@grants, number) }
+  }
+
+  claim every grant in @grants {
+    grant.airtime_us <= @people[grant.device].device.usable_us(this_tick)
   }
 
   // It receives what its grant carries, and nothing else.

@@ -142,6 +142,18 @@ test "a device gets no data while it scans, joins or is out of range" {
   }
 }
 
+test "a scan pauses a working connection's data, but isn't a gap" {
+  var campus = Campus([], [access_point_at(0)], second, 1)
+  habits = Habits { ..nimble, scan_us: 3 * second / 2, scan_every_us: 3 * second }
+  _ = campus.add_class(class_of(1, spot(0), habits: habits))
+  for speed_kbps in [0, 26_000, 52_000, 0, 26_000, 52_000] {
+    campus.tick()
+    expect campus.speeds() == [speed_kbps]
+  }
+
+  expect campus.gaps(0) is some([gap]) and gap.cause == :first_join
+}
+
 test "access points on one channel share it, and one on another channel doesn't" {
   access_points = [access_point_at(0), access_point_at(2_000), access_point_at(4_000, 6)]
   var campus = Campus([], access_points + [access_point_at(6_000)], second, 1)

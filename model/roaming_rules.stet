@@ -23,7 +23,7 @@ pub spec fn keeps_margin(before: Device, after: Device, site: Site, position: Po
     or beat(after.last_scan, new.access_point, own.access_point, before.habits.margin_db)
 }
 
-// Whether a tick obeyed the rules below about scans, moves, joins and gaps.
+// Whether a tick obeyed the rules below about scans, moves, joins, gaps and free time.
 pub spec fn follows_rules(
   before: Device,
   after: Device,
@@ -37,6 +37,7 @@ pub spec fn follows_rules(
     and moves_when_beaten(before, after, site, position, tick)
     and joins_on_time(before, after, site, position, tick)
     and reports_every_gap(before, after, site, position, tick)
+    and is_free_when_done(after, tick)
 }
 
 // What's true of a device between two ticks.
@@ -196,4 +197,11 @@ spec fn joins_on_time(
       and end_us < tick.end_us
       and after.busy_until_us == end_us + before.habits.join_us
   }
+}
+
+// Whether the time that an attached device has for data is all of the tick after its scan or join.
+spec fn is_free_when_done(device: Device, tick: Tick) -> Bool {
+  device.link is none
+    or device.usable_us(tick)
+      == (tick.end_us - device.busy_until_us).clamp(0, tick.end_us - tick.start_us)
 }
