@@ -37,8 +37,17 @@ test "a class that's added late catches up with its timetable" {
   _ = campus.add_class(class)
   campus.run_until(5 * second)
   _ = campus.add_class(class)
+  expect campus.devices().map(device => device.position.x_cm) == [400, 500]
   campus.tick()
   expect campus.devices().map(device => device.position.x_cm) == [500, 500]
+}
+
+test "the clock counts whole ticks" {
+  var campus = Campus([], [], 7, 1)
+  for elapsed_us in [0, 7, 14] {
+    expect campus.elapsed_us() == elapsed_us
+    campus.tick()
+  }
 }
 
 test "the seed decides the seats" {
@@ -377,4 +386,65 @@ test "every bit of the seed counts" {
   _ = first.add_class(class)
   _ = other.add_class(class)
   expect first.devices() != other.devices()
+}
+
+// Works out the hogs from the campus's other reports.
+fn plain_hogs(campus: Campus, access_points: [AccessPoint], weak_dbm: Int) -> List<Hog> {
+  devices = campus.devices()
+  weak = campus.grants()
+    .filter(grant => devices[grant.device].link is some(link) and link.signal_dbm <= weak_dbm)
+  var hogs = List<Hog>()
+  for grant in weak {
+    var together_us = 0
+    for group in grant.groups {
+      together_us =
+        max(together_us, weak.filter(it => it.groups.has(group)).sum(it => it.airtime_us))
+    }
+
+    if grant.airtime_us == 0 or together_us <= second / 2 { continue }
+    DeviceReport { position, link: some(link), .. } = devices[grant.device] else panic("it's weak")
+    var best = link
+    for reading in campus.survey(position) {
+      if reading.signal_dbm > best.signal_dbm { best = reading }
+    }
+
+    own = access_points[link.access_point]
+    square = (own.position.x_cm - position.x_cm).pow(2) + (own.position.y_cm - position.y_cm).pow(2)
+    hogs.push(Hog {
+      device: grant.device,
+      link,
+      channel: own.channel,
+      distance_cm: ((4 * square).isqrt() + 1) / 2,
+      rate_kbps: rate_kbps(link.signal_dbm),
+      airtime_us: grant.airtime_us,
+      together_us,
+      better: if best == link { none } else { best },
+    })
+  }
+
+  hogs.sorted_by(hog => (-hog.airtime_us, hog.device))
+}
+
+test "the hogs are what the other reports show" (classes: [Runners; 6], weakness: Few, seed: u64) {
+  // The first three make a chain of groups across the campus.
+  access_points = [(0, 1), (12_500, 1), (25_000, 3), (12_000, 36)].map(((at_cm, channel)) => {
+    AccessPoint { position: point(at_cm, at_cm), channel, power_dbm: 23 }
+  })
+
+  var campus = Campus([], access_points, second, seed)
+  for runners in classes { _ = campus.add_class(runners.class()) }
+  for _ in 0..8 {
+    campus.tick()
+    weak_dbm = -60 - weakness * 5
+    expect campus.hogs(weak_dbm) == plain_hogs(campus, access_points, weak_dbm)
+  }
+}
+
+test "a weak device whose share rounds down to nothing isn't a hog" {
+  // Of a tick of 10 us, the slow device gets 9 and the fast one gets none.
+  var campus = Campus([], [access_point_at(0)], 10, 1)
+  for x_cm in [100, 10_000] { _ = campus.add_class(class_of(1, spot(x_cm))) }
+  campus.tick()
+  expect campus.grants().map(grant => grant.airtime_us) == [0, 9]
+  expect campus.hogs(0).map(hog => hog.device) == [1]
 }

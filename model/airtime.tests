@@ -66,3 +66,10 @@ test "whoever gets less than they want has the most data in a group that's full"
     })
   }
 }
+
+test "the group that fills first is settled first, however close the other is" {
+  // Once group 0 is settled, group 1 could give each 375,000 us, and group 2 only 374,000.
+  chain: List<Groups> = [[0], [0], [0], [0, 1], [1], [1, 2], [2]]
+  requests = chain.map(groups => asking(fast, groups)) + [asking(fast, [2], 252_000)]
+  expect airtimes(requests)[3..] == [250_000, 376_000, 374_000, 374_000, 252_000]
+}

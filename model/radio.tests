@@ -16,6 +16,12 @@ test "the 5 GHz band is 7 dB weaker, on every channel" {
   for channel in 32..=177 { expect signal_at(1_000, channel) == -57 }
 }
 
+test "an access point's own position and power set its signal" {
+  power_dbm = each(-30..=40)
+  site = Site([], [AccessPoint { position: point(700, 900), channel: 1, power_dbm }])
+  expect site.signal(0, point(760, 980)) == power_dbm - 40
+}
+
 test "a signal is rounded to the nearest decibel" {
   // The distance costs 30.49 dB at 10.38 m, and 30.51 dB at 10.40 m.
   expect signal_at(1_038, 1) == -50 and signal_at(1_040, 1) == -51

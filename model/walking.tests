@@ -15,6 +15,12 @@ test "a person waits, follows the route, and stays at its end" {
     )
 }
 
+test "a person passes each point of a route in order" {
+  via: List<Point> = [point(0, 100), point(100, 100), point(100, 0)]
+  var walker = walker_from(spot(0), [Move { ..stroll(0, spot(200)), via }])
+  expect [1, 2, 3, 4].map(seconds => walker.walk_until(seconds * second)) == via + [point(200, 0)]
+}
+
 test "someone who's late for the next move finishes the last one first" {
   var walker = walker_from(spot(0, 0), [stroll(0, spot(500, 0)), stroll(second, spot(0, 0))])
   expect walker.walk_until(7 * second) == point(300, 0)
@@ -87,5 +93,6 @@ test "seats are spread evenly over the room, edges included" {
   seats = List.filled_by(400, seed => walker_from(room, [], seed).from)
   expect is_spread(seats.map(seat => seat.x_cm), 10, 13)
   expect is_spread(seats.map(seat => seat.y_cm), 20, 23)
+  expect Set.of(seats.map(seat => (seat.x_cm, seat.y_cm))).size == 16
   expect is_spread(progress_cm(stroll(0, room), 9 * second), 10, 13)
 }
