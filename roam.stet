@@ -246,19 +246,7 @@ fn deliver(edit people: [Person], grants: [Grant], tick_us: TickLength) {
     every i in 0..j { grants[i].device < grants[j].device }
   }
 
-  for at, grant in grants {
-    invariant receives_grants(old people, people, grants[..at], tick_us)
-    invariant every done in grants[..at] {
-      people[done.device].speed_kbps
-        == people[done.device].data_in(done.airtime_us, tick_us) / tick_us
-    }
-
-    invariant every number, person in people {
-      has_grant(grants[..at], number) or person.speed_kbps == (old people)[number].speed_kbps
-    }
-
-    people[grant.device].receive(grant.airtime_us, tick_us)
-  }
+  for grant in grants { people[grant.device].receive(grant.airtime_us, tick_us) }
 }
 
 // Makes a request for each device that wants data and has some of the tick free to get it.
@@ -301,7 +289,6 @@ fn requests_of(people: [Person], site: Site, tick: Tick) -> List<Request> {
         and connection_of(people, request.device) == connections[at]
     }
 
-    invariant every at in 1..requests.size { requests[at - 1].device < requests[at].device }
     invariant every i in 0..number {
       if people[i].wants_airtime(tick) {
         any request in requests { request.device == i }
@@ -320,22 +307,7 @@ fn requests_of(people: [Person], site: Site, tick: Tick) -> List<Request> {
     connections.push(Connection { access_point: link.access_point, device: radio })
   }
 
-  spec ungrouped = requests
-  for at, groups in take find_groups(site, connections) {
-    invariant requests.size == ungrouped.size
-    invariant every i, request in requests {
-      request.device == ungrouped[i].device and request.wanted_us == ungrouped[i].wanted_us
-    }
-
-    invariant every i in 0..at {
-      every group: Size {
-        requests[i].groups.has(group) == belongs_in(group, connections[i], connections, site)
-      }
-    }
-
-    requests[at].groups = groups
-  }
-
+  for at, groups in take find_groups(site, connections) { requests[at].groups = groups }
   requests
 }
 

@@ -77,7 +77,6 @@ pub fn find_groups(site: Site, connections: [Connection]) -> List<List<Size>> {
   cells = busy_cells(site, connections)
   var groups = List.filled(connections.size, List<Size>())
   for done, cell in cells {
-    invariant groups.size == connections.size
     invariant every at, own in groups {
       every group: Size {
         own.has(group)
@@ -88,7 +87,6 @@ pub fn find_groups(site: Site, connections: [Connection]) -> List<List<Size>> {
 
     spec before = groups
     for met, other in cells {
-      invariant groups.size == connections.size
       invariant every at, own in groups {
         every group: Size {
           own.has(group)
@@ -169,9 +167,6 @@ fn busy_cells(site: Site, connections: [Connection]) -> List<Cell> {
   var cells = List<Cell>()
   for access_point, source in site.access_points {
     invariant cells.size == access_point
-    invariant every number, cell in cells {
-      cell.access_point == number and cell.describes([], site)
-    }
 
     base = Radio { position: source.position, power_dbm: source.power_dbm }
     bounds = base.spot()
@@ -185,7 +180,6 @@ fn busy_cells(site: Site, connections: [Connection]) -> List<Cell> {
   }
 
   for at, connection in connections {
-    invariant cells.size == site.access_points.size
     invariant every number, cell in cells {
       cell.access_point == number and cell.describes(connections[..at], site)
     }

@@ -102,13 +102,7 @@ pub proof fn the_louder_is_heard(
   }
 
   louder_reaches_further(channel, power_dbm, louder_dbm)
-  prove identical(distance_cm(a, b), distance_cm(b, a))
   prove loss_through(site.walls.walls, a, b) == loss_through(site.walls.walls, b, a)
-  prove if in_open_air(a, b, channel, power_dbm) is some(quiet_dbm) {
-    in_open_air(a, b, other, louder_dbm) is some(loud_dbm)
-      and loud_dbm >= quiet_dbm
-      and in_open_air(b, a, other, louder_dbm) == loud_dbm
-  }
 }
 
 // Returns the strength of an access point at a position, or none if it can't be heard there.

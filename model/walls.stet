@@ -98,13 +98,11 @@ pub fn Walls.loss(self, a: Point, b: Point, limit_db: Int) -> Int? {
   path_bounds = span(from, to)
   var loss_db = 0, at = 0
   while at < @nodes.size {
-    invariant 0 <= at <= @nodes.size and walls_before(@nodes, at) <= @walls.size
     invariant loss_db == loss_through(@walls[..walls_before(@nodes, at)], a, b)
       and loss_db <= limit_db
     decreases @nodes.size - at
 
     node = @nodes[at]
-    prove is_sound(@nodes, at, @walls, @walls.size)
     if not node.bounds.touches(path_bounds) {
       proof far_walls_cost_nothing(
         @walls,
@@ -124,7 +122,6 @@ pub fn Walls.loss(self, a: Point, b: Point, limit_db: Int) -> Int? {
       if wall.blocks(from, to) { loss_db += wall.loss_db }
     }
 
-    proof loss_adds_up(@walls, node.end_wall, a, b)
     if loss_db > limit_db { return none }
     at += 1
   }

@@ -82,8 +82,6 @@ proof fn cells_decide_groups(
       earshot_is_mutual(own.device, cell.channel, one.device, other.channel, site)
     }
   }
-
-  prove connections[cell.connections[0]].access_point == cell.access_point
 }
 
 proof fn earshot_is_within_reach(
@@ -97,6 +95,7 @@ proof fn earshot_is_within_reach(
   require own.fits(cell.bounds, cell.loudest_dbm), outsider.fits(area, power_dbm)
   claim if in_earshot(own, outsider, cell.channel, site) { cell.may_hear(area, power_dbm) }
 
+  // The cell's loudest radio reaches at least as far, and its bounds are at least as near.
   louder_reaches_further(
     cell.channel,
     max(own.power_dbm, outsider.power_dbm),
@@ -142,7 +141,4 @@ proof fn far_cells_dont_compete(cell: Cell, other: Cell, connections: [Connectio
   claim every device in other.devices { not cell.competes_with(other, device, site) }
 
   quick_test_is_safe(cell, other.base, other.bounds, other.loudest_dbm, site)
-  prove every device in other.devices { not cell.has_in_earshot(device, site) } by {
-    quick_test_is_safe(cell, device, other.bounds, other.loudest_dbm, site)
-  }
 }

@@ -20,12 +20,6 @@ spec fn is_sound(nodes: [Node], at: Int, walls: [Wall], end: Int) -> Bool {
     and every i in node.first_wall..walls_before(nodes, node.after) { walls[i].is_in(node.bounds) }
 }
 
-proof fn loss_adds_up(walls: [Wall], count: Int, a: Point, b: Point) {
-  require 0 <= count <= walls.size
-  claim loss_through(walls, a, b)
-    == loss_through(walls[..count], a, b) + loss_through(walls[count..], a, b)
-}
-
 proof fn far_walls_cost_nothing(
   walls: [Wall],
   first: Int,
@@ -40,7 +34,7 @@ proof fn far_walls_cost_nothing(
 
   prove every i in first..end { not walls[i].is_between(a, b) } by {
     blocking_wall_is_near(walls[i], a, b)
-    blocking_wall_is_near(walls[i], b, a)
+    blocking_wall_is_near(walls[i], b, a)  // The path may be traced from either end.
   }
 }
 
@@ -53,7 +47,4 @@ proof fn halves_permuted(a: [Wall], b: [Wall], first: Int, middle: Int, end: Int
   require is_permutation(a[first..middle], b[first..middle])
   require is_permutation(a[middle..end], b[middle..end])
   claim is_permutation(a[first..end], b[first..end])
-
-  prove a[first..end] == a[first..middle] + a[middle..end]
-  prove b[first..end] == b[first..middle] + b[middle..end]
 }
