@@ -91,6 +91,10 @@ pub type Campus {
     person.speed_kbps == person.data_in(grant.airtime_us, @tick_us) / @tick_us
   }
   claim every number, person in @people { has_grant(@grants, number) or person.speed_kbps == 0 }
+  // Only a tick changes a device, so a method that's added later can't get round the tick's claims.
+  claim every method except [tick] {
+    (old @people).size <= @people.size and identical(@people[..(old @people).size], old @people)
+  }
 
 // Makes a campus that has no devices yet. It keeps its own copy of the walls and access points.
 // The seed decides where people sit, when they leave and how fast they walk.
