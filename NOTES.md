@@ -39,7 +39,8 @@ Walking
 
 Roaming
 - A device starts unattached and scans in its first tick. It also scans as soon as it loses its
-  connection, and then needs no margin.
+  connection, and then needs no margin. A join that's under way is then abandoned, but a scan that's
+  under way carries on, in place of a new one.
 - A scan starts at the start of a tick, takes its readings then, and is acted on when it's over. The
   device picks the strongest access point, or the lowest number in a tie, and never looks at load.
   It stays as it is if that one has gone out of range since.

@@ -73,18 +73,36 @@ busy devices, 400 access points and 2,400 walls takes about 0.3 s.
 
 ## What's proved
 
-These hold for every call that returns.
+These hold for every call that returns. It isn't proved that a call never panics. The terms that the
+claims use are in [rules.stet](rules.stet) and [model/roaming_rules.stet](model/roaming_rules.stet).
 
-- A device has room for only one access point, and gets at most one grant of airtime in a tick.
-- If a device's connection still works, a tick leaves it with the same access point, or with one
-  that beat it by its margin in its last scan. That scans happen when they should, and record what's
-  in the air, is only tested. So is that a device does move when it should.
-- The airtime granted in each group never exceeds the tick. Finding who is in a group is only tested,
-  against trying every pair of radios.
-- Airtime only goes to a device that's attached and isn't in a gap at the end of the tick, and a
-  device with no connection always has a gap open. When gaps start and end is only tested.
-- A stronger signal never gives a lower rate.
+- **One access point.** A device has room for only one, and can hear it at the strength that's
+  reported. It gets at most one grant of airtime in a tick, and nothing but a tick changes it.
+- **Scans and margins.** A scan begins just when it's due, and its readings are all that's in the air
+  where it begins. A device leaves a working connection only as a scan ends, and only for an access
+  point that beat its own by its margin in that scan. It does move to the best one in the scan if
+  that has such a lead, or if it has no connection, unless that one has gone out of range.
+- **Airtime.** No group is granted more than the tick. A grant is in its own access point's group,
+  in the group of each busy device that it competes with, and in no other. So a device and all that
+  compete with it have at most one tick between them. Each device that wants data and has time for
+  it gets a grant, but that could be of 0: that shares are fair, and fill the tick, is only tested.
+- **Gaps and data.** A device's gaps cover just the microseconds when it had no working connection,
+  joins included, and a closed gap never changes. Its airtime fits in the time after its last gap
+  and its scan. Its speed and received bits are what that airtime carries at its signal's rate, up to
+  what it wants, and it gets nothing without a grant. A gap's cause is only tested.
+- **Walls.** A signal is what it would be in open air, less the loss of each wall that it crosses,
+  so adding a wall never strengthens it. A path through the joint of two walls that lead off to
+  either side of it crosses exactly one. Other crossings, such as those of a room of any shape, are
+  only tested, against separate geometry.
+- **Reports.** `devices`, `gaps`, `grants` and `last_scan` return the values that these claims are
+  about, `survey` lists all that's in the air, and `access_points` has the right counts and totals.
+  A class is refused just if its moves are out of order, and then nothing changes.
+- **Rates.** A stronger signal never gives a lower rate.
 
-Signal strengths, walls, walking, the fairness of the shares, speeds, hogs, the other reports and
-repeatability are only tested. Ranges are checked at run time, on every call from C. The radio model
-hasn't been compared with a real site.
+Wherever those say what a radio hears, or what a signal carries, they take the code's own word for the
+signal in open air, from a radio's position, channel and power, and for the table of rates. Those are
+only tested, and so are walking, hogs and `elapsed_us`.
+
+The compiler checks that no call uses the clock, real randomness or anything else outside the
+library. That a run repeats is tested, on one machine at a time. Ranges are checked at run time, on
+every call from C. The radio model hasn't been compared with a real site.
