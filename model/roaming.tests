@@ -104,6 +104,14 @@ test "a scan that's under way carries on when the connection is lost" {
   expect gaps_after(habits, route)[1..] == [closed(:lost_signal, 4 * second, 5_500_000)]
 }
 
+test "a device whose first choice has gone out of range joins the next that it heard" {
+  // The scan at 40 m hears both access points, and only the second reaches 150 m.
+  habits = Habits { ..nimble, scan_us: 3 * second / 2, scan_every_us: 60 * second }
+  route = [4_000, 15_000, 15_000]
+  expect attachments(habits, route) == [-1, 1, 1]
+  expect gaps_after(habits, route) == [closed(:first_join, 0, 1_500_000)]
+}
+
 test "a switch that takes no time isn't a gap" { expect gaps_after(nimble, [0, 10_000]).is_empty() }
 
 type Tenths = Int where 0 <= it <= 25
