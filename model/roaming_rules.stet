@@ -98,17 +98,25 @@ spec fn scans_when_due(
   after.is_scanning and after.busy_until_us == end_us
 }
 
-// Whether a reading is the strongest of a scan, or has the lowest number of those that tie.
+// The stronger of two readings is the better, and in a tie, the one with the lower number.
+spec fn is_no_worse(reading: Reading, other: Reading) -> Bool {
+  other.signal_dbm < reading.signal_dbm
+    or (other.signal_dbm == reading.signal_dbm and other.access_point >= reading.access_point)
+}
+
 spec fn is_best(reading: Reading, scan: [Reading]) -> Bool {
-  every other in scan {
-    other.signal_dbm < reading.signal_dbm
-      or (other.signal_dbm == reading.signal_dbm and other.access_point >= reading.access_point)
+  every other in scan { is_no_worse(reading, other) }
+}
+
+// Whether a reading is the best of those in a scan that are still in range at a position.
+spec fn is_best_in_range(reading: Reading, scan: [Reading], site: Site, position: Point) -> Bool {
+  site.is_in_range(reading.access_point, position) and every other in scan {
+    if site.is_in_range(other.access_point, position) { is_no_worse(reading, other) }
   }
 }
 
-// Whether a device whose scan ended in this tick moved to the best access point in it, provided
-// that this is still in range, and that it beat the device's own by the margin or the device had
-// none.
+// Whether a device whose scan ended in this tick moved to the best access point in it that's still
+// in range, provided that this beat the device's own by the margin or the device had none.
 spec fn moves_when_beaten(
   before: Device,
   after: Device,
@@ -118,7 +126,7 @@ spec fn moves_when_beaten(
 ) -> Bool {
   end_us = before.scan_end_us(site, position, tick.start_us) else return true
   end_us >= tick.end_us or every best in after.last_scan {
-    if is_best(best, after.last_scan) and site.is_in_range(best.access_point, position) {
+    if is_best_in_range(best, after.last_scan, site, position) {
       is_held = before.link is some(own)
         and before.hears_own(site, position)
         and not beat(after.last_scan, best.access_point, own.access_point, before.habits.margin_db)
