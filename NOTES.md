@@ -42,8 +42,8 @@ Roaming
   connection, and then needs no margin. A join that's under way is then abandoned, but a scan that's
   under way carries on, in place of a new one.
 - A scan starts at the start of a tick, takes its readings then, and is acted on when it's over. The
-  device picks the strongest access point, or the lowest number in a tie, and never looks at load.
-  It stays as it is if that one has gone out of range since.
+  device passes over any access point that has gone out of range since. It picks the strongest of the
+  rest, or the lowest number in a tie, and never looks at load.
 - Even with a margin of 0, the new access point has to be stronger.
 - A gap lasts until a join is over. A scan while connected pauses data but isn't a gap, and a gap of
   no length isn't reported.

@@ -115,11 +115,11 @@ fn Device.start_scan(edit self, take readings: List<Reading>, now_us: Int) {
 
 fn Device.finish_scan(edit self, site: Site, position: Point) {
   @is_scanning = false
-  current = @link?.access_point
-  choice = choose(@last_scan, current, @habits.margin_db) else return
 
   // The readings are from when the scan began, and the device may have walked out of range since.
-  @link = listen(site, choice.access_point, position) else return
+  in_range = @last_scan.filter(reading => site.signal(reading.access_point, position) is not none)
+  choice = choose(in_range, @link?.access_point, @habits.margin_db) else return
+  @link = listen(site, choice.access_point, position)
   @begin_gap(:switched, @busy_until_us)
   @busy_until_us += @habits.join_us
 }

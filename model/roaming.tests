@@ -112,6 +112,18 @@ test "a device whose first choice has gone out of range joins the next that it h
   expect gaps_after(habits, route) == [closed(:first_join, 0, 1_500_000)]
 }
 
+test "a second choice has to beat a working connection by the margin too" {
+  // The scan at 90 m hears -79, -71 and -68 dBm, and the last of those doesn't reach back to 0.
+  (margin_db, access_point) = each((8, 1), (9, 0))
+  site = Site([], [0, 4_000, 13_000].map(x_cm => access_point_at(x_cm)))
+  var device = Device(Habits { ..nimble, scan_us: 3 * second / 2, margin_db })
+  for at, x_cm in [0, 0, 9_000, 0] {
+    device.roam(site, point(x_cm, 0), Tick { start_us: at * second, end_us: (at + 1) * second })
+  }
+
+  expect device.link?.access_point == access_point
+}
+
 test "a switch that takes no time isn't a gap" { expect gaps_after(nimble, [0, 10_000]).is_empty() }
 
 type Tenths = Int where 0 <= it <= 25
