@@ -81,7 +81,8 @@ claims use are in [rules.stet](rules.stet) and [model/roaming_rules.stet](model/
 - **Scans and margins.** A scan begins just when it's due, and its readings are all that's in the air
   where it begins. A device leaves a working connection only as a scan ends, and only for an access
   point that beat its own by its margin in that scan. It does move to the best one in the scan
-  that's still in range, if that has such a lead or if it has no connection.
+  that's still in range, if that has such a lead or if it has no connection. It never joins one that
+  the scan didn't hear.
 - **Airtime.** No group is granted more than the tick. A grant is in its own access point's group,
   in the group of each busy device that it competes with, and in no other. So a device and all that
   compete with it have at most one tick between them. Each device that wants data and has time for

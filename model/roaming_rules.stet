@@ -188,7 +188,8 @@ spec fn reports_every_gap(
   }
 }
 
-// Whether a device only joined an access point as a scan ended, and takes its whole time to join.
+// Whether a device only joined an access point as a scan that heard it ended, and takes its whole
+// time to join.
 spec fn joins_on_time(
   before: Device,
   after: Device,
@@ -196,13 +197,14 @@ spec fn joins_on_time(
   position: Point,
   tick: Tick,
 ) -> Bool {
-  if after.link is none { return true }
+  new = after.link else return true
   scan_end_us = before.scan_end_us(site, position, tick.start_us)
   if has_stayed(before, after, site, position) {
     after.busy_until_us == (scan_end_us else before.busy_until_us)
   } else {
     scan_end_us is some(end_us)
       and end_us < tick.end_us
+      and any heard in after.last_scan { heard.access_point == new.access_point }
       and after.busy_until_us == end_us + before.habits.join_us
   }
 }
