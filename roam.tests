@@ -448,3 +448,15 @@ test "a weak device whose share rounds down to nothing isn't a hog" {
   expect campus.grants().map(grant => grant.airtime_us) == [0, 9]
   expect campus.hogs(0).map(hog => hog.device) == [1]
 }
+
+test "a full hall shares its channel equally, even if a share is under a microsecond a tick" {
+  var campus = Campus([], [access_point_at(0)], each(250, 1_000, 10_000), 1)
+  _ = campus.add_class(class_of(200, spot(100)))
+  _ = campus.add_class(class_of(100, spot(10_000)))
+  campus.run_until(100_000)
+
+  // Each is due 3,714 bits, which take 71.4 us at 52,000 kbps and 857.2 us at 4,333.
+  bits = campus.devices().map(device => device.received_bits)
+  for near in bits[..200] { expect 71 * 52 <= near <= 72 * 52 }
+  for far in bits[200..] { expect 3_713 <= far <= 3_717 }
+}
