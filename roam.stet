@@ -5,7 +5,7 @@
 part rules, proofs/roam
 
 import random
-import ./model/airtime { Grant, Request, TickLength, granted_in, share }
+import ./model/airtime { Grant, Request, TickLength, granted_in, share, starves_nobody }
 import ./model/groups { Connection, Radio, belongs_in, compete, find_groups }
 import ./model/plane { Area, Point, distance_cm }
 import ./model/radio { AccessPoint, Channel, Rate, Reading, Site, rate_kbps }
@@ -83,6 +83,8 @@ pub type Campus {
   claim every grant in @grants {
     grant.device < @people.size and @people[grant.device].could_use(grant.airtime_us, @now_us)
   }
+  // Nobody who asks goes without while there's a microsecond to spare.
+  claim starves_nobody(@grants, @tick_us)
   // A grant's groups go by who really competes with it.
   claim has_true_groups(@grants, @people, @site)
   // A device's speed is what its grant carries, or 0 if it has none.
@@ -225,6 +227,7 @@ fn grant_airtime(people: [Person], site: Site, tick: Tick, tick_us: TickLength) 
 
   claim every at in 1..result.size { result[at - 1].device < result[at].device }
   claim has_true_groups(result, people, site)
+  claim starves_nobody(result, tick_us)
 
   share(requests_of(people, site, tick), site.access_points.size, tick_us)
 }
@@ -259,7 +262,7 @@ fn requests_of(people: [Person], site: Site, tick: Tick) -> List<Request> {
   claim every request in result {
     request.device < people.size
       and people[request.device].wants_airtime(tick)
-      and request.wanted_us <= people[request.device].device.usable_us(tick)
+      and 0 < request.wanted_us <= people[request.device].device.usable_us(tick)
   }
 
   claim every number, person in people {
@@ -289,7 +292,7 @@ fn requests_of(people: [Person], site: Site, tick: Tick) -> List<Request> {
     invariant every at, request in requests {
       request.device < number
         and people[request.device].wants_airtime(tick)
-        and request.wanted_us <= people[request.device].device.usable_us(tick)
+        and 0 < request.wanted_us <= people[request.device].device.usable_us(tick)
         and connection_of(people, request.device) == connections[at]
     }
 

@@ -460,3 +460,25 @@ test "a full hall shares its channel equally, even if a share is under a microse
   for near in bits[..200] { expect 71 * 52 <= near <= 72 * 52 }
   for far in bits[200..] { expect 3_713 <= far <= 3_717 }
 }
+
+type ShortTick = Int where 1 <= it <= 2_000
+
+test "rounding doesn't add up: a crowd's shares stay fair over a run, however short the tick" (
+  seats: List<(Step, Few)>,
+  tick_us: ShortTick,
+) {
+  var campus = Campus([], [access_point_at(0)], tick_us, 1)
+  for (step, headcount) in seats.first_items(20) {
+    _ = campus.add_class(class_of(u32(headcount), spot(step * 1_000)))
+  }
+
+  campus.run_until(100 * tick_us)
+  devices = campus.devices()
+  rates = devices.map(it => F64(rate_kbps(it.link?.signal_dbm else panic("each seat is in range"))))
+
+  // Equal data for everyone fills the whole run, and each device is within 2 us of that.
+  due_bits = F64(campus.elapsed_us()) / rates.sum(rate => 1_000.0 / rate)
+  for number, device in devices {
+    expect (F64(device.received_bits) - due_bits).abs() <= 2.0 * rates[number] / 1_000.0
+  }
+}

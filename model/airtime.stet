@@ -22,6 +22,13 @@ pub spec fn granted_in(grants: [Grant], group: Int) -> Int {
   grants.sum(grant => if grant.groups.has(group) { grant.airtime_us } else { 0 })
 }
 
+// Whether each grant of 0 is in a group that has no time left.
+pub spec fn starves_nobody(grants: [Grant], tick_us: Int) -> Bool {
+  every grant in grants {
+    grant.airtime_us > 0 or any group in grant.groups { granted_in(grants, group) == tick_us }
+  }
+}
+
 // Answers each request, in order.
 pub fn share(take requests: List<Request>, group_count: Size, tick_us: TickLength) -> List<Grant> {
   claim every group in 0..group_count { granted_in(result, group) <= tick_us }
@@ -31,6 +38,8 @@ pub fn share(take requests: List<Request>, group_count: Size, tick_us: TickLengt
       and grant.groups == requests[at].groups
       and grant.airtime_us <= requests[at].wanted_us
   }
+
+  claim if requests.all(request => request.wanted_us > 0) { starves_nobody(result, tick_us) }
 
   // The fair shares are worked out in floating point, so the limit doesn't rest on them. Each grant
   // is paid for out of the whole microseconds that its groups have left.
