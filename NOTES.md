@@ -54,5 +54,6 @@ Airtime
 - A device's airtime is at most the part of the tick when it isn't scanning or joining. Apart from
   that, when things happen within a tick is ignored, so a tick much longer than a join blurs it.
 - Only data takes airtime. Beacons, scans, joins and collisions take none.
-- Shares are rounded down to whole microseconds, so a crowd's speeds come out low with ticks of less
-  than about 10 ms.
+- Shares are rounded down to whole microseconds, and what's left goes, a microsecond each, to the
+  devices that rounding has cost the most so far. So in a crowd with short ticks, devices take turns:
+  one tick's speeds and hogs are uneven, and `received_bits` is the fair measure.

@@ -17,7 +17,7 @@ everyone falls from 600 to 196 kbps while two access points sit idle
 ([the whole output](hosts/c/lecture_lets_out.txt)):
 
     42 slow, distant devices have 72% of channel 1. The worst are:
-      device 50, 44 m from AP 0 at -78 dBm, though AP 2 gives -44 dBm
+      device 67, 46 m from AP 0 at -78 dBm, though AP 2 gives -45 dBm
 
 ## Call it
 
@@ -86,7 +86,8 @@ claims use are in [rules.stet](rules.stet) and [model/roaming_rules.stet](model/
 - **Airtime.** No group is granted more than the tick. A grant is in its own access point's group,
   in the group of each busy device that it competes with, and in no other. So a device and all that
   compete with it have at most one tick between them. Each device that wants data and has time for
-  it gets a grant, but that could be of 0: that shares are fair, and fill the tick, is only tested.
+  it gets a grant, which is only of 0 if one of its groups has used the whole tick. That shares are
+  fair, and fill the tick, is only tested.
 - **Gaps and data.** A device's gaps cover just the microseconds when it had no working connection,
   joins included, and a closed gap never changes. Its airtime fits in the time after its last gap
   and its scan. Its speed and received bits are what that airtime carries at its signal's rate, up to

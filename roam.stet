@@ -5,7 +5,7 @@
 part rules, proofs/roam
 
 import random
-import ./model/airtime { Grant, Request, TickLength, granted_in, share, starves_nobody }
+import ./model/airtime { Grant, Owed, Request, TickLength, granted_in, share, starves_nobody }
 import ./model/groups { Connection, Radio, belongs_in, compete, find_groups }
 import ./model/plane { Area, Point, distance_cm }
 import ./model/radio { AccessPoint, Channel, Rate, Reading, Site, rate_kbps }
@@ -72,6 +72,7 @@ pub type Campus {
   now_us: Int = 0,
   people: List<Person> = [],
   grants: List<Grant> = [],
+  owed_us: Owed = Map(),
 }
   claim every group in 0..@site.access_points.size { granted_in(@grants, group) <= @tick_us }
   claim @now_us >= 0 and every person in @people { person.device.is_at(@now_us) }
@@ -205,14 +206,20 @@ export fn Campus.tick(edit self) uses nothing {
     person.speed_kbps = 0
   }
 
-  @grants = grant_airtime(@people, @site, tick, @tick_us)
+  @grants = grant_airtime(@people, @site, tick, @tick_us, edit @owed_us)
   spec roamed = @people
   deliver(edit @people, @grants, @tick_us)
   proof groups_stay_true(@grants, roamed, @people, @site)
   @now_us = tick.end_us
 }
 
-fn grant_airtime(people: [Person], site: Site, tick: Tick, tick_us: TickLength) -> List<Grant> {
+fn grant_airtime(
+  people: [Person],
+  site: Site,
+  tick: Tick,
+  tick_us: TickLength,
+  edit owed_us: Owed,
+) -> List<Grant> {
   proved require tick.start_us < tick.end_us
   claim every group in 0..site.access_points.size { granted_in(result, group) <= tick_us }
   claim every grant in result {
@@ -229,7 +236,7 @@ fn grant_airtime(people: [Person], site: Site, tick: Tick, tick_us: TickLength) 
   claim has_true_groups(result, people, site)
   claim starves_nobody(result, tick_us)
 
-  share(requests_of(people, site, tick), site.access_points.size, tick_us)
+  share(requests_of(people, site, tick), site.access_points.size, tick_us, edit owed_us)
 }
 
 fn deliver(edit people: [Person], grants: [Grant], tick_us: TickLength) {

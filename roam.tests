@@ -117,8 +117,8 @@ test "one distant device drags a nearby one down to its own speed" {
   _ = campus.add_class(class_of(1, spot(10_000)))
   campus.tick()
   expect campus.speeds() == [3_999, 3_999]
-  expect campus.grants().map(grant => grant.airtime_us) == [76_917, 923_082]
-  expect campus.devices()[0].received_bits == 52_000_000 + 76_917 * 52
+  expect campus.grants().map(grant => grant.airtime_us) == [76_918, 923_082]
+  expect campus.devices()[0].received_bits == 52_000_000 + 76_918 * 52
 }
 
 test "a device gets just what it wants when there's room, however short the tick" {
@@ -225,8 +225,8 @@ test "a device that clings to a distant access point is named, with the better o
     channel: 1,
     distance_cm: 10_000,
     rate_kbps: 4_333,
-    airtime_us: 923_082,
-    together_us: 923_082,
+    airtime_us: 923_083,
+    together_us: 923_083,
     better: Reading { access_point: 1, signal_dbm: -20 },
   }
 
@@ -441,11 +441,11 @@ test "the hogs are what the other reports show" (classes: [Runners; 6], weakness
 }
 
 test "a weak device whose share rounds down to nothing isn't a hog" {
-  // Of a tick of 10 us, the slow device gets 9 and the fast one gets none.
-  var campus = Campus([], [access_point_at(0)], 10, 1)
+  // Of a tick of 5 us, the slow device is due 4.6 and the fast one 0.4.
+  var campus = Campus([], [access_point_at(0)], 5, 1)
   for x_cm in [100, 10_000] { _ = campus.add_class(class_of(1, spot(x_cm))) }
   campus.tick()
-  expect campus.grants().map(grant => grant.airtime_us) == [0, 9]
+  expect campus.grants().map(grant => grant.airtime_us) == [0, 5]
   expect campus.hogs(0).map(hog => hog.device) == [1]
 }
 

@@ -29,8 +29,17 @@ pub spec fn starves_nobody(grants: [Grant], tick_us: Int) -> Bool {
   }
 }
 
+// For each device's number, the microseconds that rounding has cost it so far. That's negative if
+// rounding has favored it.
+pub type Owed = Map<Size, F64>
+
 // Answers each request, in order.
-pub fn share(take requests: List<Request>, group_count: Size, tick_us: TickLength) -> List<Grant> {
+pub fn share(
+  requests: [Request],
+  group_count: Size,
+  tick_us: TickLength,
+  edit owed_us: Owed,
+) -> List<Grant> {
   claim every group in 0..group_count { granted_in(result, group) <= tick_us }
   claim result.size == requests.size
   claim every at, grant in result {
@@ -47,26 +56,66 @@ pub fn share(take requests: List<Request>, group_count: Size, tick_us: TickLengt
   var left_us = List.filled(group_count, Int(tick_us)), grants = List<Grant>()
   for at, request in requests {
     invariant every group in 0..group_count {
-      0 <= left_us[group] <= tick_us - granted_in(grants, group)
+      left_us[group] >= 0 and left_us[group] == tick_us - granted_in(grants, group)
     }
 
-    airtime_us = withdraw(edit left_us, request.groups, min(fair_us[at], request.wanted_us))
+    whole_us = fair_us[at].floor().to_int(0, tick_us) else panic("a share fits in its tick")
+    airtime_us = withdraw(edit left_us, request.groups, min(whole_us, request.wanted_us))
     grants.push(Grant { device: request.device, airtime_us, groups: request.groups })
+    edit debt_us = owed_us.get_or_insert(request.device, 0.0)
+    debt_us = fade(debt_us) + (fair_us[at] - F64(airtime_us))
+  }
+
+  // What rounding down has left over goes, a microsecond each, to those who are owed the most.
+  order = most_owed_first(requests, owed_us)
+  for done, at in order {
+    invariant every group in 0..group_count {
+      left_us[group] >= 0 and left_us[group] == tick_us - granted_in(grants, group)
+    }
+
+    invariant every i in order[..done] {
+      grants[i].airtime_us > 0
+        or requests[i].wanted_us == 0
+        or any group in requests[i].groups { left_us.get(group) == 0 }
+    }
+
+    edit grant = grants[at]
+    if grant.airtime_us == requests[at].wanted_us { continue }
+    extra_us = withdraw(edit left_us, grant.groups, 1)
+    grant.airtime_us += extra_us
+    owed_us[grant.device] -= F64(extra_us)
   }
 
   grants
+}
+
+// Where groups overlap, whole microseconds can't always add up to everyone's share. So a debt of
+// more than rounding explains shrinks on each tick, or it would grow and keep newcomers waiting.
+fn fade(debt_us: F64) -> F64 { debt_us - (debt_us - debt_us.clamp(-2.0, 2.0)) / 100.0 }
+
+// Returns the position of each request, starting with the one whose device is owed the most.
+fn most_owed_first(requests: [Request], owed_us: Owed) -> List<Int> {
+  claim every at in 0..requests.size { result.has(at) }
+
+  owed = requests.map(request => owed_us[request.device])
+  List.filled_by(requests.size, at => at).sorted_by(at => -owed[at])
 }
 
 // Takes as much of `asked_us` as all of the groups can spare, from each of them.
 fn withdraw(edit left_us: [Int], groups: Groups, asked_us: Size) -> Size {
   proved require every left in left_us { left >= 0 }
   claim result <= asked_us
+  claim result == asked_us or any group in groups { left_us.get(group) == 0 }
   claim every group, left in left_us {
-    0 <= left <= (old left_us)[group] - if groups.has(group) { result } else { 0 }
+    left >= 0 and left == (old left_us)[group] - if groups.has(group) { result } else { 0 }
   }
 
   var amount_us = asked_us
-  for group in groups { amount_us = min(amount_us, left_us[group]) }
+  for group in groups {
+    invariant amount_us == asked_us or any fullest in groups { left_us.get(fullest) == amount_us }
+
+    amount_us = min(amount_us, left_us[group])
+  }
 
   for at, group in groups {
     invariant every other, left in left_us {
@@ -87,13 +136,9 @@ data Limit { data: F64, group: Size }
 
 fn is_tighter(a: Limit, b: Limit) -> Bool { (a.data, a.group) < (b.data, b.group) }
 
-// Shares are rounded down, and this keeps one that's whole from losing a microsecond to float
-// error.
-const float_slack_us = 0.001
-
 // Raises everyone's data together. When a group fills up its devices are settled, and the rest go
 // on.
-fn fair_shares_us(requests: [Request], group_count: Size, tick_us: TickLength) -> List<Size> {
+fn fair_shares_us(requests: [Request], group_count: Size, tick_us: TickLength) -> List<F64> {
   var modest_first = List.filled_by(requests.size, at => at)
   modest_first.sort_by(at => requests[at].wanted_data())
   var members = List.filled(group_count, List<Size>())
@@ -119,10 +164,7 @@ fn fair_shares_us(requests: [Request], group_count: Size, tick_us: TickLength) -
     }
   }
 
-  List.filled_by(requests.size, at => {
-    share_us = settled_us[at] else return requests[at].wanted_us
-    (share_us + float_slack_us).floor().to_int(0, tick_us) else panic("a share fits in its tick")
-  })
+  List.filled_by(requests.size, at => settled_us[at] else F64(requests[at].wanted_us))
 }
 
 // Returns the data at which a group is full, or none if there's room for all that it wants.

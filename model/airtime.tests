@@ -6,8 +6,13 @@ fn asking(rate_kbps: Rate, groups: Groups = [0], wanted_us: Size = tick_us) -> R
   Request { device: 0, rate_kbps, wanted_us, groups }
 }
 
+fn numbered(requests: [Request]) -> List<Request> {
+  List.filled_by(requests.size, device => Request { ..requests[device], device })
+}
+
 fn airtimes(requests: List<Request>, length_us: TickLength = tick_us) -> List<Size> {
-  share(requests, 4, length_us).map(grant => grant.airtime_us)
+  var owed_us: Owed = Map()
+  share(numbered(requests), 4, length_us, edit owed_us).map(grant => grant.airtime_us)
 }
 
 test "a device alone gets what it wants" {
@@ -17,7 +22,7 @@ test "a device alone gets what it wants" {
 }
 
 test "a device that's ten times slower holds the channel ten times as long" {
-  expect airtimes([asking(fast), asking(slow)]) == [90_909, 909_090]
+  expect airtimes([asking(fast), asking(slow)]) == [90_909, 909_091]
 }
 
 test "what a modest device leaves is split among the rest" {
@@ -31,8 +36,43 @@ test "a device that's held back in one group leaves more for its other group" {
     == [250_000, 250_000, 250_000, 250_000, 750_000]
 }
 
-test "shares are rounded down to whole microseconds" {
-  expect airtimes(List.filled(3, asking(fast)), 5) == [1, 1, 1]
+test "devices take turns at the microseconds that rounding leaves over" {
+  var owed_us: Owed = Map()
+  for expected in [[2, 2, 1], [2, 1, 2], [1, 2, 2]] {
+    grants = share(numbered(List.filled(3, asking(fast))), 1, 5, edit owed_us)
+    expect grants.map(grant => grant.airtime_us) == expected
+  }
+}
+
+test "a device keeps its turn when others come and go" {
+  requests = numbered(List.filled(3, asking(fast, wanted_us: 1)))
+  var owed_us: Owed = Map()
+  expect share(requests[1..], 1, 1, edit owed_us).map(grant => grant.airtime_us) == [1, 0]
+  expect share(requests, 1, 1, edit owed_us).map(grant => grant.airtime_us) == [0, 0, 1]
+}
+
+test "a device that's in two groups gets its turn too" {
+  chain: List<Groups> = [[0], [0], [0], [0, 1], [1]]
+  requests = numbered(chain.map(groups => asking(fast, groups, 1)))
+  var owed_us: Owed = Map(), totals_us = List.filled(5, 0)
+  for _ in 0..400 {
+    for grant in share(requests, 2, 1, edit owed_us) { totals_us[grant.device] += grant.airtime_us }
+  }
+
+  expect totals_us == [100, 100, 100, 100, 300]
+}
+
+test "debts that can never be paid don't pile up and shut out a newcomer" {
+  // Each of a ring of three is due half of a microsecond, but only one of them can have it.
+  ring: List<Groups> = [[0, 1], [1, 2], [0, 2], [0, 1]]
+  requests = numbered(ring.map(groups => asking(fast, groups, 1)))
+  var owed_us: Owed = Map(), newcomer_us = 0
+  for _ in 0..10_000 { _ = share(requests[..3], 3, 1, edit owed_us) }
+  for _ in 0..1_000 {
+    newcomer_us += share(requests, 3, 1, edit owed_us)[3].airtime_us
+  }
+
+  expect 225 <= newcomer_us <= 250
 }
 
 test "the longest tick is still shared exactly" {
@@ -54,16 +94,25 @@ test "whoever gets less than they want has the most data in a group that's full"
     asking(rate_kbps, groups.sorted(), percent * tick_us / 100)
   })
 
+  whole = fair_shares_us(requests, 4, tick_us)
+    .map(share_us => share_us.floor().to_int() else panic("a share is finite"))
   granted = airtimes(requests)
+  members = List.filled_by(4, group => {
+    List.filled_by(requests.size, i => i).filter(i => requests[i].groups.has(group))
+  })
+
   for at, request in requests {
-    if granted[at] == request.wanted_us { continue }
+    expect whole[at] <= granted[at] <= whole[at] + 1
+    if whole[at] == request.wanted_us { continue }
     expect request.groups.any(group => {
-      rivals = List.filled_by(requests.size, i => i).filter(i => requests[i].groups.has(group))
-      tick_us - rivals.size <= rivals.sum(i => granted[i]) <= tick_us
-        and rivals.all(
-          i => granted[i] * requests[i].rate_kbps <= (granted[at] + 1) * request.rate_kbps
-        )
+      rivals = members[group]
+      tick_us - rivals.size <= rivals.sum(i => whole[i]) <= tick_us
+        and rivals.all(i => whole[i] * requests[i].rate_kbps <= (whole[at] + 1) * request.rate_kbps)
     })
+
+    // A share is only rounded down if there's no room to round it up.
+    expect granted[at] > whole[at]
+      or request.groups.any(group => members[group].sum(i => granted[i]) == tick_us)
   }
 }
 

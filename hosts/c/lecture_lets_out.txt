@@ -10,9 +10,9 @@ Laptops that scan below -85 dBm
  140 s     196     196   80 100%    0   0%    0   0%
 Gaps: 0, the longest 0 ms.
 42 slow, distant devices have 72% of channel 1. The worst are:
-  device 50, 44 m from AP 0 at -78 dBm, though AP 2 gives -44 dBm
-  device 53, 45 m from AP 0 at -78 dBm, though AP 2 gives -45 dBm
-  device 61, 48 m from AP 0 at -79 dBm, though AP 2 gives -48 dBm
+  device 67, 46 m from AP 0 at -78 dBm, though AP 2 gives -45 dBm
+  device 68, 47 m from AP 0 at -78 dBm, though AP 2 gives -46 dBm
+  device 70, 47 m from AP 0 at -78 dBm, though AP 2 gives -47 dBm
 
 Laptops that scan below -67 dBm
            mean kbps      devices and airtime
