@@ -75,6 +75,16 @@ test "debts that can never be paid don't pile up and shut out a newcomer" {
   expect 225 <= newcomer_us <= 250
 }
 
+test "a share that float error leaves a hair short is still granted whole" {
+  requests: List<Request> = [
+    asking(14_003, [0, 2], 990_000),
+    asking(4_333, [2], 20_000),
+    asking(4_333, [0], 20_000),
+  ]
+
+  expect airtimes(requests) == [980_000, 20_000, 20_000]
+}
+
 test "the longest tick is still shared exactly" {
   hour_us = 3_600_000_000
   expect airtimes(List.filled(900, asking(43_333, [0], hour_us)), hour_us)
@@ -103,7 +113,7 @@ test "whoever gets less than they want has the most data in a group that's full"
 
   for at, request in requests {
     expect whole[at] <= granted[at] <= whole[at] + 1
-    if whole[at] == request.wanted_us { continue }
+    if granted[at] == request.wanted_us { continue }
     expect request.groups.any(group => {
       rivals = members[group]
       tick_us - rivals.size <= rivals.sum(i => whole[i]) <= tick_us
