@@ -482,3 +482,51 @@ test "rounding doesn't add up: a crowd's shares stay fair over a run, however sh
     expect (F64(device.received_bits) - due_bits).abs() <= 2.0 * rates[number] / 1_000.0
   }
 }
+
+// Returns a point within about 80 m each way of `origin`, but never off the plane.
+fn shifted(origin: Point, offset: (i16, i16)) -> Point {
+  edge = 1_000_000_000
+  point(
+    (origin.x_cm + offset.0 / 4).clamp(-edge, edge),
+    (origin.y_cm + offset.1 / 4).clamp(-edge, edge),
+  )
+}
+
+test "a campus with any values that C may pass runs, and its reports agree" (
+  origin: Point,
+  walls: [Wall; 6],
+  bases: [((i16, i16), AccessPoint); 4],
+  classes: [((i16, i16), Habits, Move); 4],
+  tick_us: TickLength,
+  weak_dbm: Int,
+  seed: u64,
+) {
+  access_points =
+    bases.map(((offset, base)) => AccessPoint { ..base, position: shifted(origin, offset) })
+  var campus = Campus(walls, access_points, tick_us, seed)
+  for number, (offset, habits, move) in classes {
+    room = span(origin, shifted(origin, offset))
+    expect campus.add_class(class_of(2, room, [move], habits)) == 4 * number
+
+    // Most drawn scans and joins outlast the run, so these two have ones that end.
+    hasty = Habits {
+      ..habits,
+      scan_us: habits.scan_us % tick_us,
+      join_us: habits.join_us % tick_us,
+    }
+
+    _ = campus.add_class(
+      class_of(2, room, [Move { ..move, leaves_at_us: 0, straggle_us: 0 }], hasty)
+    )
+  }
+
+  for _ in 0..5 {
+    campus.tick()
+    (grants, loads) = (campus.grants(), campus.access_points())
+    expect loads.sum(load => load.airtime_us) == grants.sum(grant => grant.airtime_us)
+    expect campus.hogs(weak_dbm).all(hog => tick_us / 2 < hog.together_us <= tick_us)
+    for device in campus.devices() {
+      if device.link is some(link) { expect campus.survey(device.position).has(link) }
+    }
+  }
+}

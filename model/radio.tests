@@ -99,3 +99,15 @@ test "nothing past a radio's reach would have been heard" {
     }
   }
 }
+
+// This uses no logarithm, and covers every distance that the library ever takes one of.
+test "the loudest signal is right at every centimeter, until it fades out" {
+  var signal_dbm = 0
+  for x_cm in 0..=Int(reach_cm(1, 40)) + 1 {
+    if F64(x_cm) > 100.0 * F64(10.0).pow((0.5 - F64(signal_dbm)) / 30.0) { signal_dbm -= 1 }
+    heard = Site([], []).signal_between(point(0, 0), point(x_cm, 0), 1, 40)
+    expect if signal_dbm >= -82 { heard == signal_dbm } else { heard is none }
+  }
+
+  expect signal_dbm == -83
+}
