@@ -66,10 +66,17 @@ int main(void) {
 out/roam.h describes every field and its range. Lengths are in centimeters and times in microseconds.
 Free each result that holds a list with its `roam_drop_…`. A value that's out of range aborts the
 process, so pass unchecked data through a `roam_try_…` form, which returns a status instead. Those
-need out/roam_try.c, and [hosts/c/tests.c](hosts/c/tests.c) shows them.
+need out/roam_try.c, and [hosts/c/tests.c](hosts/c/tests.c) shows them. Nothing limits a
+headcount, so give those calls a heap with a `limit` if a wild one mustn't use up the memory.
+
+A tick of about 0.1 s suits most campuses. One that's much longer than a scan or a join hides its cost,
+and one of 1 ms or less overstates what a crowd of quiet devices uses. Keep access points and seats off
+the line of a wall, since a radio that's exactly on one is heard on both sides.
 
 NOTES.md has the radio model and the choices that the spec left open. On one core, a tick of 20,000
-busy devices, 400 access points and 2,400 walls takes about 0.3 s.
+busy devices, 400 access points and 2,400 walls takes 0.3 to 0.4 s in rooms of 50. The time grows with
+the square of the crowd in nearby rooms that share a channel but can't hear each other: two such halls
+take 0.16 s with 1,000 devices in each, and 2.8 s with 4,000.
 
 ## What's proved
 
@@ -77,7 +84,8 @@ These hold for every call that returns. It isn't proved that a call never panics
 claims use are in [rules.stet](rules.stet) and [model/roaming_rules.stet](model/roaming_rules.stet).
 
 - **One access point.** A device has room for only one, and can hear it at the strength that's
-  reported. It gets at most one grant of airtime in a tick, and nothing but a tick changes it.
+  reported. It gets at most one grant of airtime in a tick, and no method of Campus but `tick`
+  changes it. A plain function that was added to roam.stet wouldn't be held to that.
 - **Scans and margins.** A scan begins just when it's due, and its readings are all that's in the air
   where it begins. A device leaves a working connection only as a scan ends, and only for an access
   point that beat its own by its margin in that scan. It does move to the best one in the scan
