@@ -380,22 +380,11 @@ export fn Campus.access_points(self) -> List<AccessPointReport> uses nothing {
   }
 
   var reports = List.filled(@site.access_points.size, AccessPointReport {})
-  for at, person in @people {
-    invariant every number, report in reports {
-      report.attached_devices == @people[..at].count(done => done.is_attached_to(number))
-        and report.airtime_us == 0
-        and report.group_airtime_us == 0
-    }
-
+  for person in @people {
     if person.device.link is some(link) { reports[link.access_point].attached_devices += 1 }
   }
 
   for at, grant in @grants {
-    invariant every number, report in reports {
-      report.airtime_us == granted_at(@grants[..at], @people, number)
-        and report.group_airtime_us == granted_in(@grants[..at], number)
-    }
-
     reports[@people[grant.device].link().access_point].airtime_us += grant.airtime_us
     for i, group in grant.groups {
       invariant every number, report in reports {

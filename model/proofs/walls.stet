@@ -33,8 +33,8 @@ proof fn far_walls_cost_nothing(
   claim loss_through(walls[..end], a, b) == loss_through(walls[..first], a, b)
 
   prove every i in first..end { not walls[i].is_between(a, b) } by {
-    blocking_wall_is_near(walls[i], a, b)
-    blocking_wall_is_near(walls[i], b, a)  // The path may be traced from either end.
+    blocking_wall_is_near(walls[i], a, b)  // The path may be traced from a.
+    blocking_wall_is_near(walls[i], b, a)  // Or it may be traced from b.
   }
 }
 
