@@ -1,30 +1,9 @@
 # Notes
 
 ## Open questions about the spec
-- **What is a group of competing radios?** Hearing doesn't carry over: A may hear B, and B hear C,
-  while A can't hear C. Here each access point that has traffic has a group. It holds that access
-  point's connections, and every other connection on an overlapping channel with an end in earshot
-  of the access point or of one of its busy devices. So radios that all hear one another are always
-  in one group, but the two far ends of a long chain may both use the channel at once. The price is
-  that A and C share one tick as soon as B has any traffic: 1 kbps at B takes each of them from 52,000
-  to 25,999 kbps. The alternative is groups in which every pair hears each other.
-- **Does the campus have storeys?** The C tool keeps the floor plans, so the library takes one flat
-  plane of walls, and no signal comes through a ceiling.
-- **What is "most of a channel"?** It's taken as more than half of a tick, used by a group's
-  weak-signal devices together. One device doesn't have to use that much alone.
-- **Should it matter when in a tick a device is free?** Only the whole tick limits a group, as the
-  spec says. So ten devices that join 0.9 s into a 1 s tick get a second of airtime between them, which
-  is ten times what 0.1 s ticks give. The alternative is to share each part of a tick separately.
-- **Should a device that wants very little get it steadily, or in bursts?** Here it's steady, so its
-  request is rounded up to a whole microsecond in every tick. With 1 ms ticks, 600 distant devices that
-  each want 1 kbps take 60% of a channel and are named as hogs, where with 0.1 s ticks they take 5%.
-  Bursts would give the true airtime, but a speed that jumps between 0 and more than it wants.
 - **Should a device with no connection search more often?** After a scan that finds nothing, it waits
   for its `scan_every_us`. So if that's a minute, a dead zone of 3 m makes a gap of a minute. The
   alternative is a second habit, for the time between scans while it's cut off.
-- **Should a class's scans be staggered?** Its devices all scan in their first tick, so those that
-  stay weak go on scanning in step, and a tick that they spend scanning has no hogs. The alternative
-  is to give each a random delay.
 - **Which side of a wall is a radio on, if it's exactly on it?** Here it's on both, and that wall
   doesn't weaken it. So one busy device on a thick wall makes the rooms on each side share a channel.
   The alternative is to pick a side, or to refuse such an access point.
@@ -39,6 +18,7 @@
 
 ## Other rules
 Signals
+- The campus is one flat plane for now. It has no storeys, so no signal comes through a ceiling.
 - A signal loses 40 dB in its first meter on channels 1 to 13, and 47 dB on 32 to 177. It then loses
   30 dB for each tenfold of distance, and each wall's loss. It's rounded to whole decibels, and has
   no noise, fading or reflections.
@@ -63,14 +43,25 @@ Roaming
   rest, or the lowest number in a tie, and never looks at load.
 - No scan starts in a tick in which an earlier one ends, even if the connection is lost. One that ends
   just as a tick begins counts as ending in that tick.
+- A class's scans aren't staggered. Its devices that stay weak scan in step, so a tick that they spend
+  scanning has no hogs.
 - Even with a margin of 0, the new access point has to be stronger.
 - A gap lasts until a join is over. A scan while connected pauses data but isn't a gap, and a gap of
   no length isn't reported.
 
 Airtime
+- Each access point that has traffic has a group. It holds that access point's connections, and every
+  other connection on an overlapping channel with an end in earshot of the access point or of one of
+  its busy devices. So radios that all hear one another are always in one group, but the two far ends
+  of a long chain may both use the channel at once.
+- "Most of a channel" is over half of a tick, used by a group's weak devices together.
 - Devices that compete get equal speeds and not equal time, so a slow one uses more airtime. What one
   doesn't want, or can't use because of another group, goes to the rest.
 - A device's airtime is at most the part of the tick when it isn't scanning or joining.
+- Only the whole tick limits a group, whenever in it a device is free. So ten devices that join 0.9 s
+  into a 1 s tick may get a second of airtime between them.
+- Light traffic is steady, and doesn't come in bursts. A request is rounded up to a whole microsecond
+  in every tick.
 - Only data takes airtime. Beacons, scans, joins and collisions take none.
 - Shares are rounded down to whole microseconds, and what's left goes, a microsecond each, to the
   devices that rounding has cost the most so far. So in a crowd with short ticks, devices take turns:

@@ -73,6 +73,10 @@ A tick of about 0.1 s suits most campuses. One that's much longer than a scan or
 and one of 1 ms or less overstates what a crowd of quiet devices uses. Keep access points and seats off
 the line of a wall, since a radio that's exactly on one is heard on both sides.
 
+Speeds can be understated where one cell (an access point and its busy devices) links two that can't
+hear each other. The two share one tick as soon as the one between them has any traffic, so 1 kbps
+there can take each from 52,000 to 25,999 kbps.
+
 NOTES.md has the radio model and the choices that the spec left open. On one core, a tick of 20,000
 busy devices, 400 access points and 2,400 walls takes 0.3 to 0.4 s in rooms of 50. The time grows with
 the square of the crowd in nearby rooms that share a channel but can't hear each other: two such halls
