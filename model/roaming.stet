@@ -44,7 +44,9 @@ pub type Device {
   is_scanning: Bool = false,
   // When its scan or its join will be over.
   busy_until_us: Int = 0,
-  next_scan_at_us: Int = 0,
+  // When its last scan began, or none if it needn't wait for the next: it's new, or has lost a
+  // connection since.
+  waiting_since_us: Int? = none,
 }
 
 pub fn Device.new(habits: Habits) -> Device { Device { habits } }
@@ -96,21 +98,26 @@ fn listen(site: Site, access_point: Size, position: Point) -> Reading? {
 // A join that was under way is abandoned, but a scan carries on.
 fn Device.lose_connection(edit self, now_us: Int) {
   @begin_gap(:lost_signal, now_us)
-  @next_scan_at_us = now_us
+  @waiting_since_us = none
   if not @is_scanning { @busy_until_us = now_us }
 }
 
 fn Device.wants_scan(self, now_us: Int) -> Bool {
-  if @is_scanning or now_us < @busy_until_us or now_us < @next_scan_at_us { return false }
-  link = @link else return true
-  link.signal_dbm < @habits.scan_below_dbm
+  if @is_scanning or now_us < @busy_until_us { return false }
+  link = @link else return @has_waited(@habits.scan_every_us, now_us)
+  link.signal_dbm < @habits.scan_below_dbm and @has_waited(@habits.scan_every_us, now_us)
+}
+
+fn Device.has_waited(self, interval_us: Microseconds, now_us: Int) -> Bool {
+  since_us = @waiting_since_us else return true
+  now_us - since_us >= interval_us
 }
 
 fn Device.start_scan(edit self, take readings: List<Reading>, now_us: Int) {
   @last_scan = readings
   @is_scanning = true
   @busy_until_us = now_us + @habits.scan_us
-  @next_scan_at_us = now_us + @habits.scan_every_us
+  @waiting_since_us = now_us
 }
 
 fn Device.finish_scan(edit self, site: Site, position: Point) {

@@ -63,9 +63,16 @@ spec fn Device.hears_own(self, site: Site, position: Point) -> Bool {
 
 spec fn Device.is_due_to_scan(self, site: Site, position: Point, now_us: Int) -> Bool {
   if @is_scanning { return false }
-  own = @link else return now_us >= @next_scan_at_us
+  own = @link else return not @is_too_soon(@habits.scan_every_us, now_us)
   signal_dbm = site.signal(own.access_point, position) else return true
-  not @is_joining() and signal_dbm < @habits.scan_below_dbm and now_us >= @next_scan_at_us
+  not @is_joining()
+    and signal_dbm < @habits.scan_below_dbm
+    and not @is_too_soon(@habits.scan_every_us, now_us)
+}
+
+// Whether its last scan began less than an interval ago, and it hasn't lost a connection since.
+spec fn Device.is_too_soon(self, interval_us: Int, now_us: Int) -> Bool {
+  @waiting_since_us is some(since_us) and now_us < since_us + interval_us
 }
 
 // Returns the end of the scan that's under way at `now_us`, or that begins then, if there is one.
@@ -84,12 +91,11 @@ spec fn scans_when_due(
   tick: Tick,
 ) -> Bool {
   has_true_readings = if before.is_due_to_scan(site, position, tick.start_us) {
-    site.is_survey(after.last_scan, position)
-      and after.next_scan_at_us == tick.start_us + before.habits.scan_every_us
+    site.is_survey(after.last_scan, position) and after.waiting_since_us == tick.start_us
   } else {
     has_lost_link = before.link is not none and not before.hears_own(site, position)
-    next_us = if has_lost_link { tick.start_us } else { before.next_scan_at_us }
-    after.last_scan == before.last_scan and after.next_scan_at_us == next_us
+    since_us = if has_lost_link { none } else { before.waiting_since_us }
+    after.last_scan == before.last_scan and after.waiting_since_us == since_us
   }
 
   if not has_true_readings { return false }
