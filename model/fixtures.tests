@@ -16,10 +16,22 @@ pub const nimble = Habits {
   scan_us: 0,
   margin_db: 6,
   join_us: 0,
+  search_every_us: 0,
 }
 
 // This one never scans while its connection works.
 pub const clingy = Habits { ..nimble, scan_below_dbm: -90 }
+
+// This one is slow to look for a better access point, but quick to look when it has none.
+pub const laptop = Habits {
+  ..nimble,
+  scan_below_dbm: -75,
+  scan_every_us: 60 * second,
+  scan_us: 100_000,
+  margin_db: 8,
+  join_us: 300_000,
+  search_every_us: second,
+}
 
 // On channels 1 to 13 this gives -50 dBm at 10 m and -80 dBm at 100 m, and fades out past 121 m.
 pub fn access_point_at(x_cm: Int, channel: Channel = 1) -> AccessPoint {

@@ -15,7 +15,7 @@ pub data Habits {
   power_dbm: Power,
   // While it's connected, it only scans if its signal is weaker than this.
   scan_below_dbm: Int,
-  // The least time from the start of one scan to the next, unless it loses its connection.
+  // While it's attached, the least time from the start of its last scan to the next.
   scan_every_us: Microseconds,
   // How long a scan takes. It gets no data meanwhile.
   scan_us: Microseconds,
@@ -23,6 +23,9 @@ pub data Habits {
   margin_db: Decibels,
   // How long it takes to join an access point. It gets no data meanwhile.
   join_us: Microseconds,
+  // While it has no access point, the least time from the start of its last scan to the next. It
+  // doesn't wait in its first tick, or when it has just lost its connection.
+  search_every_us: Microseconds,
 }
 
 // One step of simulated time, which includes its start and not its end.

@@ -1,5 +1,7 @@
-import ./fixtures { access_point_at, clingy, nimble, second }
+import random
+import ./fixtures { access_point_at, clingy, laptop, nimble, second, spot, stroll }
 import ./plane { point }
+import ./walking { Move, Walker }
 
 fn corridor() -> Site { Site([], [access_point_at(0), access_point_at(10_000, 6)]) }
 
@@ -36,7 +38,7 @@ test "with no margin, an equal signal still isn't better" {
 }
 
 test "a clingy device stays until its connection fails, and then scans at once" {
-  habits = Habits { ..clingy, scan_every_us: 60 * second }
+  habits = Habits { ..clingy, scan_every_us: 60 * second, search_every_us: 60 * second }
   expect attachments(habits, [0, 10_000, 12_000, 12_200]) == [0, 0, 0, 1]
 }
 
@@ -46,7 +48,7 @@ test "a device only scans when its signal is under its threshold" {
 }
 
 test "a device waits between scans, whether or not it's connected" {
-  habits = Habits { ..nimble, scan_every_us: 3 * second }
+  habits = Habits { ..nimble, scan_every_us: 3 * second, search_every_us: 3 * second }
   expect attachments(habits, [0, 10_000, 10_000, 10_000]) == [0, 0, 0, 1]
   expect attachments(habits, [50_000, 0, 0, 0]) == [-1, -1, -1, 0]
 }
@@ -106,7 +108,13 @@ test "a scan that's under way carries on when the connection is lost" {
 
 test "a device whose first choice has gone out of range joins the next that it heard" {
   // The scan at 40 m hears both access points, and only the second reaches 150 m.
-  habits = Habits { ..nimble, scan_us: 3 * second / 2, scan_every_us: 60 * second }
+  habits = Habits {
+    ..nimble,
+    scan_us: 3 * second / 2,
+    scan_every_us: 60 * second,
+    search_every_us: 60 * second,
+  }
+
   route = [4_000, 15_000, 15_000]
   expect attachments(habits, route) == [-1, 1, 1]
   expect gaps_after(habits, route) == [closed(:first_join, 0, 1_500_000)]
@@ -134,9 +142,11 @@ test "gaps are in order, and each moment is either usable, in a gap or in a scan
   scan: Tenths,
   join: Tenths,
   every_tenths: Tenths,
+  search_tenths: Tenths,
 ) {
   (scan_us, join_us) = (scan * 100_000, join * 100_000)
-  var device = Device(Habits { ..nimble, scan_us, join_us, scan_every_us: every_tenths * 200_000 })
+  (scan_every_us, search_every_us) = (every_tenths * 200_000, search_tenths * 200_000)
+  var device = Device(Habits { ..nimble, scan_us, join_us, scan_every_us, search_every_us })
   for at, stop in stops {
     tick = Tick { start_us: at * second, end_us: (at + 1) * second }
     device.roam(corridor(), point(stop * 4_900, 0), tick)
@@ -147,4 +157,63 @@ test "gaps are in order, and each moment is either usable, in a gap or in a scan
     expect gaps.all(gap => gap.start_us < gap.end_us <= tick.end_us)
     for i in 1..gaps.size { expect gaps[i - 1].end_us <= gaps[i].start_us }
   }
+}
+
+// Takes a device through a tick, and returns whether it began a scan. That shows in its readings,
+// since a new scan replaces one that's planted there.
+fn Device.begins_scan(edit self, site: Site, position: Point, tick: Tick) -> Bool {
+  (was_scanning, planted) = (@is_scanning, Reading { access_point: 99, signal_dbm: 0 })
+  if not was_scanning { @last_scan = [planted] }
+  @roam(site, position, tick)
+  not was_scanning and not @last_scan.has(planted)
+}
+
+// Walks a device at 140 cm/s in ticks of 0.1 s, and lists the milliseconds at which it began scans.
+fn Device.walk(edit self, site: Site, from_cm: Int, to_cm: Int, seconds: Int) -> List<Int> {
+  move = Move { ..stroll(0, spot(to_cm)), slowest_cm_per_s: 140, fastest_cm_per_s: 140 }
+  var rng = random.new(1), scans_ms = List<Int>()
+  var walker = Walker(spot(from_cm), [move], edit rng)
+  for start_us in 0..seconds * second by 100_000 {
+    tick = Tick { start_us, end_us: start_us + 100_000 }
+    if @begins_scan(site, walker.walk_until(start_us), tick) { scans_ms.push(start_us / 1_000) }
+  }
+
+  scans_ms
+}
+
+// Neither access point is heard for about 3 m in the middle.
+fn dead_zone() -> Site { Site([], [access_point_at(0), access_point_at(24_600, 6)]) }
+
+test "a short dead zone makes a short gap, for a device that searches often" {
+  var device = Device(laptop)
+  scans_ms = device.walk(dead_zone(), 11_000, 20_000, seconds: 90)
+  expect device.gaps()
+    == [closed(:first_join, 0, 400_000), closed(:lost_signal, 8 * second, 11_400_000)]
+  expect scans_ms == [0, 8_000, 9_000, 10_000, 11_000] and device.link?.access_point == 1
+}
+
+test "a search interval of 0 is as often as the other rules allow" {
+  var device = Device(Habits { ..laptop, search_every_us: 0 })
+  expect device.walk(dead_zone(), 11_000, 20_000, seconds: 90)[1..]
+    == List.filled_by(15, at => 8_000 + at * 200)
+  expect device.gaps()[1..] == [closed(:lost_signal, 8 * second, 11_200_000)]
+}
+
+test "a device that searches once a minute does have a minute's gap" {
+  var device = Device(Habits { ..laptop, search_every_us: 60 * second })
+  _ = device.walk(dead_zone(), 11_000, 20_000, seconds: 90)
+  expect device.gaps()[1..] == [closed(:lost_signal, 8 * second, 68_400_000)]
+}
+
+test "a device that's weak but connected doesn't search" {
+  var device = Device(laptop)
+  expect device.walk(Site([], [access_point_at(0)]), 11_000, 11_000, seconds: 130)
+    == [0, 60_000, 120_000]
+}
+
+test "once a device has joined, its other interval counts from the start of its last search" {
+  var device = Device(Habits { ..laptop, scan_every_us: second, search_every_us: 5 * second })
+  expect device.walk(Site([], [access_point_at(0)]), 12_500, 100, seconds: 90)[..4]
+    == [0, 5_000, 6_000, 7_000]
+  expect device.gaps() == [closed(:first_join, 0, 5_400_000)]
 }

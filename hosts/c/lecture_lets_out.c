@@ -46,6 +46,7 @@ static void add_students(roam_Campus *campus, int scan_below_dbm) {
     .scan_us = 150000,
     .margin_db = 8,
     .join_us = 300000,
+    .search_every_us = 10 * SECOND,
   };
 
   roam_Point route[] = {{1400, 100}, {1400, -150}, {4600, -150}, {4600, 100}};

@@ -92,6 +92,35 @@ static void test_clingy_walk(void) {
   roam_drop_Campus(&campus);
 }
 
+static void test_short_dead_zone(void) {
+  roam_AccessPoint far_apart[] = {{{0, 0}, 1, 20}, {{24600, 0}, 6, 20}};
+  roam_Campus campus;
+  roam_Campus_new((roam_WallSlice){0}, (roam_AccessPointSlice){far_apart, 2}, SECOND / 10, 1, &campus);
+
+  roam_Habits laptop = {
+    .wanted_kbps = 100000,
+    .power_dbm = 15,
+    .scan_below_dbm = -75,
+    .scan_every_us = 60 * SECOND,
+    .scan_us = 100000,
+    .margin_db = 8,
+    .join_us = 300000,
+    .search_every_us = SECOND,
+  };
+
+  roam_Move move = stroll(0, 20000);
+  move.slowest_cm_per_s = move.fastest_cm_per_s = 140;
+  roam_Class walker = {1, laptop, {{11000, 0}, {11000, 0}}, {.data = &move, .size = 1}};
+  EXPECT(roam_Campus_add_class(&campus, &walker).kind == roam_IntOrMoveOutOfOrder_ok);
+
+  run_until(&campus, 90 * SECOND);
+  roam_GapListOrNone gaps = roam_Campus_gaps(&campus, 0);
+  EXPECT(gaps.is_some && gaps.value.size == 2);
+  EXPECT(gaps.value.data[1].start_us == 8 * SECOND && gaps.value.data[1].end_us == 11400000);
+  roam_drop_GapListOrNone(&gaps);
+  roam_drop_Campus(&campus);
+}
+
 static void test_bad_classes_change_nothing(void) {
   roam_Campus campus;
   make_corridor(&campus);
@@ -118,6 +147,7 @@ int main(void) {
   test_survey();
   test_unknown_channel();
   test_clingy_walk();
+  test_short_dead_zone();
   test_bad_classes_change_nothing();
   puts("The C tests passed.");
 }

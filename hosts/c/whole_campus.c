@@ -67,6 +67,7 @@ static void add_classes(int rooms, roam_Campus *campus) {
       .scan_us = 150000,
       .margin_db = MARGIN_DB,
       .join_us = 300000,
+      .search_every_us = 5 * SECOND,
     };
 
     roam_Class students = {HEADCOUNT, habits, room_area(room), {&move, 1, 0}};
