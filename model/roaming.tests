@@ -217,3 +217,43 @@ test "once a device has joined, its other interval counts from the start of its 
     == [0, 5_000, 6_000, 7_000]
   expect device.gaps() == [closed(:first_join, 0, 5_400_000)]
 }
+
+test "a connection that's lost during a scan makes the next scan due, whatever the intervals" {
+  // The second scan runs from 7.8 to 8.3 s, and the access point fades out at 8 s.
+  habits = Habits { ..laptop, scan_every_us: 7_800_000, scan_us: 500_000 }
+  var device = Device(Habits { ..habits, search_every_us: each(7_800_000, 60 * second) })
+  expect device.walk(dead_zone(), 11_000, 20_000, seconds: 10) == [0, 7_800, 8_400]
+}
+
+// This keeps its own record of scans, joins and lost connections, and doesn't use the device's.
+test "a device scans by its search interval while it has no access point, and else by its other" (
+  stops: [Stop; 30],
+  scan: Tenths,
+  join: Tenths,
+  every_tenths: Tenths,
+  search_tenths: Tenths,
+) {
+  (scan_us, join_us) = (scan * 100_000, join * 100_000)
+  (scan_every_us, search_every_us) = (every_tenths * 250_000, search_tenths * 250_000)
+  var device = Device(Habits { ..laptop, scan_us, join_us, scan_every_us, search_every_us })
+  var is_scan_owed = true, scan_start_us = 0, scan_end_us = -1, join_end_us = 0
+  for at, stop in stops {
+    (position, now_us) = (point(stop * 4_900, 0), at * second)
+    own = corridor().scan(position).first_where(it => it.access_point == device.link?.access_point)
+    if device.link is not none and own is none { is_scan_owed = true }
+
+    interval_us = if own is none { search_every_us } else { scan_every_us }
+    is_held = own is some(link) and (link.signal_dbm >= -75 or now_us < join_end_us)
+    is_due = scan_end_us < now_us
+      and not is_held
+      and (is_scan_owed or scan_start_us + interval_us <= now_us)
+    tick = Tick { start_us: now_us, end_us: now_us + second }
+    expect device.begins_scan(corridor(), position, tick) == is_due
+
+    if is_due {
+      (is_scan_owed, scan_start_us, scan_end_us) = (false, now_us, now_us + scan_us)
+    }
+
+    if device.link != own { join_end_us = scan_end_us + join_us }
+  }
+}

@@ -34,6 +34,7 @@ pub spec fn follows_rules(
   opaque
 
   scans_when_due(before, after, site, position, tick)
+    and is_not_stranded(before, after, site, position, tick)
     and moves_when_beaten(before, after, site, position, tick)
     and joins_on_time(before, after, site, position, tick)
     and reports_every_gap(before, after, site, position, tick)
@@ -63,7 +64,7 @@ spec fn Device.hears_own(self, site: Site, position: Point) -> Bool {
 
 spec fn Device.is_due_to_scan(self, site: Site, position: Point, now_us: Int) -> Bool {
   if @is_scanning { return false }
-  own = @link else return not @is_too_soon(@habits.scan_every_us, now_us)
+  own = @link else return not @is_too_soon(@habits.search_every_us, now_us)
   signal_dbm = site.signal(own.access_point, position) else return true
   not @is_joining()
     and signal_dbm < @habits.scan_below_dbm
@@ -102,6 +103,24 @@ spec fn scans_when_due(
   end_us = before.scan_end_us(site, position, tick.start_us) else return not after.is_scanning
   if end_us < tick.end_us { return not after.is_scanning }
   after.is_scanning and after.busy_until_us == end_us
+}
+
+// Whether a device that's left with no access point, where one can be heard, has a reason: it's
+// busy with a slow scan, or one that began in an earlier tick is less than its search interval old.
+spec fn is_not_stranded(
+  before: Device,
+  after: Device,
+  site: Site,
+  position: Point,
+  tick: Tick,
+) -> Bool {
+  after.link is not none
+    or before.is_scanning
+    or after.is_scanning
+    or (before.link is none
+      and before.waiting_since_us is some(since_us)
+      and tick.start_us - since_us < before.habits.search_every_us)
+    or every access_point: Size { not site.is_in_range(access_point, position) }
 }
 
 // The stronger of two readings is the better, and in a tie, the one with the lower number.
