@@ -1,9 +1,6 @@
 # Notes
 
 ## Open questions about the spec
-- **Should a device with no connection search more often?** After a scan that finds nothing, it waits
-  for its `scan_every_us`. So if that's a minute, a dead zone of 3 m makes a gap of a minute. The
-  alternative is a second habit, for the time between scans while it's cut off.
 - **Which side of a wall is a radio on, if it's exactly on it?** Here it's on both, and that wall
   doesn't weaken it. So one busy device on a thick wall makes the rooms on each side share a channel.
   The alternative is to pick a side, or to refuse such an access point.
@@ -15,6 +12,8 @@
 4. A device gets no data while it has no working connection, and all such time is reported as a gap.
 5. A wall never strengthens a signal, and no signal slips through the joint between two walls.
 6. The same campus, classes and seed always give the same results.
+7. A device with no access point scans just when its search interval makes it due, whatever its other
+   interval is.
 
 ## Other rules
 Signals
@@ -37,7 +36,11 @@ Walking
 Roaming
 - A device starts unattached and scans in its first tick. It also scans as soon as it loses its
   connection, and then needs no margin. A join that's under way is then abandoned, but a scan that's
-  under way carries on, in place of a new one.
+  under way outlasts the lost connection, and then it's the next scan that waits for neither interval.
+- Otherwise a scan is due once an interval has passed since the last one began. That's
+  `search_every_us` while the device has no access point, and `scan_every_us` while it's attached, even
+  if it was unattached at its last scan. Either may be the longer, and 0 means as often as the other
+  rules allow.
 - A scan starts at the start of a tick, takes its readings then, and is acted on when it's over. The
   device passes over any access point that has gone out of range since. It picks the strongest of the
   rest, or the lowest number in a tie, and never looks at load.

@@ -69,6 +69,11 @@ process, so pass unchecked data through a `roam_try_…` form, which returns a s
 need out/roam_try.c, and [hosts/c/tests.c](hosts/c/tests.c) shows them. Nothing limits a
 headcount, so give those calls a heap with a `limit` if a wild one mustn't use up the memory.
 
+Habits have two intervals between scans: `scan_every_us` while a device is attached, and
+`search_every_us` while it has no access point. With 60 s and 1 s, a laptop clings while it's connected
+and hunts when it's cut off. A C initializer that leaves one out makes it 0, which is as often as
+possible.
+
 A tick of about 0.1 s suits most campuses. One that's much longer than a scan or a join hides its cost,
 and one of 1 ms or less overstates what a crowd of quiet devices uses. Keep access points and seats off
 the line of a wall, since a radio that's exactly on one is heard on both sides.
@@ -90,8 +95,12 @@ claims use are in [rules.stet](rules.stet) and [model/roaming_rules.stet](model/
 - **One access point.** A device has room for only one, and can hear it at the strength that's
   reported. It gets at most one grant of airtime in a tick, and no method of Campus but `tick`
   changes it. A plain function that was added to roam.stet wouldn't be held to that.
-- **Scans and margins.** A scan begins just when it's due, and its readings are all that's in the air
-  where it begins. A device leaves a working connection only as a scan ends, and only for an access
+- **Scans.** A scan begins just when it's due, and its readings are all that's in the air where it
+  begins. A device with no access point goes by its search interval alone, and an attached one by its
+  other interval. Neither delays its first scan, or the first after a lost connection. A device is only
+  left unattached in coverage in a tick that's part of a longer scan, or within its search interval of
+  the start of its last scan.
+- **Margins.** A device leaves a working connection only as a scan ends, and only for an access
   point that beat its own by its margin in that scan. It does move to the best one in the scan
   that's still in range, if that has such a lead or if it has no connection. It never joins one that
   the scan didn't hear.

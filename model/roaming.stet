@@ -107,7 +107,7 @@ fn Device.lose_connection(edit self, now_us: Int) {
 
 fn Device.wants_scan(self, now_us: Int) -> Bool {
   if @is_scanning or now_us < @busy_until_us { return false }
-  link = @link else return @has_waited(@habits.scan_every_us, now_us)
+  link = @link else return @has_waited(@habits.search_every_us, now_us)
   link.signal_dbm < @habits.scan_below_dbm and @has_waited(@habits.scan_every_us, now_us)
 }
 

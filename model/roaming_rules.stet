@@ -105,8 +105,8 @@ spec fn scans_when_due(
   after.is_scanning and after.busy_until_us == end_us
 }
 
-// Whether a device that's left with no access point, where one can be heard, has a reason: it's
-// busy with a slow scan, or one that began in an earlier tick is less than its search interval old.
+// Whether a device that's left unattached in coverage has a reason: either its scan spans more than
+// this tick, or it's still within its search interval of the last one.
 spec fn is_not_stranded(
   before: Device,
   after: Device,
