@@ -1,4 +1,4 @@
-import ./model/fixtures { access_point_at, clingy, nimble, second, spot, stroll }
+import ./model/fixtures { access_point_at, clingy, laptop, nimble, second, spot, stroll }
 import ./model/plane { point, span }
 
 fn class_of(headcount: u32, room: Area, moves: List<Move> = [], habits: Habits = nimble) -> Class {
@@ -529,4 +529,51 @@ test "a campus with any values that C may pass runs, and its reports agree" (
       if device.link is some(link) { expect campus.survey(device.position).has(link) }
     }
   }
+}
+
+// Surveys a campus that has one access point, and lists its signal at each point.
+fn signals_from(position: Point, walls: [Wall], points: [Point]) -> List<Int> {
+  campus = Campus(walls, [AccessPoint { position, channel: 1, power_dbm: 20 }], second / 10, 1)
+  points.map(at => Int(campus.survey(at)[0].signal_dbm))
+}
+
+// Runs the test twice, with a 30 dB wall that's drawn from each of its ends.
+fn wall_either_way(a: Point, b: Point) -> Wall {
+  (from, to) = each((a, b), (b, a))
+  Wall { from, to, loss_db: 30 }
+}
+
+test "an access point on a wall that runs due north is on its west side" {
+  wall = wall_either_way(point(0, -2_000), point(0, 2_000))
+  expect signals_from(point(0, 0), [wall], [point(-1_000, 0), point(1_000, 0), point(0, 1_000)])
+    == [-50, -80, -50]
+}
+
+test "an access point on any other wall is on its north side" {
+  y_cm = each(-2_000, 0, 2_000)
+  wall = wall_either_way(point(-2_000, y_cm), point(2_000, -y_cm))
+  expect signals_from(point(0, 0), [wall], [point(0, 1_000), point(0, -1_000)]) == [-50, -80]
+}
+
+test "of a square room's corners, only the southeast one is inside it" {
+  corners = [point(0, 0), point(1_000, 0), point(1_000, 1_000), point(0, 1_000)]
+  walls = List.filled_by(4, at => wall_either_way(corners[at], corners[(at + 1) % 4]))
+  expect signals_from(point(500, 500), walls, corners) == [-75, -45, -75, -75]
+}
+
+// Two access points share a channel, with a thick wall between them.
+fn divided_campus(seed: u64) -> Campus {
+  wall = Wall { from: point(0, -2_000), to: point(0, 2_000), loss_db: 60 }
+  Campus([wall], [access_point_at(-500), access_point_at(500)], second / 10, seed)
+}
+
+test "a device on a wall only competes on its own side" {
+  var campus = divided_campus(1)
+  habits = Habits { ..laptop, scan_us: 0, join_us: 0 }
+  for x_cm in [-600, 600, 0] {
+    _ = campus.add_class(class_of(1, spot(x_cm), habits: habits))
+  }
+
+  campus.tick()
+  expect campus.speeds() == [26_000, 52_000, 26_000]
 }
