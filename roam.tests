@@ -577,3 +577,13 @@ test "a device on a wall only competes on its own side" {
   campus.tick()
   expect campus.speeds() == [26_000, 52_000, 26_000]
 }
+
+test "two crowded rooms that a thick wall separates never share a tick, wherever people sit" {
+  var campus = divided_campus(u64(each(0..200)))
+  for x_cm in [-1_000, 1_000] {
+    _ = campus.add_class(class_of(100, span(point(0, -500), point(x_cm, 500))))
+  }
+
+  campus.tick()
+  expect campus.access_points().map(it => it.airtime_us) == [100_000, 100_000]
+}

@@ -156,3 +156,48 @@ pub proof fn joints_are_tight(one: Wall, other: Wall, joint: Point, a: Point, b:
   require side(a, b, other.from) < 0 or side(a, b, other.to) < 0
   claim one.is_between(a, b) != other.is_between(a, b)
 }
+
+// A radio is on just one side of a wall. So if a wall parts two points, a radio that's mounted on
+// it hears exactly one of them through it.
+pub proof fn a_radio_is_on_one_side(wall: Wall, radio: Point, a: Point, b: Point) {
+  require radio.is_between(wall.from, wall.to), wall.is_between(a, b)
+  claim wall.is_between(radio, a) != wall.is_between(radio, b)
+}
+
+pub proof fn walls_cost_the_same_both_ways(walls: Walls, a: Point, b: Point, limit_db: Int) {
+  claim walls.loss(a, b, limit_db) == walls.loss(b, a, limit_db)
+}
+
+// A signal passes through just the walls that it would cross outright if both radios stood a hair
+// to the north, and a far smaller hair to the west.
+pub proof fn radios_stand_a_hair_northwest(wall: Wall, a: Point, b: Point) {
+  claim wall.is_between(a, b)
+    == cross_outright(nudged(a), nudged(b), magnified(wall.from), magnified(wall.to))
+}
+
+// A centimeter is this many hairs, and a hair is this many of the smaller ones. No wall or path is
+// that many centimeters long, so a nudge never carries a radio over a line that it wasn't on.
+const hairs = 3_000_000_000
+
+// A position that's measured in the smaller hairs.
+spec data FinePoint { x: Int, y: Int }
+
+spec fn magnified(at: Point) -> FinePoint {
+  FinePoint { x: at.x_cm * hairs * hairs, y: at.y_cm * hairs * hairs }
+}
+
+spec fn nudged(at: Point) -> FinePoint {
+  FinePoint { x: magnified(at).x - 1, y: magnified(at).y + hairs }
+}
+
+// Whether the lines from a to b and from c to d each have their ends on opposite sides of the
+// other.
+spec fn cross_outright(a: FinePoint, b: FinePoint, c: FinePoint, d: FinePoint) -> Bool {
+  are_opposite(turn(a, b, c), turn(a, b, d)) and are_opposite(turn(c, d, a), turn(c, d, b))
+}
+
+spec fn turn(from: FinePoint, to: FinePoint, at: FinePoint) -> Int {
+  (to.x - from.x) * (at.y - from.y) - (to.y - from.y) * (at.x - from.x)
+}
+
+spec fn are_opposite(one: Int, other: Int) -> Bool { one < 0 < other or other < 0 < one }

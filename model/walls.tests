@@ -29,9 +29,10 @@ test "a loss over the limit is none" {
   expect Walls([]).loss(point(0, 0), point(15, 0), -1) is none
 }
 
-test "a radio that's mounted on a wall is heard on both sides" {
+test "a radio that's mounted on a wall is only on one side of it" {
   walls = Walls([wall(point(0, -5), point(0, 5), 10)])
-  expect walls.loss(point(0, 0), point(each(-9, 9), 1), no_limit) == 0
+  expect walls.loss(point(0, 0), point(-9, 1), no_limit) == 0
+  expect walls.loss(point(0, 0), point(9, 1), no_limit) == 10
 }
 
 test "every way out of a closed room crosses exactly one wall" {
@@ -73,7 +74,7 @@ test "the tree finds the same walls as trying each one, from either end" (
 // The tests below work out crossings for themselves, by solving for where two lines meet.
 type Pair = (Int, Int)
 
-fn Spot.scaled(self, scale: Int = 1) -> Pair { (@x * scale, @y * scale) }
+fn Spot.scaled(self) -> Pair { (@x * 10_000, @y * 10_000) }
 
 fn minus(a: Pair, b: Pair) -> Pair { (a.0 - b.0, a.1 - b.1) }
 
@@ -87,27 +88,18 @@ fn segments_cross(a: Pair, b: Pair, c: Pair, d: Pair) -> Bool {
   })
 }
 
-fn Spot.is_on(self, a: Spot, b: Spot) -> Bool {
-  (to_a, to_b) = (minus(a.scaled(), @scaled()), minus(b.scaled(), @scaled()))
-  determinant(to_a, to_b) == 0 and to_a.0 * to_b.0 + to_a.1 * to_b.1 <= 0
-}
+// Moves a spot a hair to the north, and a far smaller hair to the west. On this grid it's then on
+// no wall, and a path between two such spots passes through no joint and runs along no wall.
+fn Spot.nudged(self) -> Pair { minus(@scaled(), (1, -100)) }
 
-// Whether a path crosses a wall once it's moved a hair to the north, or to the west if it runs due
-// north. On this grid it then passes through no joint, and runs along no wall.
-fn nudged_path_crosses(a: Spot, b: Spot, from: Spot, to: Spot) -> Bool {
-  (scale, nudge) = (1_000, if a.x == b.x { (1, 0) } else { (0, -1) })
-  (start, end) = (minus(a.scaled(scale), nudge), minus(b.scaled(scale), nudge))
-  segments_cross(start, end, from.scaled(scale), to.scaled(scale))
-}
-
-test "a path loses what one just beside it would, apart from walls that a radio is on" (
+test "a path loses what it would if both radios stood a hair north, and far less west" (
   pieces: List<(Spot, Spot, Decibels)>,
   a: Spot,
 ) {
   walls = Walls(walls_of(pieces))
   for b in every_spot() {
     crossed = pieces.filter(((from, to, _)) => {
-      not a.is_on(from, to) and not b.is_on(from, to) and nudged_path_crosses(a, b, from, to)
+      segments_cross(a.nudged(), b.nudged(), from.scaled(), to.scaled())
     })
 
     expect walls.loss(a.point(), b.point(), no_limit) == crossed.sum(piece => piece.2)
@@ -117,10 +109,10 @@ test "a path loses what one just beside it would, apart from walls that a radio 
 fn every_spot() -> List<Spot> { List.filled_by(81, at => Spot { x: at % 9, y: at / 9 }) }
 
 // An outline may cross or retrace itself. A point is inside if a ray from it crosses the outline an
-// odd number of times, and this ray's slope misses every other point of the grid.
+// odd number of times, and this ray misses every point of the grid.
 fn Spot.is_inside(self, outline: [(Spot, Spot, Decibels)]) -> Bool {
   outline.count(((from, to, _)) => {
-    segments_cross(@scaled(), (@x + 100, @y + 1), from.scaled(), to.scaled())
+    segments_cross(@nudged(), minus(@nudged(), (100_000, 0)), from.scaled(), to.scaled())
   }) % 2 == 1
 }
 
@@ -134,7 +126,6 @@ test "no signal gets into or out of a room of any shape without crossing a wall"
 
   walls = Walls(walls_of(outline))
   for b in every_spot() {
-    if outline.any(((from, to, _)) => a.is_on(from, to) or b.is_on(from, to)) { continue }
     crossings = walls.loss(a.point(), b.point(), no_limit) else panic("there's no limit")
     expect (crossings % 2 == 1) == (a.is_inside(outline) != b.is_inside(outline))
   }
