@@ -1,10 +1,5 @@
 # Notes
 
-## Open questions about the spec
-- **Which side of a wall is a radio on, if it's exactly on it?** Here it's on both, and that wall
-  doesn't weaken it. So one busy device on a thick wall makes the rooms on each side share a channel.
-  The alternative is to pick a side, or to refuse such an access point.
-
 ## Rules that must always hold
 1. A device is attached to at most one access point.
 2. A device leaves a working connection only for one that beat it by its margin in its last scan.
@@ -14,6 +9,7 @@
 6. The same campus, classes and seed always give the same results.
 7. A device with no access point scans just when its search interval makes it due, whatever its other
    interval is.
+8. A radio is on just one side of each wall, and a wall costs the same in both directions.
 
 ## Other rules
 Signals
@@ -24,6 +20,8 @@ Signals
 - A path that runs exactly through a wall's end, or along a wall, loses what one a hair to its north
   (greater y) would, or to its west if it runs due north. So a grazed corner costs both walls or
   neither.
+- A radio that's exactly on a wall, its ends included, counts as a hair to the north and a far smaller
+  hair to the west. That only decides which walls are crossed, and changes no position or distance.
 - A radio hears down to -82 dBm, and a connection works while the device hears its access point.
   That signal alone sets the rate, from 4,333 to 52,000 kbps.
 - Channels overlap if their numbers are less than 4 apart. Two radios on overlapping channels are in

@@ -75,8 +75,12 @@ and hunts when it's cut off. A C initializer that leaves one out makes it 0, whi
 possible.
 
 A tick of about 0.1 s suits most campuses. One that's much longer than a scan or a join hides its cost,
-and one of 1 ms or less overstates what a crowd of quiet devices uses. Keep access points and seats off
-the line of a wall, since a radio that's exactly on one is heard on both sides.
+and one of 1 ms or less overstates what a crowd of quiet devices uses.
+
+A radio that's exactly on a wall, its ends included, counts as standing a hair to the north (greater
+y), and a far smaller hair to the west. So it's on the north side, or on the west side of a wall that
+runs due north. That goes for access points, devices and surveyed points, and for who competes with
+whom. If you mean the other side, move the radio a centimeter.
 
 Speeds can be understated where one cell (an access point and its busy devices) links two that can't
 hear each other. The two share one tick as soon as the one between them has any traffic, so 1 kbps
@@ -114,9 +118,11 @@ claims use are in [rules.stet](rules.stet) and [model/roaming_rules.stet](model/
   and its scan. Its speed and received bits are what that airtime carries at its signal's rate, up to
   what it wants, and it gets nothing without a grant. A gap's cause is only tested.
 - **Walls.** A signal is what it would be in open air, less the loss of each wall that it crosses,
-  so adding a wall never strengthens it. A path through the joint of two walls that lead off to
-  either side of it crosses exactly one. Other crossings, such as those of a room of any shape, are
-  only tested, against separate geometry.
+  so adding a wall never strengthens it. It crosses just the walls that it would if both radios stood
+  a hair to the north and a far smaller hair to the west, and they cost the same in both directions.
+  So a radio that's on a wall is on just one side of it, and a path through the joint of two walls
+  that lead off to either side of it crosses exactly one. That no signal gets out of a closed room of
+  any shape without crossing a wall is only tested.
 - **Reports.** `devices`, `gaps`, `grants` and `last_scan` return the values that these claims are
   about, `survey` lists all that's in the air, and `access_points` has the right counts and totals.
   A class is refused just if its moves are out of order, and then nothing changes.

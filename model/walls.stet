@@ -133,7 +133,13 @@ pub fn Walls.loss(self, a: Point, b: Point, limit_db: Int) -> Int? {
 // the joint of two pieces crosses one of them, and not both or neither.
 fn Wall.blocks(self, from: Point, to: Point) -> Bool {
   (side(from, to, @from) > 0) != (side(from, to, @to) > 0)
-    and side(@from, @to, from).sign() * side(@from, @to, to).sign() < 0
+    and @has_on_left(from) != @has_on_left(to)
+}
+
+// A radio that's exactly on the wall's line counts as north of it, or west if it runs due north.
+fn Wall.has_on_left(self, radio: Point) -> Bool {
+  offset = side(@from, @to, radio)
+  if offset == 0 { (@from.x_cm, @from.y_cm) < (@to.x_cm, @to.y_cm) } else { offset > 0 }
 }
 
 // Whether a signal between two points passes through the wall.
@@ -155,6 +161,10 @@ pub proof fn joints_are_tight(one: Wall, other: Wall, joint: Point, a: Point, b:
   require side(a, b, one.from) > 0 or side(a, b, one.to) > 0
   require side(a, b, other.from) < 0 or side(a, b, other.to) < 0
   claim one.is_between(a, b) != other.is_between(a, b)
+
+  // The path crosses both walls' lines, so all that's left is which wall the joint counts for.
+  prove one.has_on_left(a) != one.has_on_left(b)
+  prove other.has_on_left(a) != other.has_on_left(b)
 }
 
 // A radio is on just one side of a wall. So if a wall parts two points, a radio that's mounted on
