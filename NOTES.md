@@ -8,7 +8,7 @@
 5. A wall never strengthens a signal, and no signal slips through the joint between two walls.
 6. The same campus, classes and seed always give the same results.
 7. A device with no access point scans just when its search interval makes it due, whatever its other
-   interval is.
+   interval is. Its first scan, and the first after a lost connection, are due at once.
 8. A radio is on just one side of each wall, and a wall costs the same in both directions.
 
 ## Other rules

@@ -102,8 +102,8 @@ claims use are in [rules.stet](rules.stet) and [model/roaming_rules.stet](model/
 - **Scans.** A scan begins just when it's due, and its readings are all that's in the air where it
   begins. A device with no access point goes by its search interval alone, and an attached one by its
   other interval. Neither delays its first scan, or the first after a lost connection. A device is only
-  left unattached in coverage in a tick that's part of a longer scan, or within its search interval of
-  the start of its last scan.
+  left unattached in coverage if its scan spans more than that tick, or if its last scan began less
+  than its search interval before.
 - **Margins.** A device leaves a working connection only as a scan ends, and only for an access
   point that beat its own by its margin in that scan. It does move to the best one in the scan
   that's still in range, if that has such a lead or if it has no connection. It never joins one that
