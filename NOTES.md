@@ -5,33 +5,53 @@
 2. A device leaves a working connection only for one that beat it by its margin in its last scan.
 3. The airtime granted within a group of competing radios never exceeds the tick's microseconds.
 4. A device gets no data while it has no working connection, and all such time is reported as a gap.
-5. A wall never strengthens a signal, and no signal slips through the joint between two walls.
+5. A wall or a floor never strengthens a signal. No signal slips through the joint between two walls,
+   through the seam of two floors, or between a wall and a floor.
 6. The same campus, classes and seed always give the same results.
 7. A device with no access point scans just when its search interval makes it due, whatever its other
    interval is. Its first scan, and the first after a lost connection, are due at once.
-8. A radio is on just one side of each wall, and a wall costs the same in both directions.
+8. A radio is on just one side of each wall. Walls and floors cost the same in both directions, and so
+   going up as going down.
+9. A signal that leaves a closed, box-shaped room pays for exactly one of its six faces.
+10. Radios that hear one another share the tick's airtime, whatever storeys they're on.
 
 ## Other rules
+Storeys
+- Each access point, wall, floor, room, point of a route and surveyed point is on one storey, from -10
+  to 200. A wall whose ends, or a room or a floor whose corners, name two storeys is refused.
+- All storeys have one height, from 200 to 2,000 cm. A wall fills its storey's height, a floor lies at
+  the bottom of its storey, and every radio is halfway up its storey.
+- Distance is the straight line, height included, for signals, walks and a hog's distance.
+
 Signals
-- The campus is one flat plane for now. It has no storeys, so no signal comes through a ceiling.
 - A signal loses 40 dB in its first meter on channels 1 to 13, and 47 dB on 32 to 177. It then loses
-  30 dB for each tenfold of distance, and each wall's loss. It's rounded to whole decibels, and has
-  no noise, fading or reflections.
+  30 dB for each tenfold of distance, and the loss of each wall and floor that it passes through. It's
+  rounded to whole decibels, and has no noise, fading or reflections.
+- A wall counts only if the path crosses it on the wall's own storey. Floors that overlap each count,
+  and where none is given, changing storey costs only the distance.
 - A path that runs exactly through a wall's end, or along a wall, loses what one a hair to its north
   (greater y) would, or to its west if it runs due north. So a grazed corner costs both walls or
   neither.
 - A radio that's exactly on a wall, its ends included, counts as a hair to the north and a far smaller
   hair to the west. That only decides which walls are crossed, and changes no position or distance.
+- The whole path counts as lying that hair to the north and west. So a floor has its south and east
+  edges but not the other two, and one with no area costs nothing. The same decides a path through the
+  line where a wall meets a floor.
 - A radio hears down to -82 dBm, and a connection works while the device hears its access point.
   That signal alone sets the rate, from 4,333 to 52,000 kbps.
 - Channels overlap if their numbers are less than 4 apart. Two radios on overlapping channels are in
   earshot if either hears the other.
 
 Walking
-- People walk in straight lines through a move's points. Walls don't stop them.
+- People walk in straight lines through a move's points. Walls and floors don't stop them.
+- A leg that ends on another storey is a slope from halfway up one to halfway up the other, which a
+  person walks at their own pace. At each tick they're on the storey that holds their height, or the
+  upper one if they're exactly at a floor's level. Their radio counts as halfway up that storey.
+- That height isn't rounded, but a leg's time is rounded up to a whole microsecond before the next begins.
 - A class is refused if one of its moves leaves earlier than the move before it.
 
 Roaming
+- Devices never look at storeys, so a change of storey alone causes no scan, switch or gap.
 - A device starts unattached and scans in its first tick. It also scans as soon as it loses its
   connection, and then needs no margin. A join that's under way is then abandoned, but a scan that's
   under way outlasts the lost connection, and then it's the next scan that waits for neither interval.
