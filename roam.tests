@@ -1,6 +1,15 @@
 import ./model/fixtures { access_point_at, clingy, laptop, nimble, second, spot, stroll }
 import ./model/plane { point, span }
 
+fn new_campus(
+  walls: [Wall],
+  access_points: [AccessPoint],
+  tick_us: TickLength,
+  seed: u64,
+) -> Campus {
+  Campus(walls, access_points, tick_us, seed)
+}
+
 fn class_of(headcount: u32, room: Area, moves: List<Move> = [], habits: Habits = nimble) -> Class {
   Class { headcount, habits, room, moves }
 }
@@ -10,7 +19,7 @@ fn Campus.run_until(edit self, until_us: Int) {
 }
 
 test "devices are numbered in the order that their classes were added" {
-  var campus = Campus([], [], second, 1)
+  var campus = new_campus([], [], second, 1)
   expect campus.add_class(class_of(2, spot(10))) == 0
   expect campus.add_class(class_of(0, spot(20))) == 2
   expect campus.add_class(class_of(1, spot(30))) == 2
@@ -18,7 +27,7 @@ test "devices are numbered in the order that their classes were added" {
 }
 
 test "a class whose moves are out of order is refused whole" {
-  var campus = Campus([], [], second, 1)
+  var campus = new_campus([], [], second, 1)
   moves: List<Move> = [stroll(5, spot(0)), stroll(5, spot(1)), stroll(4, spot(2))]
   expect campus.add_class(class_of(3, spot(0), moves)) fails MoveOutOfOrder { move: 2 }
   expect campus.devices().is_empty()
@@ -26,13 +35,13 @@ test "a class whose moves are out of order is refused whole" {
 
 test "each move is held to the one just before it" {
   (times, move) = each(([5, 4, 6], 1), ([1, 5, 4], 2))
-  var campus = Campus([], [], second, 1)
+  var campus = new_campus([], [], second, 1)
   class = class_of(1, spot(0), times.map(leaves_at_us => stroll(leaves_at_us, spot(0))))
   expect campus.add_class(class) fails MoveOutOfOrder { move: move }
 }
 
 test "a class that's added late catches up with its timetable" {
-  var campus = Campus([], [], second, 1)
+  var campus = new_campus([], [], second, 1)
   class = class_of(1, spot(0), [stroll(0, spot(9_000))])
   _ = campus.add_class(class)
   campus.run_until(5 * second)
@@ -43,7 +52,7 @@ test "a class that's added late catches up with its timetable" {
 }
 
 test "the clock counts whole ticks" {
-  var campus = Campus([], [], 7, 1)
+  var campus = new_campus([], [], 7, 1)
   for elapsed_us in [0, 7, 14] {
     expect campus.elapsed_us() == elapsed_us
     campus.tick()
@@ -52,7 +61,7 @@ test "the clock counts whole ticks" {
 
 test "the seed decides the seats" {
   seats = [1, 1, 2].map(seed => {
-    var campus = Campus([], [], second, u64(seed))
+    var campus = new_campus([], [], second, u64(seed))
     _ = campus.add_class(class_of(5, span(point(0, 0), point(900, 900))))
     campus.devices()
   })
@@ -61,7 +70,7 @@ test "the seed decides the seats" {
 }
 
 test "two classes with the same room don't get the same seats" {
-  var campus = Campus([], [], second, 1)
+  var campus = new_campus([], [], second, 1)
   for _ in 0..2 {
     _ = campus.add_class(class_of(5, span(point(0, 0), point(900, 900))))
   }
@@ -72,7 +81,7 @@ test "two classes with the same room don't get the same seats" {
 test "changing one class's moves doesn't disturb another's seats" {
   hall = span(point(0, 0), point(900, 900))
   seats = [0, 3].map(move_count => {
-    var campus = Campus([], [], second, 1)
+    var campus = new_campus([], [], second, 1)
     _ = campus.add_class(class_of(2, hall, List.filled(move_count, stroll(0, hall))))
     _ = campus.add_class(class_of(5, hall))
     campus.devices()
@@ -82,7 +91,7 @@ test "changing one class's moves doesn't disturb another's seats" {
 }
 
 test "a clingy device walks right under a better access point, and a nimble one moves to it" {
-  var campus = Campus([], [access_point_at(0), access_point_at(10_000, 6)], second, 1)
+  var campus = new_campus([], [access_point_at(0), access_point_at(10_000, 6)], second, 1)
   for habits in [clingy, nimble] {
     _ = campus.add_class(class_of(1, spot(0), [stroll(0, spot(10_000))], habits))
   }
@@ -96,7 +105,7 @@ test "a clingy device walks right under a better access point, and a nimble one 
 }
 
 test "a device that's added late has no gap from before it existed" {
-  var campus = Campus([], [], second, 1)
+  var campus = new_campus([], [], second, 1)
   campus.run_until(5 * second)
   _ = campus.add_class(class_of(1, spot(0)))
   campus.tick()
@@ -109,7 +118,7 @@ test "a device that's added late has no gap from before it existed" {
 fn Campus.speeds(self) -> List<Int> { @devices().map(device => device.speed_kbps) }
 
 test "one distant device drags a nearby one down to its own speed" {
-  var campus = Campus([], [access_point_at(0)], second, 1)
+  var campus = new_campus([], [access_point_at(0)], second, 1)
   _ = campus.add_class(class_of(1, spot(100)))
   campus.tick()
   expect campus.speeds() == [52_000]
@@ -122,7 +131,7 @@ test "one distant device drags a nearby one down to its own speed" {
 }
 
 test "a device gets just what it wants when there's room, however short the tick" {
-  var campus = Campus([], [access_point_at(0)], each(10, 1_000, 10_000), 1)
+  var campus = new_campus([], [access_point_at(0)], each(10, 1_000, 10_000), 1)
   for wanted_kbps in [0, 333] {
     _ = campus.add_class(class_of(1, spot(0), habits: Habits {
       ..nimble,
@@ -136,7 +145,7 @@ test "a device gets just what it wants when there's room, however short the tick
 }
 
 test "a device gets no data while it scans, joins or is out of range" {
-  var campus = Campus([], [access_point_at(0)], second, 1)
+  var campus = new_campus([], [access_point_at(0)], second, 1)
   habits = Habits { ..clingy, scan_us: second, join_us: second / 4 }
   dash = Move {
     ..stroll(2 * second, spot(20_000)),
@@ -152,7 +161,7 @@ test "a device gets no data while it scans, joins or is out of range" {
 }
 
 test "a scan pauses a working connection's data, but isn't a gap" {
-  var campus = Campus([], [access_point_at(0)], second, 1)
+  var campus = new_campus([], [access_point_at(0)], second, 1)
   habits = Habits { ..nimble, scan_us: 3 * second / 2, scan_every_us: 3 * second }
   _ = campus.add_class(class_of(1, spot(0), habits: habits))
   for speed_kbps in [0, 26_000, 52_000, 0, 26_000, 52_000] {
@@ -165,7 +174,7 @@ test "a scan pauses a working connection's data, but isn't a gap" {
 
 test "access points on one channel share it, and one on another channel doesn't" {
   access_points = [access_point_at(0), access_point_at(2_000), access_point_at(4_000, 6)]
-  var campus = Campus([], access_points + [access_point_at(6_000)], second, 1)
+  var campus = new_campus([], access_points + [access_point_at(6_000)], second, 1)
   for (headcount, x_cm) in [(3, 0), (1, 2_000), (1, 4_000)] {
     _ = campus.add_class(class_of(u32(headcount), spot(x_cm)))
   }
@@ -179,7 +188,7 @@ test "access points on one channel share it, and one on another channel doesn't"
 test "a device's own power decides how far away it competes" {
   // The devices are 80 m apart, which takes 15 dBm, and neither reaches the other's access point.
   (first_dbm, second_dbm, speed_kbps) = each((14, 14, 4_333), (15, 0, 2_166), (0, 15, 2_166))
-  var campus = Campus([], [access_point_at(0), access_point_at(28_000)], second, 1)
+  var campus = new_campus([], [access_point_at(0), access_point_at(28_000)], second, 1)
   _ = campus.add_class(class_of(1, spot(10_000), habits: Habits { ..nimble, power_dbm: first_dbm }))
   _ = campus.add_class(class_of(1, spot(18_000), habits: Habits {
     ..nimble,
@@ -191,7 +200,7 @@ test "a device's own power decides how far away it competes" {
 }
 
 test "a device that's idle or still joining counts as attached" {
-  var campus = Campus([], [access_point_at(0)], second, 1)
+  var campus = new_campus([], [access_point_at(0)], second, 1)
   for habits in [Habits { ..nimble, wanted_kbps: 0 }, Habits { ..nimble, join_us: 2 * second }] {
     _ = campus.add_class(class_of(1, spot(0), habits: habits))
   }
@@ -201,7 +210,7 @@ test "a device that's idle or still joining counts as attached" {
 }
 
 test "the greediest device and the longest tick don't overflow" {
-  var campus = Campus([], [access_point_at(0)], 3_600 * second, 1)
+  var campus = new_campus([], [access_point_at(0)], 3_600 * second, 1)
   _ = campus.add_class(class_of(1, spot(0), habits: Habits {
     ..nimble,
     wanted_kbps: 4_294_967_295,
@@ -212,7 +221,7 @@ test "the greediest device and the longest tick don't overflow" {
 }
 
 test "a device that clings to a distant access point is named, with the better one that's idle" {
-  var campus = Campus([], [access_point_at(0), access_point_at(10_000, 6)], second, 1)
+  var campus = new_campus([], [access_point_at(0), access_point_at(10_000, 6)], second, 1)
   _ = campus.add_class(class_of(1, spot(100)))
   _ = campus.add_class(class_of(1, spot(0), [stroll(0, spot(10_000))], clingy))
   campus.tick()
@@ -237,7 +246,7 @@ test "a device that clings to a distant access point is named, with the better o
 test "a hog is told of a stronger access point, even one that its margin rules out" {
   // Both access points give -71 dBm at 51 m, and the second is a decibel stronger at 52 m.
   (x_cm, better) = each((5_100, none), (5_200, some(Reading { access_point: 1, signal_dbm: -70 })))
-  var campus = Campus([], [access_point_at(0), access_point_at(10_000, 6)], second, 1)
+  var campus = new_campus([], [access_point_at(0), access_point_at(10_000, 6)], second, 1)
   _ = campus.add_class(class_of(1, spot(0), [stroll(0, spot(x_cm))]))
   campus.run_until(60 * second)
   expect campus.hogs(-71) is [hog] and hog.link.access_point == 0 and hog.better == better
@@ -247,7 +256,7 @@ test "a hog is told of a stronger access point, even one that its margin rules o
 fn hogs_wanting(wants: [(Int, Int)], channels: [Int], spacing_cm: Int = 21_000) -> List<Hog> {
   access_points =
     List.filled_by(channels.size, at => access_point_at(at * spacing_cm, channels[at]))
-  var campus = Campus([], access_points, 4_333 * 1_000, 1)
+  var campus = new_campus([], access_points, 4_333 * 1_000, 1)
   for (x_cm, kbps) in wants {
     _ = campus.add_class(class_of(1, spot(x_cm), habits: Habits {
       ..nimble,
@@ -285,7 +294,7 @@ test "a hog's channel and distance are those of its own access point" {
 }
 
 test "exactly half of a tick isn't most of it" {
-  var campus = Campus([], [access_point_at(0)], second, 1)
+  var campus = new_campus([], [access_point_at(0)], second, 1)
   _ = campus.add_class(class_of(1, spot(0), habits: Habits { ..nimble, wanted_kbps: 26_000 }))
   campus.tick()
   expect campus.grants()[0].airtime_us == second / 2 and campus.hogs(0).is_empty()
@@ -322,7 +331,7 @@ fn Runners.class(self) -> Class {
 fn campus_of(bases: [Place], classes: [Runners], seed: u64) -> Campus {
   access_points =
     bases.map(place => AccessPoint { position: place.point(), channel: 1, power_dbm: 20 })
-  var campus = Campus([], access_points, second, seed)
+  var campus = new_campus([], access_points, second, seed)
   for runners in classes { _ = campus.add_class(runners.class()) }
   campus
 }
@@ -382,7 +391,8 @@ test "the same campus and seed give the same results, whatever else runs meanwhi
 
 test "every bit of the seed counts" {
   class = class_of(2, span(point(0, 0), point(900, 900)))
-  var first = Campus([], [], second, 0), other = Campus([], [], second, u64(1) << each(0..64))
+  var first = new_campus([], [], second, 0)
+  var other = new_campus([], [], second, u64(1) << each(0..64))
   _ = first.add_class(class)
   _ = other.add_class(class)
   expect first.devices() != other.devices()
@@ -431,7 +441,7 @@ test "the hogs are what the other reports show" (classes: [Runners; 6], weakness
     AccessPoint { position: point(at_cm, at_cm), channel, power_dbm: 23 }
   })
 
-  var campus = Campus([], access_points, second, seed)
+  var campus = new_campus([], access_points, second, seed)
   for runners in classes { _ = campus.add_class(runners.class()) }
   for _ in 0..8 {
     campus.tick()
@@ -442,7 +452,7 @@ test "the hogs are what the other reports show" (classes: [Runners; 6], weakness
 
 test "a weak device whose share rounds down to nothing isn't a hog" {
   // Of a tick of 5 us, the slow device is due 4.6 and the fast one 0.4.
-  var campus = Campus([], [access_point_at(0)], 5, 1)
+  var campus = new_campus([], [access_point_at(0)], 5, 1)
   for x_cm in [100, 10_000] { _ = campus.add_class(class_of(1, spot(x_cm))) }
   campus.tick()
   expect campus.grants().map(grant => grant.airtime_us) == [0, 5]
@@ -450,7 +460,7 @@ test "a weak device whose share rounds down to nothing isn't a hog" {
 }
 
 test "a full hall shares its channel equally, even if a share is under a microsecond a tick" {
-  var campus = Campus([], [access_point_at(0)], each(250, 1_000, 10_000), 1)
+  var campus = new_campus([], [access_point_at(0)], each(250, 1_000, 10_000), 1)
   _ = campus.add_class(class_of(200, spot(100)))
   _ = campus.add_class(class_of(100, spot(10_000)))
   campus.run_until(100_000)
@@ -467,7 +477,7 @@ test "rounding doesn't add up: a crowd's shares stay fair over a run, however sh
   seats: List<(Step, Few)>,
   tick_us: ShortTick,
 ) {
-  var campus = Campus([], [access_point_at(0)], tick_us, 1)
+  var campus = new_campus([], [access_point_at(0)], tick_us, 1)
   for (step, headcount) in seats.first_items(20) {
     _ = campus.add_class(class_of(u32(headcount), spot(step * 1_000)))
   }
@@ -503,7 +513,7 @@ test "a campus with any values that C may pass runs, and its reports agree" (
 ) {
   access_points =
     bases.map(((offset, base)) => AccessPoint { ..base, position: shifted(origin, offset) })
-  var campus = Campus(walls, access_points, tick_us, seed)
+  var campus = new_campus(walls, access_points, tick_us, seed)
   for number, (offset, habits, move) in classes {
     room = span(origin, shifted(origin, offset))
     expect campus.add_class(class_of(2, room, [move], habits)) == 4 * number
@@ -533,7 +543,7 @@ test "a campus with any values that C may pass runs, and its reports agree" (
 
 // Surveys a campus that has one access point, and lists its signal at each point.
 fn signals_from(position: Point, walls: [Wall], points: [Point]) -> List<Int> {
-  campus = Campus(walls, [AccessPoint { position, channel: 1, power_dbm: 20 }], second / 10, 1)
+  campus = new_campus(walls, [AccessPoint { position, channel: 1, power_dbm: 20 }], second / 10, 1)
   points.map(at => Int(campus.survey(at)[0].signal_dbm))
 }
 
@@ -564,7 +574,7 @@ test "of a square room's corners, only the southeast one is inside it" {
 // Two access points share a channel, with a thick wall between them.
 fn divided_campus(seed: u64) -> Campus {
   wall = Wall { from: point(0, -2_000), to: point(0, 2_000), loss_db: 60 }
-  Campus([wall], [access_point_at(-500), access_point_at(500)], second / 10, seed)
+  new_campus([wall], [access_point_at(-500), access_point_at(500)], second / 10, seed)
 }
 
 test "a device on a wall only competes on its own side" {

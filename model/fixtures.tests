@@ -1,9 +1,10 @@
 // Values that the tests of several modules share.
 
 import ./plane { Area, point, span }
-import ./radio { AccessPoint, Channel }
+import ./radio { AccessPoint, Channel, Site }
 import ./roaming { Habits }
 import ./walking { Microseconds, Move }
+import ./walls { Wall }
 
 pub const second = 1_000_000
 
@@ -37,6 +38,8 @@ pub const laptop = Habits {
 pub fn access_point_at(x_cm: Int, channel: Channel = 1) -> AccessPoint {
   AccessPoint { position: point(x_cm, 0), channel, power_dbm: 20 }
 }
+
+pub fn site_of(walls: [Wall], access_points: [AccessPoint]) -> Site { Site(walls, access_points) }
 
 pub fn spot(x_cm: Int, y_cm: Int = 0) -> Area { span(point(x_cm, y_cm), point(x_cm, y_cm)) }
 

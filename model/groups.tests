@@ -1,4 +1,4 @@
-import ./fixtures { access_point_at }
+import ./fixtures { access_point_at, site_of }
 import ./plane { point }
 import ./radio { AccessPoint }
 import ./walls { Wall }
@@ -9,7 +9,7 @@ fn attached(access_point: Size, x_cm: Int, power_dbm: Power = 15) -> Connection 
 }
 
 fn groups_in(access_points: [AccessPoint], connections: [Connection], walls: [Wall] = []) -> Text {
-  "{find_groups(Site(walls, access_points), connections)}"
+  "{find_groups(site_of(walls, access_points), connections)}"
 }
 
 test "neighbors compete only if their channels overlap" {
@@ -65,7 +65,7 @@ test "the groups are what trying every pair of radios gives" (
 
   walls =
     pieces.map(((a, b)) => Wall { from: a.radio().position, to: b.radio().position, loss_db: 4 })
-  site = Site(walls, access_points)
+  site = site_of(walls, access_points)
   connections =
     devices.map(((access_point, place)) => Connection { access_point, device: place.radio() })
 

@@ -1,7 +1,8 @@
+import ./fixtures { site_of }
 import ./plane { point }
 
 fn signal_at(x_cm: Int, channel: Channel, walls: [Wall] = []) -> Signal? {
-  site = Site(walls, [AccessPoint { position: point(0, 0), channel, power_dbm: 20 }])
+  site = site_of(walls, [AccessPoint { position: point(0, 0), channel, power_dbm: 20 }])
   site.signal(0, point(x_cm, 0))
 }
 
@@ -18,7 +19,7 @@ test "the 5 GHz band is 7 dB weaker, on every channel" {
 
 test "an access point's own position and power set its signal" {
   power_dbm = each(-30..=40)
-  site = Site([], [AccessPoint { position: point(700, 900), channel: 1, power_dbm }])
+  site = site_of([], [AccessPoint { position: point(700, 900), channel: 1, power_dbm }])
   expect site.signal(0, point(760, 980)) == power_dbm - 40
 }
 
@@ -49,8 +50,8 @@ test "one more wall never strengthens a signal" (pieces: List<(Spot, Spot, u8)>,
   })
 
   if walls.is_empty() { return }
-  after = Site(walls, []).signal_between(a.point(), b.point(), 6, 20) else return
-  before = Site(walls[1..], []).signal_between(a.point(), b.point(), 6, 20)
+  after = site_of(walls, []).signal_between(a.point(), b.point(), 6, 20) else return
+  before = site_of(walls[1..], []).signal_between(a.point(), b.point(), 6, 20)
   expect before is some(before_dbm) and before_dbm >= after
 }
 
@@ -59,7 +60,7 @@ test "a scan lists only what can be heard" {
     AccessPoint { position: point(x_cm, 0), channel: 1, power_dbm: 20 }
   })
 
-  expect Site([], access_points).scan(point(0, 0))
+  expect site_of([], access_points).scan(point(0, 0))
     == [Reading { access_point: 0, signal_dbm: -20 }, Reading { access_point: 2, signal_dbm: -50 }]
 }
 
@@ -105,7 +106,7 @@ test "the loudest signal is right at every centimeter, until it fades out" {
   var signal_dbm = 0
   for x_cm in 0..=Int(reach_cm(1, 40)) + 1 {
     if F64(x_cm) > 100.0 * F64(10.0).pow((0.5 - F64(signal_dbm)) / 30.0) { signal_dbm -= 1 }
-    heard = Site([], []).signal_between(point(0, 0), point(x_cm, 0), 1, 40)
+    heard = site_of([], []).signal_between(point(0, 0), point(x_cm, 0), 1, 40)
     expect if signal_dbm >= -82 { heard == signal_dbm } else { heard is none }
   }
 

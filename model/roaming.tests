@@ -1,9 +1,11 @@
 import random
-import ./fixtures { access_point_at, clingy, laptop, nimble, second, spot, stroll }
+import ./fixtures { access_point_at, clingy, laptop, nimble, second, site_of, spot, stroll }
 import ./plane { point }
 import ./walking { Move, Walker }
 
-fn corridor() -> Site { Site([], [access_point_at(0), access_point_at(10_000, 6)]) }
+fn corridor() -> Site {
+  site_of([], [access_point_at(0), access_point_at(10_000, 6)])
+}
 
 // Puts a device at each position for a second, and lists the access points that it's attached to,
 // with -1 for none.
@@ -123,7 +125,7 @@ test "a device whose first choice has gone out of range joins the next that it h
 test "a second choice has to beat a working connection by the margin too" {
   // The scan at 90 m hears -79, -71 and -68 dBm, and the last of those doesn't reach back to 0.
   (margin_db, access_point) = each((8, 1), (9, 0))
-  site = Site([], [0, 4_000, 13_000].map(x_cm => access_point_at(x_cm)))
+  site = site_of([], [0, 4_000, 13_000].map(x_cm => access_point_at(x_cm)))
   var device = Device(Habits { ..nimble, scan_us: 3 * second / 2, margin_db })
   for at, x_cm in [0, 0, 9_000, 0] {
     device.roam(site, point(x_cm, 0), Tick { start_us: at * second, end_us: (at + 1) * second })
@@ -182,7 +184,9 @@ fn Device.walk(edit self, site: Site, from_cm: Int, to_cm: Int, seconds: Int) ->
 }
 
 // Neither access point is heard for about 3 m in the middle.
-fn dead_zone() -> Site { Site([], [access_point_at(0), access_point_at(24_600, 6)]) }
+fn dead_zone() -> Site {
+  site_of([], [access_point_at(0), access_point_at(24_600, 6)])
+}
 
 test "a short dead zone makes a short gap, for a device that searches often" {
   var device = Device(laptop)
@@ -207,13 +211,13 @@ test "a device that searches once a minute does have a minute's gap" {
 
 test "a device that's weak but connected doesn't search" {
   var device = Device(laptop)
-  expect device.walk(Site([], [access_point_at(0)]), 11_000, 11_000, seconds: 130)
+  expect device.walk(site_of([], [access_point_at(0)]), 11_000, 11_000, seconds: 130)
     == [0, 60_000, 120_000]
 }
 
 test "once a device has joined, its other interval counts from the start of its last search" {
   var device = Device(Habits { ..laptop, scan_every_us: second, search_every_us: 5 * second })
-  expect device.walk(Site([], [access_point_at(0)]), 12_500, 100, seconds: 90)[..4]
+  expect device.walk(site_of([], [access_point_at(0)]), 12_500, 100, seconds: 90)[..4]
     == [0, 5_000, 6_000, 7_000]
   expect device.gaps() == [closed(:first_join, 0, 5_400_000)]
 }
