@@ -7,14 +7,14 @@ part rules, proofs/roam
 import random
 import ./model/airtime { Grant, Owed, Request, TickLength, granted_in, share, starves_nobody }
 import ./model/groups { Connection, Radio, belongs_in, compete, find_groups }
-import ./model/plane { Area, Point, distance_cm }
+import ./model/plane { Point, Rectangle, StoreyHeight, distance_cm }
 import ./model/radio { AccessPoint, Channel, Rate, Reading, Site, rate_kbps }
 import ./model/roaming { Device, Gap, Habits, Tick, choose, follows_rules, keeps_margin }
 import ./model/walking { Move, Walker }
 import ./model/walls { Wall }
 
 // People who start in `room` and make the same moves, each with a device that has these habits.
-pub data Class { headcount: u32, habits: Habits, room: Area, moves: List<Move> }
+pub data Class { headcount: u32, habits: Habits, room: Rectangle, moves: List<Move> }
 
 // The class's move at this position leaves earlier than the one before it.
 pub data MoveOutOfOrder { move: Size }
@@ -44,7 +44,7 @@ pub data Hog {
   device: Size,
   link: Reading,
   channel: Channel,
-  // How far it is from its access point.
+  // How far it is from its access point, height included.
   distance_cm: Int,
   // Its speed if it had the channel to itself.
   rate_kbps: Rate,
@@ -103,14 +103,16 @@ pub type Campus {
 // The seed decides where people sit, when they leave and how fast they walk.
 export fn Campus.new(
   walls: [Wall],
+  storey_height_cm: StoreyHeight,
   access_points: [AccessPoint],
   tick_us: TickLength,
   seed: u64,
 ) -> Campus uses nothing {
   claim result.site.has_walls(walls) and result.site.access_points == access_points
+  claim result.site.storey_height_cm == storey_height_cm
   claim result.tick_us == tick_us and result.now_us == 0 and result.people.is_empty()
 
-  Campus { site: Site(walls, access_points), tick_us, seed }
+  Campus { site: Site(walls, storey_height_cm, access_points), tick_us, seed }
 }
 
 // Invents a class's devices, and returns the number of the first. The others follow it in order.
@@ -143,7 +145,7 @@ export fn Campus.add_class(edit self, class: Class) -> Size fails MoveOutOfOrder
   for number in first..first + class.headcount {
     // Each person has their own stream, so changing one class's moves doesn't disturb the others.
     var rng = random.stream(@seed, number)
-    var walker = Walker(class.room, class.moves, edit rng)
+    var walker = Walker(class.room, class.moves, @site.storey_height_cm, edit rng)
     position = walker.walk_until(@now_us)
     @people.push(Person { walker, position, device: Device(class.habits) })
   }
@@ -448,7 +450,7 @@ fn Campus.describe_hog(self, grant: Grant, together_us: Int) -> Hog {
     device: grant.device,
     link,
     channel: own.channel,
-    distance_cm: distance_cm(own.position, person.position).round().to_int()
+    distance_cm: distance_cm(own.position, person.position, @site.storey_height_cm).round().to_int()
       else panic("a distance on the campus fits in an Int"),
     rate_kbps: rate_kbps(link.signal_dbm),
     airtime_us: grant.airtime_us,

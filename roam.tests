@@ -1,4 +1,6 @@
-import ./model/fixtures { access_point_at, clingy, laptop, nimble, second, spot, stroll }
+import ./model/fixtures {
+  access_point_at, clingy, laptop, nimble, second, spot, stroll, usual_height_cm,
+}
 import ./model/plane { point, span }
 
 fn new_campus(
@@ -7,10 +9,15 @@ fn new_campus(
   tick_us: TickLength,
   seed: u64,
 ) -> Campus {
-  Campus(walls, access_points, tick_us, seed)
+  Campus(walls, usual_height_cm, access_points, tick_us, seed)
 }
 
-fn class_of(headcount: u32, room: Area, moves: List<Move> = [], habits: Habits = nimble) -> Class {
+fn class_of(
+  headcount: u32,
+  room: Rectangle,
+  moves: List<Move> = [],
+  habits: Habits = nimble,
+) -> Class {
   Class { headcount, habits, room, moves }
 }
 
@@ -349,7 +356,8 @@ test "devices that all hear one another share one tick, and none is given data i
     for center in devices {
       // Devices hear each other for 82 m, so those within 40 m of one point all do.
       near = grants.filter(
-        grant => distance_cm(devices[grant.device].position, center.position) <= 4_000.0
+        grant => distance_cm(devices[grant.device].position, center.position, usual_height_cm)
+          <= 4_000.0
       )
       expect near.sum(grant => grant.airtime_us) <= second
     }
@@ -493,27 +501,32 @@ test "rounding doesn't add up: a crowd's shares stay fair over a run, however sh
   }
 }
 
-// Returns a point within about 80 m each way of `origin`, but never off the plane.
+// Returns a point within about 80 m each way of `origin` and on its storey, but never off the plan.
 fn shifted(origin: Point, offset: (i16, i16)) -> Point {
   edge = 1_000_000_000
   point(
     (origin.x_cm + offset.0 / 4).clamp(-edge, edge),
     (origin.y_cm + offset.1 / 4).clamp(-edge, edge),
+    origin.storey,
   )
 }
 
 test "a campus with any values that C may pass runs, and its reports agree" (
   origin: Point,
   walls: [Wall; 6],
+  storey_height_cm: StoreyHeight,
   bases: [((i16, i16), AccessPoint); 4],
   classes: [((i16, i16), Habits, Move); 4],
   tick_us: TickLength,
   weak_dbm: Int,
   seed: u64,
 ) {
-  access_points =
-    bases.map(((offset, base)) => AccessPoint { ..base, position: shifted(origin, offset) })
-  var campus = new_campus(walls, access_points, tick_us, seed)
+  access_points = bases.map(((offset, base)) => {
+    storey = (origin.storey + base.position.storey % 3).clamp(-10, 200)
+    AccessPoint { ..base, position: Point { ..shifted(origin, offset), storey } }
+  })
+
+  var campus = Campus(walls, storey_height_cm, access_points, tick_us, seed)
   for number, (offset, habits, move) in classes {
     room = span(origin, shifted(origin, offset))
     expect campus.add_class(class_of(2, room, [move], habits)) == 4 * number

@@ -1,12 +1,14 @@
 // Values that the tests of several modules share.
 
-import ./plane { Area, point, span }
+import ./plane { Rectangle, Storey, point, span }
 import ./radio { AccessPoint, Channel, Site }
 import ./roaming { Habits }
 import ./walking { Microseconds, Move }
 import ./walls { Wall }
 
 pub const second = 1_000_000
+
+pub const usual_height_cm = 400
 
 // A laptop that wants all the data that it can get, and that scans and joins in no time.
 pub const nimble = Habits {
@@ -35,15 +37,19 @@ pub const laptop = Habits {
 }
 
 // On channels 1 to 13 this gives -50 dBm at 10 m and -80 dBm at 100 m, and fades out past 121 m.
-pub fn access_point_at(x_cm: Int, channel: Channel = 1) -> AccessPoint {
-  AccessPoint { position: point(x_cm, 0), channel, power_dbm: 20 }
+pub fn access_point_at(x_cm: Int, channel: Channel = 1, storey: Storey = 0) -> AccessPoint {
+  AccessPoint { position: point(x_cm, 0, storey), channel, power_dbm: 20 }
 }
 
-pub fn site_of(walls: [Wall], access_points: [AccessPoint]) -> Site { Site(walls, access_points) }
+pub fn site_of(walls: [Wall], access_points: [AccessPoint]) -> Site {
+  Site(walls, usual_height_cm, access_points)
+}
 
-pub fn spot(x_cm: Int, y_cm: Int = 0) -> Area { span(point(x_cm, y_cm), point(x_cm, y_cm)) }
+pub fn spot(x_cm: Int, y_cm: Int = 0, storey: Storey = 0) -> Rectangle {
+  span(point(x_cm, y_cm, storey), point(x_cm, y_cm, storey))
+}
 
 // Makes a straight move with no straggling, at one meter a second.
-pub fn stroll(leaves_at_us: Microseconds, to: Area) -> Move {
+pub fn stroll(leaves_at_us: Microseconds, to: Rectangle) -> Move {
   Move { leaves_at_us, straggle_us: 0, via: [], to, slowest_cm_per_s: 100, fastest_cm_per_s: 100 }
 }

@@ -5,7 +5,7 @@
 
 part proofs/groups
 
-import ./plane { Area, Point, span }
+import ./plane { Area, Point, StoreyHeight, span }
 import ./radio {
   Channel, Power, Site, channels_overlap, louder_reaches_further, reach_cm, the_louder_is_heard,
 }
@@ -134,7 +134,7 @@ fn Cell.add_rivals(
   }
 
   if not channels_overlap(@channel, other.channel) { return }
-  if not @may_hear(other.bounds, other.loudest_dbm) {
+  if not @may_hear(other.bounds, other.loudest_dbm, site) {
     proof far_cells_dont_compete(self, other, connections, site)
     return
   }
@@ -203,8 +203,8 @@ fn busy_cells(site: Site, connections: [Connection]) -> List<Cell> {
 fn Radio.spot(self) -> Area { span(@position, @position) }
 
 // This is a quick test, which is only false if no radio that's in `area` could be in earshot.
-fn Cell.may_hear(self, area: Area, power_dbm: Power) -> Bool {
-  @bounds.is_within(reach_cm(@channel, max(@loudest_dbm, power_dbm)), area)
+fn Cell.may_hear(self, area: Area, power_dbm: Power, site: Site) -> Bool {
+  @bounds.is_within(reach_cm(@channel, max(@loudest_dbm, power_dbm)), area, site.storey_height_cm)
 }
 
 fn Cell.hears(self, outsider: Radio, site: Site) -> Bool {
@@ -212,7 +212,7 @@ fn Cell.hears(self, outsider: Radio, site: Site) -> Bool {
   claim result == @has_in_earshot(outsider, site)
 
   proof quick_test_is_safe(self, outsider, outsider.spot(), outsider.power_dbm, site)
-  if not @may_hear(outsider.spot(), outsider.power_dbm) { return false }
+  if not @may_hear(outsider.spot(), outsider.power_dbm, site) { return false }
   in_earshot(@base, outsider, @channel, site)
     or @devices.any(device => in_earshot(device, outsider, @channel, site))
 }

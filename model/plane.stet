@@ -1,25 +1,39 @@
-// Points and rectangles on the campus, which is one flat plane measured in centimeters.
+// Points and boxes on the campus, which is a stack of storeys that share one plan in centimeters.
 
 // This is wide enough for map coordinates, and narrow enough that a cross product fits in an Int.
 pub type Coordinate = Int where -1_000_000_000 <= it <= 1_000_000_000
 
-pub data Point { x_cm: Coordinate, y_cm: Coordinate }
+pub type Storey = Int where -10 <= it <= 200
 
-// A rectangle that includes its edges. It may be as small as one point.
-pub data Area { low: Point, high: Point } where low.x_cm <= high.x_cm and low.y_cm <= high.y_cm
+// In centimeters. All of a campus's storeys have the same height.
+pub type StoreyHeight = Int where 200 <= it <= 2_000
 
-pub fn point(x_cm: Coordinate, y_cm: Coordinate) -> Point { Point { x_cm, y_cm } }
+// A place on one storey. A radio that's there is halfway up the storey.
+pub data Point { x_cm: Coordinate, y_cm: Coordinate, storey: Storey }
+
+// A box that includes its edges. It may be as small as one point.
+pub data Area { low: Point, high: Point }
+  where low.x_cm <= high.x_cm and low.y_cm <= high.y_cm and low.storey <= high.storey
+
+// An area that's all on one storey.
+pub type Rectangle = Area where it.low.storey == it.high.storey
+
+pub fn point(x_cm: Coordinate, y_cm: Coordinate, storey: Storey = 0) -> Point {
+  Point { x_cm, y_cm, storey }
+}
 
 // Returns the smallest area that holds both points.
 pub fn span(a: Point, b: Point) -> Area {
   Area {
-    low: point(min(a.x_cm, b.x_cm), min(a.y_cm, b.y_cm)),
-    high: point(max(a.x_cm, b.x_cm), max(a.y_cm, b.y_cm)),
+    low: point(min(a.x_cm, b.x_cm), min(a.y_cm, b.y_cm), min(a.storey, b.storey)),
+    high: point(max(a.x_cm, b.x_cm), max(a.y_cm, b.y_cm), max(a.storey, b.storey)),
   }
 }
 
 pub spec fn Area.holds(self, at: Point) -> Bool {
-  @low.x_cm <= at.x_cm <= @high.x_cm and @low.y_cm <= at.y_cm <= @high.y_cm
+  @low.x_cm <= at.x_cm <= @high.x_cm
+    and @low.y_cm <= at.y_cm <= @high.y_cm
+    and @low.storey <= at.storey <= @high.storey
 }
 
 // Returns the smallest area that holds both areas.
@@ -32,16 +46,21 @@ pub fn Area.touches(self, other: Area) -> Bool {
     and other.low.x_cm <= @high.x_cm
     and @low.y_cm <= other.high.y_cm
     and other.low.y_cm <= @high.y_cm
+    and @low.storey <= other.high.storey
+    and other.low.storey <= @high.storey
 }
 
 // Whether some point of this area is within `reach_cm` of some point of the other.
-pub fn Area.is_within(self, reach_cm: u32, other: Area) -> Bool {
+pub fn Area.is_within(self, reach_cm: u32, other: Area, storey_height_cm: StoreyHeight) -> Bool {
   across = max(max(@low.x_cm - other.high.x_cm, other.low.x_cm - @high.x_cm), 0)
-  up = max(max(@low.y_cm - other.high.y_cm, other.low.y_cm - @high.y_cm), 0)
-  u64(across * across + up * up) <= u64(reach_cm) * reach_cm
+  along = max(max(@low.y_cm - other.high.y_cm, other.low.y_cm - @high.y_cm), 0)
+  storeys = max(max(@low.storey - other.high.storey, other.low.storey - @high.storey), 0)
+  up = storeys * storey_height_cm
+  u64(across * across + along * along + up * up) <= u64(reach_cm) * reach_cm
 }
 
 // This is positive if `at` is left of the line from `from` to `to`, and zero if it's on that line.
+// It goes by the plan, as seen from above.
 pub fn side(from: Point, to: Point, at: Point) -> Int {
   (to.x_cm - from.x_cm) * (at.y_cm - from.y_cm) - (to.y_cm - from.y_cm) * (at.x_cm - from.x_cm)
 }
@@ -51,7 +70,7 @@ pub spec fn Point.is_between(self, a: Point, b: Point) -> Bool {
   side(a, b, self) == 0 and span(a, b).holds(self) and self != a and self != b
 }
 
-pub fn distance_cm(a: Point, b: Point) -> F64 {
-  (across, up) = (b.x_cm - a.x_cm, b.y_cm - a.y_cm)
-  F64(across * across + up * up).sqrt()
+pub fn distance_cm(a: Point, b: Point, storey_height_cm: StoreyHeight) -> F64 {
+  (across, along, up) = (b.x_cm - a.x_cm, b.y_cm - a.y_cm, (b.storey - a.storey) * storey_height_cm)
+  F64(across * across + along * along + up * up).sqrt()
 }

@@ -1,6 +1,6 @@
 // How strong a signal is where it arrives, and how fast a connection that makes.
 
-import ./plane { Point, distance_cm, span }
+import ./plane { Point, StoreyHeight, distance_cm, span }
 import ./walls { Wall, Walls, loss_through }
 
 // A 20 MHz channel, in the 2.4 GHz band (1 to 13) or the 5 GHz band (32 to 177).
@@ -25,15 +25,24 @@ pub data AccessPoint { position: Point, channel: Channel, power_dbm: Power }
 pub data Reading { access_point: Size, signal_dbm: Signal }
 
 // The parts of the campus that never move.
-pub type Site { walls: Walls, pub readonly access_points: List<AccessPoint> }
+pub type Site {
+  walls: Walls,
+  pub readonly storey_height_cm: StoreyHeight,
+  pub readonly access_points: List<AccessPoint>,
+}
 
 // Whether these are all of the site's walls, in any order.
 pub spec fn Site.has_walls(self, walls: [Wall]) -> Bool { is_permutation(@walls.walls, walls) }
 
-pub fn Site.new(walls: [Wall], access_points: [AccessPoint]) -> Site {
+pub fn Site.new(
+  walls: [Wall],
+  storey_height_cm: StoreyHeight,
+  access_points: [AccessPoint],
+) -> Site {
   claim result.has_walls(walls) and result.access_points == access_points
+  claim result.storey_height_cm == storey_height_cm
 
-  Site { walls: Walls(walls), access_points }
+  Site { walls: Walls(walls), storey_height_cm, access_points }
 }
 
 // Returns the strength at `to` of a signal that's sent at `from`, or none if it can't be heard.
@@ -45,7 +54,7 @@ pub fn Site.signal_between(
   power_dbm: Power,
 ) -> Signal? {
   // It's what would arrive in open air, less the loss of each wall on the way.
-  claim match in_open_air(from, to, channel, power_dbm) {
+  claim match in_open_air(from, to, channel, power_dbm, @storey_height_cm) {
     some(open_dbm) => {
       signal_dbm = open_dbm - loss_through(@walls.walls, from, to)
       if signal_dbm >= faintest_dbm { result == signal_dbm } else { result is none }
@@ -55,15 +64,23 @@ pub fn Site.signal_between(
 
   claim never panics
 
-  open_dbm = try in_open_air(from, to, channel, power_dbm)
+  open_dbm = try in_open_air(from, to, channel, power_dbm, @storey_height_cm)
   open_dbm - try @walls.loss(from, to, open_dbm - faintest_dbm)
 }
 
 // Returns a signal's strength if there were no walls, or none if it's far out of reach.
-fn in_open_air(from: Point, to: Point, channel: Channel, power_dbm: Power) -> Int? {
-  if not span(from, from).is_within(reach_cm(channel, power_dbm), span(to, to)) { return none }
+fn in_open_air(
+  from: Point,
+  to: Point,
+  channel: Channel,
+  power_dbm: Power,
+  storey_height_cm: StoreyHeight,
+) -> Int? {
+  if not span(from, from).is_within(reach_cm(channel, power_dbm), span(to, to), storey_height_cm) {
+    return none
+  }
 
-  power_dbm - try distance_loss_db(distance_cm(from, to), channel)
+  power_dbm - try distance_loss_db(distance_cm(from, to, storey_height_cm), channel)
 }
 
 // Whatever is heard with a wall is heard at least as strongly without it.
@@ -79,6 +96,7 @@ pub proof fn a_wall_never_strengthens(
 ) {
   require removed < walls.size
   require site.has_walls(walls), opened.has_walls(walls.without(removed))
+  require site.storey_height_cm == opened.storey_height_cm
   claim if site.signal_between(from, to, channel, power_dbm) is some(walled_dbm) {
     opened.signal_between(from, to, channel, power_dbm) is some(open_dbm) and open_dbm >= walled_dbm
   }

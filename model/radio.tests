@@ -1,5 +1,5 @@
-import ./fixtures { site_of }
-import ./plane { point }
+import ./fixtures { access_point_at, site_of }
+import ./plane { Storey, point }
 
 fn signal_at(x_cm: Int, channel: Channel, walls: [Wall] = []) -> Signal? {
   site = site_of(walls, [AccessPoint { position: point(0, 0), channel, power_dbm: 20 }])
@@ -21,6 +21,21 @@ test "an access point's own position and power set its signal" {
   power_dbm = each(-30..=40)
   site = site_of([], [AccessPoint { position: point(700, 900), channel: 1, power_dbm }])
   expect site.signal(0, point(760, 980)) == power_dbm - 40
+}
+
+test "a signal's distance includes the height between storeys" {
+  site = site_of([], [access_point_at(0)])
+  expect site.signal(0, point(0, 0, each(-1, 1))) == -38
+  expect site.signal(0, point(300, 0, 1)) == -41
+  expect site.signal(0, point(0, 0, 30)) == -82 and site.signal(0, point(0, 0, 31)) is none
+}
+
+test "going up loses just what going as far across would" (
+  storey: Storey,
+  height_cm: StoreyHeight,
+) {
+  site = Site([], height_cm, [AccessPoint { position: point(0, 0), channel: 1, power_dbm: 40 }])
+  expect site.signal(0, point(0, 0, storey)) == site.signal(0, point(storey * height_cm, 0))
 }
 
 test "a signal is rounded to the nearest decibel" {

@@ -1,5 +1,7 @@
 import random
-import ./fixtures { access_point_at, clingy, laptop, nimble, second, site_of, spot, stroll }
+import ./fixtures {
+  access_point_at, clingy, laptop, nimble, second, site_of, spot, stroll, usual_height_cm,
+}
 import ./plane { point }
 import ./walking { Move, Walker }
 
@@ -174,7 +176,7 @@ fn Device.begins_scan(edit self, site: Site, position: Point, tick: Tick) -> Boo
 fn Device.walk(edit self, site: Site, from_cm: Int, to_cm: Int, seconds: Int) -> List<Int> {
   move = Move { ..stroll(0, spot(to_cm)), slowest_cm_per_s: 140, fastest_cm_per_s: 140 }
   var rng = random.new(1), scans_ms = List<Int>()
-  var walker = Walker(spot(from_cm), [move], edit rng)
+  var walker = Walker(spot(from_cm), [move], usual_height_cm, edit rng)
   for start_us in 0..seconds * second by 100_000 {
     tick = Tick { start_us, end_us: start_us + 100_000 }
     if @begins_scan(site, walker.walk_until(start_us), tick) { scans_ms.push(start_us / 1_000) }

@@ -1,7 +1,7 @@
 // Walks one person from seat to seat.
 
 import random
-import ./plane { Area, Point, distance_cm, point }
+import ./plane { Point, Rectangle, StoreyHeight, distance_cm, point }
 
 // A length of time, or a time since the simulation began, of up to about 30 years.
 pub type Microseconds = Int where 0 <= it <= 1_000_000_000_000_000
@@ -16,7 +16,7 @@ pub data Move {
   leaves_at_us: Microseconds,
   straggle_us: Microseconds,
   via: List<Point>,
-  to: Area,
+  to: Rectangle,
   slowest_cm_per_s: Pace,
   fastest_cm_per_s: Pace,
 } where slowest_cm_per_s <= fastest_cm_per_s
@@ -25,11 +25,21 @@ pub data Move {
 type Leg { to: Point, not_before_us: Int, pace: Pace }
 
 // `from` is the last point that the person reached, which they did at `reached_at_us`.
-pub type Walker { from: Point, reached_at_us: Int = 0, legs_left: Deque<Leg> }
+pub type Walker {
+  storey_height_cm: StoreyHeight,
+  from: Point,
+  reached_at_us: Int = 0,
+  legs_left: Deque<Leg>,
+}
 
 // Invents a person's seats, departures and paces.
-pub fn Walker.new(room: Area, moves: [Move], edit rng: random.Rng) -> Walker {
-  var walker = Walker { from: pick_seat(room, edit rng), legs_left: Deque() }
+pub fn Walker.new(
+  room: Rectangle,
+  moves: [Move],
+  storey_height_cm: StoreyHeight,
+  edit rng: random.Rng,
+) -> Walker {
+  var walker = Walker { storey_height_cm, from: pick_seat(room, edit rng), legs_left: Deque() }
   for move in moves {
     not_before_us = move.leaves_at_us + rng.between(0, move.straggle_us)
     pace = rng.between(move.slowest_cm_per_s, move.fastest_cm_per_s)
@@ -40,9 +50,9 @@ pub fn Walker.new(room: Area, moves: [Move], edit rng: random.Rng) -> Walker {
   walker
 }
 
-fn pick_seat(room: Area, edit rng: random.Rng) -> Point {
+fn pick_seat(room: Rectangle, edit rng: random.Rng) -> Point {
   x_cm = rng.between(room.low.x_cm, room.high.x_cm)
-  point(x_cm, rng.between(room.low.y_cm, room.high.y_cm))
+  point(x_cm, rng.between(room.low.y_cm, room.high.y_cm), room.low.storey)
 }
 
 // Returns where the person is at a time, which mustn't be earlier than that of the last call.
@@ -51,12 +61,13 @@ pub fn Walker.walk_until(edit self, now_us: Int) -> Point {
     starts_at_us = max(@reached_at_us, leg.not_before_us)
     if now_us <= starts_at_us { break }
 
-    takes_us = walking_time_us(@from, leg)
+    takes_us = @walking_time_us(leg)
     walked_us = now_us - starts_at_us
     if walked_us < takes_us {
       return point(
         part_way(@from.x_cm, leg.to.x_cm, walked_us, takes_us),
         part_way(@from.y_cm, leg.to.y_cm, walked_us, takes_us),
+        @from.storey,
       )
     }
 
@@ -67,8 +78,8 @@ pub fn Walker.walk_until(edit self, now_us: Int) -> Point {
   @from
 }
 
-fn walking_time_us(from: Point, leg: Leg) -> Int {
-  (distance_cm(from, leg.to) * 1_000_000.0 / F64(leg.pace)).ceil().to_int()
+fn Walker.walking_time_us(self, leg: Leg) -> Int {
+  (distance_cm(@from, leg.to, @storey_height_cm) * 1_000_000.0 / F64(leg.pace)).ceil().to_int()
     else panic("the longest walk at the slowest pace fits in an Int")
 }
 

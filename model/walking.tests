@@ -1,9 +1,9 @@
-import ./fixtures { second, spot, stroll }
+import ./fixtures { second, spot, stroll, usual_height_cm }
 import ./plane { span }
 
-fn walker_from(room: Area, moves: [Move], seed: Int = 1) -> Walker {
+fn walker_from(room: Rectangle, moves: [Move], seed: Int = 1) -> Walker {
   var rng = random.new(seed)
-  Walker(room, moves, edit rng)
+  Walker(room, moves, usual_height_cm, edit rng)
 }
 
 test "a person waits, follows the route, and stays at its end" {
@@ -24,6 +24,13 @@ test "a person passes each point of a route in order" {
 test "someone who's late for the next move finishes the last one first" {
   var walker = walker_from(spot(0, 0), [stroll(0, spot(500, 0)), stroll(second, spot(0, 0))])
   expect walker.walk_until(7 * second) == point(300, 0)
+}
+
+test "a person sits on the room's storey, and a leg's length includes its climb" {
+  var walker = walker_from(spot(0, 0, 2), [stroll(0, spot(300, 0, 3))])
+  expect walker.walk_until(0) == point(0, 0, 2)
+  expect walker.walk_until(second) == point(60, 0, 2)
+  expect walker.walk_until(5 * second) == point(300, 0, 3)
 }
 
 test "the longest and slowest walk doesn't overflow" {
@@ -47,7 +54,9 @@ test "nobody outruns the fastest pace, and everyone ends up in the new room" (se
   expect hall.touches(span(last, last)) and walker.walk_until(2 * second) == last
   for seconds in 3..45 {
     now = walker.walk_until(seconds * second)
-    expect distance_cm(last, now) <= 151.5  // Positions are rounded to the centimeter.
+
+    // Positions are rounded to the centimeter.
+    expect distance_cm(last, now, usual_height_cm) <= 151.5
     last = now
   }
 

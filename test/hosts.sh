@@ -14,8 +14,10 @@ compile() {
 compile tests -g
 dist/tests
 
-compile lecture_lets_out -O2
-dist/lecture_lets_out | diff hosts/c/lecture_lets_out.txt -
+for storey in 0 3; do
+  compile lecture_lets_out -O2 -DSTOREY=$storey
+  dist/lecture_lets_out | diff hosts/c/lecture_lets_out.txt -
+done
 
 # This is run twice, since the same campus and seed have to give the same results.
 compile whole_campus -O2

@@ -15,21 +15,33 @@
 
 enum { SECOND = 1000000, TICK_US = SECOND / 2, SEED = 7, STAYERS = 20, WALKERS = 60, WEAK_DBM = -75 };
 
+// Everything is on one storey, and it makes no difference which.
+#ifndef STOREY
+#define STOREY 0
+#endif
+
 // Positions are in centimeters.
+enum { STOREY_CM = 400 };
 static const roam_Wall walls[] = {
-  {{0, 0}, {1300, 0}, 4},      {{1500, 0}, {4500, 0}, 4},       {{4700, 0}, {6000, 0}, 4},
-  {{0, 0}, {0, 1500}, 12},     {{0, 1500}, {2000, 1500}, 12},   {{2000, 1500}, {2000, 0}, 4},
-  {{4000, 0}, {4000, 1500}, 4}, {{4000, 1500}, {6000, 1500}, 12}, {{6000, 1500}, {6000, 0}, 12},
+  {{0, 0, STOREY}, {1300, 0, STOREY}, 4},
+  {{1500, 0, STOREY}, {4500, 0, STOREY}, 4},
+  {{4700, 0, STOREY}, {6000, 0, STOREY}, 4},
+  {{0, 0, STOREY}, {0, 1500, STOREY}, 12},
+  {{0, 1500, STOREY}, {2000, 1500, STOREY}, 12},
+  {{2000, 1500, STOREY}, {2000, 0, STOREY}, 4},
+  {{4000, 0, STOREY}, {4000, 1500, STOREY}, 4},
+  {{4000, 1500, STOREY}, {6000, 1500, STOREY}, 12},
+  {{6000, 1500, STOREY}, {6000, 0, STOREY}, 12},
 };
 
 static const roam_AccessPoint access_points[] = {
-  {.position = {1000, 750}, .channel = 1, .power_dbm = 20},
-  {.position = {3000, -200}, .channel = 6, .power_dbm = 20},
-  {.position = {5000, 750}, .channel = 11, .power_dbm = 20},
+  {.position = {1000, 750, STOREY}, .channel = 1, .power_dbm = 20},
+  {.position = {3000, -200, STOREY}, .channel = 6, .power_dbm = 20},
+  {.position = {5000, 750, STOREY}, .channel = 11, .power_dbm = 20},
 };
 
-static const roam_Area west_seats = {{100, 200}, {1900, 1400}};
-static const roam_Area east_seats = {{4100, 200}, {5900, 1400}};
+static const roam_Area west_seats = {{100, 200, STOREY}, {1900, 1400, STOREY}};
+static const roam_Area east_seats = {{4100, 200, STOREY}, {5900, 1400, STOREY}};
 
 static void add_class(roam_Campus *campus, roam_Class students) {
   if (roam_Campus_add_class(campus, &students).kind == roam_IntOrMoveOutOfOrder_ok) return;
@@ -49,7 +61,7 @@ static void add_students(roam_Campus *campus, int scan_below_dbm) {
     .search_every_us = 10 * SECOND,
   };
 
-  roam_Point route[] = {{1400, 100}, {1400, -150}, {4600, -150}, {4600, 100}};
+  roam_Point route[] = {{1400, 100, STOREY}, {1400, -150, STOREY}, {4600, -150, STOREY}, {4600, 100, STOREY}};
   roam_Move to_east_hall = {
     .leaves_at_us = 20 * SECOND,
     .straggle_us = 40 * SECOND,
@@ -129,7 +141,7 @@ static void print_hogs(const roam_Campus *campus) {
 
 static void simulate(int scan_below_dbm) {
   roam_Campus campus;
-  roam_Campus_new((roam_WallSlice){walls, COUNT(walls)},
+  roam_Campus_new((roam_WallSlice){walls, COUNT(walls)}, STOREY_CM,
                   (roam_AccessPointSlice){access_points, COUNT(access_points)}, TICK_US, SEED, &campus);
   add_students(&campus, scan_below_dbm);
 

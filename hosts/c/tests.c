@@ -6,24 +6,25 @@
 #define EXPECT(condition) \
   ((condition) ? (void)0 : (printf("tests.c:%d: failed: %s\n", __LINE__, #condition), exit(1)))
 
-enum { SECOND = 1000000 };
+enum { SECOND = 1000000, STOREY_CM = 400 };
 
 // Two access points 100 m apart along a corridor, with a door between them.
-static const roam_Wall door = {.from = {5000, -200}, .to = {5000, 200}, .loss_db = 3};
+static const roam_Wall door = {.from = {5000, -200, 0}, .to = {5000, 200, 0}, .loss_db = 3};
 static const roam_AccessPoint access_points[] = {
-  {.position = {0, 0}, .channel = 1, .power_dbm = 20},
-  {.position = {10000, 0}, .channel = 6, .power_dbm = 20},
+  {.position = {0, 0, 0}, .channel = 1, .power_dbm = 20},
+  {.position = {10000, 0, 0}, .channel = 6, .power_dbm = 20},
 };
 
 static void make_corridor(roam_Campus *campus) {
-  roam_Campus_new((roam_WallSlice){&door, 1}, (roam_AccessPointSlice){access_points, 2}, SECOND, 1, campus);
+  roam_Campus_new((roam_WallSlice){&door, 1}, STOREY_CM, (roam_AccessPointSlice){access_points, 2},
+                  SECOND, 1, campus);
 }
 
 static void test_survey(void) {
   roam_Campus campus;
   make_corridor(&campus);
 
-  roam_ReadingList heard = roam_Campus_survey(&campus, &(roam_Point){1000, 0});
+  roam_ReadingList heard = roam_Campus_survey(&campus, &(roam_Point){1000, 0, 0});
   EXPECT(heard.size == 2 && heard.data[0].signal_dbm == -50 && heard.data[1].signal_dbm == -82);
   roam_drop_ReadingList(&heard);
   roam_drop_Campus(&campus);
@@ -34,7 +35,31 @@ static void test_unknown_channel(void) {
   roam_Campus campus;
   roam_WallSlice no_walls = {0};
   roam_AccessPointSlice just_bad = {&bad, 1};
-  EXPECT(roam_try_Campus_new(NULL, no_walls, just_bad, SECOND, 1, &campus) != roam_RETURNED);
+  EXPECT(roam_try_Campus_new(NULL, no_walls, STOREY_CM, just_bad, SECOND, 1, &campus) != roam_RETURNED);
+}
+
+static bool accepts(int64_t storey, int64_t storey_height_cm) {
+  roam_AccessPoint access_point = {{0, 0, storey}, 1, 20};
+  roam_Campus campus;
+  if (roam_try_Campus_new(NULL, (roam_WallSlice){0}, storey_height_cm,
+                          (roam_AccessPointSlice){&access_point, 1}, SECOND, 1, &campus) != roam_RETURNED) {
+    return false;
+  }
+
+  roam_drop_Campus(&campus);
+  return true;
+}
+
+static void test_storey_ranges(void) {
+  EXPECT(accepts(-10, 200) && accepts(200, 2000));
+  EXPECT(!accepts(-11, STOREY_CM) && !accepts(201, STOREY_CM));
+  EXPECT(!accepts(0, 199) && !accepts(0, 2001));
+
+  roam_Campus campus;
+  make_corridor(&campus);
+  roam_ReadingList heard;
+  EXPECT(roam_try_Campus_survey(NULL, &campus, &(roam_Point){0, 0, 201}, &heard) != roam_RETURNED);
+  roam_drop_Campus(&campus);
 }
 
 static const roam_Habits clingy = {
@@ -47,7 +72,7 @@ static const roam_Habits clingy = {
 
 // A walk at one meter a second, to a point along the corridor.
 static roam_Move stroll(int64_t leaves_at_us, int64_t x_cm) {
-  roam_Point to = {x_cm, 0};
+  roam_Point to = {x_cm, 0, 0};
   return (roam_Move){
     .leaves_at_us = leaves_at_us, .to = {to, to}, .slowest_cm_per_s = 100, .fastest_cm_per_s = 100,
   };
@@ -93,9 +118,10 @@ static void test_clingy_walk(void) {
 }
 
 static void test_short_dead_zone(void) {
-  roam_AccessPoint far_apart[] = {{{0, 0}, 1, 20}, {{24600, 0}, 6, 20}};
+  roam_AccessPoint far_apart[] = {{{0, 0, 0}, 1, 20}, {{24600, 0, 0}, 6, 20}};
   roam_Campus campus;
-  roam_Campus_new((roam_WallSlice){0}, (roam_AccessPointSlice){far_apart, 2}, SECOND / 10, 1, &campus);
+  roam_Campus_new((roam_WallSlice){0}, STOREY_CM, (roam_AccessPointSlice){far_apart, 2},
+                  SECOND / 10, 1, &campus);
 
   roam_Habits laptop = {
     .wanted_kbps = 100000,
@@ -110,7 +136,7 @@ static void test_short_dead_zone(void) {
 
   roam_Move move = stroll(0, 20000);
   move.slowest_cm_per_s = move.fastest_cm_per_s = 140;
-  roam_Class walker = {1, laptop, {{11000, 0}, {11000, 0}}, {.data = &move, .size = 1}};
+  roam_Class walker = {1, laptop, {{11000, 0, 0}, {11000, 0, 0}}, {.data = &move, .size = 1}};
   EXPECT(roam_Campus_add_class(&campus, &walker).kind == roam_IntOrMoveOutOfOrder_ok);
 
   run_until(&campus, 90 * SECOND);
@@ -137,7 +163,20 @@ static void test_bad_classes_change_nothing(void) {
   moves[1].to.high.x_cm = 0;
   EXPECT(roam_try_Campus_add_class(NULL, &campus, &students, &added) != roam_RETURNED);
 
+  // A room is on one storey, and so is each point of a route.
   moves[1] = stroll(SECOND, 200);
+  moves[1].to.high.storey = 1;
+  EXPECT(roam_try_Campus_add_class(NULL, &campus, &students, &added) != roam_RETURNED);
+
+  moves[1] = stroll(SECOND, 200);
+  moves[1].via = (roam_PointList){.data = &(roam_Point){0, 0, -11}, .size = 1};
+  EXPECT(roam_try_Campus_add_class(NULL, &campus, &students, &added) != roam_RETURNED);
+
+  moves[1] = stroll(SECOND, 200);
+  students.room.high.storey = 1;
+  EXPECT(roam_try_Campus_add_class(NULL, &campus, &students, &added) != roam_RETURNED);
+
+  students.room.high.storey = 0;
   EXPECT(roam_try_Campus_add_class(NULL, &campus, &students, &added) == roam_RETURNED);
   EXPECT(added.kind == roam_IntOrMoveOutOfOrder_ok && added.ok == 0);
   roam_drop_Campus(&campus);
@@ -146,6 +185,7 @@ static void test_bad_classes_change_nothing(void) {
 int main(void) {
   test_survey();
   test_unknown_channel();
+  test_storey_ranges();
   test_clingy_walk();
   test_short_dead_zone();
   test_bad_classes_change_nothing();

@@ -12,20 +12,20 @@
   ((condition) ? (void)0 : (printf("whole_campus.c:%d: failed: %s\n", __LINE__, #condition), exit(1)))
 
 enum { SECOND = 1000000, ROOMS = 10, WALLS_PER_ROOM = 6, HEADCOUNT = 50, MARGIN_DB = 8 };
-enum { ROOM_CM = 1200, CORRIDOR_CM = 400, BUILDINGS_PER_ROW = 8 };
+enum { ROOM_CM = 1200, CORRIDOR_CM = 400, STOREY_CM = 400, BUILDINGS_PER_ROW = 8 };
 
 // A building is two rows of five rooms, with a corridor between them.
 static roam_Area room_area(int room) {
   int building = room / ROOMS, column = room % ROOMS / 2, row = room % 2;
   int64_t x = building % BUILDINGS_PER_ROW * 9000 + column * ROOM_CM;
   int64_t y = building / BUILDINGS_PER_ROW * 6000 + row * (ROOM_CM + CORRIDOR_CM);
-  return (roam_Area){{x, y}, {x + ROOM_CM, y + ROOM_CM}};
+  return (roam_Area){{x, y, 0}, {x + ROOM_CM, y + ROOM_CM, 0}};
 }
 
 static roam_Point outside_door(int room) {
   roam_Area area = room_area(room);
   int64_t y = room % 2 ? area.low.y_cm - CORRIDOR_CM / 2 : area.high.y_cm + CORRIDOR_CM / 2;
-  return (roam_Point){area.low.x_cm + ROOM_CM / 2, y};
+  return (roam_Point){area.low.x_cm + ROOM_CM / 2, y, 0};
 }
 
 static void make_campus(int rooms, roam_Campus *campus) {
@@ -38,17 +38,18 @@ static void make_campus(int rooms, roam_Campus *campus) {
     roam_Point low = room_area(room).low, high = room_area(room).high;
     int64_t middle = low.x_cm + ROOM_CM / 2;
     roam_Point outline[WALLS_PER_ROOM] = {
-      low, {middle, low.y_cm}, {high.x_cm, low.y_cm}, high, {middle, high.y_cm}, {low.x_cm, high.y_cm},
+      low, {middle, low.y_cm, 0}, {high.x_cm, low.y_cm, 0},
+      high, {middle, high.y_cm, 0}, {low.x_cm, high.y_cm, 0},
     };
 
     for (int i = 0; i < WALLS_PER_ROOM; i++) {
       walls[room * WALLS_PER_ROOM + i] = (roam_Wall){outline[i], outline[(i + 1) % WALLS_PER_ROOM], 4};
     }
 
-    access_points[room] = (roam_AccessPoint){{middle, low.y_cm + ROOM_CM / 2}, channels[room % 7], 17};
+    access_points[room] = (roam_AccessPoint){{middle, low.y_cm + ROOM_CM / 2, 0}, channels[room % 7], 17};
   }
 
-  roam_Campus_new((roam_WallSlice){walls, rooms * WALLS_PER_ROOM},
+  roam_Campus_new((roam_WallSlice){walls, rooms * WALLS_PER_ROOM}, STOREY_CM,
                   (roam_AccessPointSlice){access_points, rooms}, SECOND, 1, campus);
   free(walls);
   free(access_points);

@@ -93,7 +93,7 @@ proof fn earshot_is_within_reach(
   site: Site,
 ) {
   require own.fits(cell.bounds, cell.loudest_dbm), outsider.fits(area, power_dbm)
-  claim if in_earshot(own, outsider, cell.channel, site) { cell.may_hear(area, power_dbm) }
+  claim if in_earshot(own, outsider, cell.channel, site) { cell.may_hear(area, power_dbm, site) }
 
   // The cell's loudest radio reaches at least as far, and its bounds are at least as near.
   louder_reaches_further(
@@ -108,6 +108,7 @@ proof fn earshot_is_within_reach(
     area,
     reach_cm(cell.channel, max(own.power_dbm, outsider.power_dbm)),
     reach_cm(cell.channel, max(cell.loudest_dbm, power_dbm)),
+    site.storey_height_cm,
   )
 }
 
@@ -118,18 +119,21 @@ proof fn areas_are_no_further(
   b_area: Area,
   near_cm: u32,
   far_cm: u32,
+  storey_height_cm: StoreyHeight,
 ) {
   require a_area.holds(a), b_area.holds(b), near_cm <= far_cm
-  claim if span(a, a).is_within(near_cm, span(b, b)) { a_area.is_within(far_cm, b_area) }
+  claim if span(a, a).is_within(near_cm, span(b, b), storey_height_cm) {
+    a_area.is_within(far_cm, b_area, storey_height_cm)
+  }
 }
 
 proof fn quick_test_is_safe(cell: Cell, outsider: Radio, area: Area, power_dbm: Power, site: Site) {
   require cell.bounds_its_radios(), outsider.fits(area, power_dbm)
-  claim if cell.has_in_earshot(outsider, site) { cell.may_hear(area, power_dbm) }
+  claim if cell.has_in_earshot(outsider, site) { cell.may_hear(area, power_dbm, site) }
 
   earshot_is_within_reach(cell, cell.base, outsider, area, power_dbm, site)
   prove every own in cell.devices {
-    if in_earshot(own, outsider, cell.channel, site) { cell.may_hear(area, power_dbm) }
+    if in_earshot(own, outsider, cell.channel, site) { cell.may_hear(area, power_dbm, site) }
   } by {
     earshot_is_within_reach(cell, own, outsider, area, power_dbm, site)
   }
@@ -137,7 +141,7 @@ proof fn quick_test_is_safe(cell: Cell, outsider: Radio, area: Area, power_dbm: 
 
 proof fn far_cells_dont_compete(cell: Cell, other: Cell, connections: [Connection], site: Site) {
   require cell.describes(connections, site), other.describes(connections, site)
-  require not cell.may_hear(other.bounds, other.loudest_dbm)
+  require not cell.may_hear(other.bounds, other.loudest_dbm, site)
   claim every device in other.devices { not cell.competes_with(other, device, site) }
 
   quick_test_is_safe(cell, other.base, other.bounds, other.loudest_dbm, site)
