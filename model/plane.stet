@@ -36,6 +36,8 @@ pub spec fn Area.holds(self, at: Point) -> Bool {
     and @low.storey <= at.storey <= @high.storey
 }
 
+pub spec fn Area.encloses(self, other: Area) -> Bool { @holds(other.low) and @holds(other.high) }
+
 // Returns the smallest area that holds both areas.
 pub fn Area.union(self, other: Area) -> Area {
   Area { low: span(@low, other.low).low, high: span(@high, other.high).high }

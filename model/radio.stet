@@ -1,7 +1,8 @@
 // How strong a signal is where it arrives, and how fast a connection that makes.
 
+import ./barriers { loss_through }
 import ./plane { Point, StoreyHeight, distance_cm, span }
-import ./walls { Wall, Walls, loss_through }
+import ./walls { Wall, Walls }
 
 // A 20 MHz channel, in the 2.4 GHz band (1 to 13) or the 5 GHz band (32 to 177).
 pub type Channel = Int where 1 <= it <= 13 or 32 <= it <= 177
@@ -32,7 +33,7 @@ pub type Site {
 }
 
 // Whether these are all of the site's walls, in any order.
-pub spec fn Site.has_walls(self, walls: [Wall]) -> Bool { is_permutation(@walls.walls, walls) }
+pub spec fn Site.has_walls(self, walls: [Wall]) -> Bool { is_permutation(@walls.items, walls) }
 
 pub fn Site.new(
   walls: [Wall],
@@ -56,7 +57,7 @@ pub fn Site.signal_between(
   // It's what would arrive in open air, less the loss of each wall on the way.
   claim match in_open_air(from, to, channel, power_dbm, @storey_height_cm) {
     some(open_dbm) => {
-      signal_dbm = open_dbm - loss_through(@walls.walls, from, to)
+      signal_dbm = open_dbm - loss_through(@walls.items, from, to)
       if signal_dbm >= faintest_dbm { result == signal_dbm } else { result is none }
     }
     none => result is none
@@ -120,7 +121,7 @@ pub proof fn the_louder_is_heard(
   }
 
   louder_reaches_further(channel, power_dbm, louder_dbm)
-  prove loss_through(site.walls.walls, a, b) == loss_through(site.walls.walls, b, a)
+  prove loss_through(site.walls.items, a, b) == loss_through(site.walls.items, b, a)
 }
 
 // Returns the strength of an access point at a position, or none if it can't be heard there.

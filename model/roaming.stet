@@ -2,10 +2,10 @@
 
 part roaming_rules
 
+import ./barriers { Decibels }
 import ./plane { Point }
 import ./radio { Power, Reading, Site, is_in_order }
 import ./walking { Microseconds }
-import ./walls { Decibels }
 
 // How a kind of device behaves. A clingy one has a low `scan_below_dbm` or a wide `margin_db`.
 pub data Habits {
