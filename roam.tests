@@ -610,3 +610,14 @@ test "two crowded rooms that a thick wall separates never share a tick, wherever
   campus.tick()
   expect campus.access_points().map(it => it.airtime_us) == [100_000, 100_000]
 }
+
+test "a slanting path meets the lower storey's walls first, and the upper one's after" {
+  // At 10 m the path is level with the floor, but it lies a hair to the west, so it
+  // reaches a wall there just above the floor.
+  (x_cm, signals_dbm) = each((500, [-69, -59]), (1_000, [-59, -69]), (1_500, [-59, -69]))
+  for storey, signal_dbm in signals_dbm {
+    wall = wall_either_way(point(x_cm, -500, storey), point(x_cm, 500, storey))
+    expect signals_from(point(0, 0), [Wall { ..wall, loss_db: 10 }], [point(2_000, 0, 1)])
+      == [signal_dbm]
+  }
+}

@@ -5,6 +5,9 @@ pub type Coordinate = Int where -1_000_000_000 <= it <= 1_000_000_000
 
 pub type Storey = Int where -10 <= it <= 200
 
+// The bottom of a storey, or the top of the highest.
+pub type Level = Int where -10 <= it <= 201
+
 // In centimeters. All of a campus's storeys have the same height.
 pub type StoreyHeight = Int where 200 <= it <= 2_000
 
@@ -70,6 +73,15 @@ pub fn side(from: Point, to: Point, at: Point) -> Int {
 // Whether a point is on the straight line from `a` to `b`, and isn't at either end.
 pub spec fn Point.is_between(self, a: Point, b: Point) -> Bool {
   side(a, b, self) == 0 and span(a, b).holds(self) and self != a and self != b
+}
+
+// Takes a quantity that changes evenly along a path from one storey to another, such as x, and
+// returns its sign where the path's line is level with the bottom of `storey`. That's exact, though
+// the place may be between two centimeters.
+pub fn sign_at_level(storey: Level, a: Point, at_a: Int, b: Point, at_b: Int) -> Int {
+  // These are in half storeys, since a radio is halfway up its own.
+  (from_a, to_b) = (2 * (storey - a.storey) - 1, 2 * (b.storey - storey) + 1)
+  Int((i128(at_a) * to_b + i128(at_b) * from_a).sign()) * (b.storey - a.storey).sign()
 }
 
 pub fn distance_cm(a: Point, b: Point, storey_height_cm: StoreyHeight) -> F64 {

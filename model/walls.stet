@@ -1,10 +1,11 @@
 // Decides which walls a signal passes through.
 
 import ./barriers { Barrier, Barriers, Decibels }
-import ./plane { Area, Point, side, span }
+import ./plane { Area, Point, side, sign_at_level, span }
 
-// A straight piece of wall, which takes `loss_db` from each signal that passes through it.
-pub data Wall { from: Point, to: Point, loss_db: Decibels }
+// A straight piece of wall, which takes `loss_db` from each signal that passes through it. Both
+// ends are on one storey, and it fills that storey's height.
+pub data Wall { from: Point, to: Point, loss_db: Decibels } where from.storey == to.storey
 
 pub type Walls = Barriers<Wall>
 
@@ -21,11 +22,25 @@ pub Wall is Barrier {
 fn Wall.blocks(self, from: Point, to: Point) -> Bool {
   (side(from, to, @from) > 0) != (side(from, to, @to) > 0)
     and @has_on_left(from) != @has_on_left(to)
+    and @is_met_on_its_storey(from, to)
 }
 
-// A radio that's exactly on the wall's line counts as north of it, or west if it runs due north.
-fn Wall.has_on_left(self, radio: Point) -> Bool {
-  offset = side(@from, @to, radio)
+// Given that a path crosses the wall on the plan, whether it does so at the wall's height. A
+// slanting path does if it's on one side of the wall at the bottom of that storey, and the other at
+// the top.
+fn Wall.is_met_on_its_storey(self, a: Point, b: Point) -> Bool {
+  storey = @from.storey
+  if a.storey == b.storey { return a.storey == storey }
+
+  (a_offset, b_offset) = (side(@from, @to, a), side(@from, @to, b))
+  @is_left(sign_at_level(storey, a, a_offset, b, b_offset))
+    != @is_left(sign_at_level(storey + 1, a, a_offset, b, b_offset))
+}
+
+fn Wall.has_on_left(self, radio: Point) -> Bool { @is_left(side(@from, @to, radio)) }
+
+// What's exactly on the wall's line counts as north of it, or west if it runs due north.
+fn Wall.is_left(self, offset: Int) -> Bool {
   if offset == 0 { (@from.x_cm, @from.y_cm) < (@to.x_cm, @to.y_cm) } else { offset > 0 }
 }
 

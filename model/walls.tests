@@ -1,4 +1,4 @@
-import ./plane { point }
+import ./plane { Storey, point }
 
 const no_limit = 1_000_000
 
@@ -137,4 +137,55 @@ test "a path that only grazes a corner loses both walls or neither" {
     walls = Walls([wall(point(2, y_cm), point(4, 0), 5), wall(point(4, 0), point(6, y_cm), 7)])
     expect walls.loss(path.0, path.1, no_limit) == loss_db
   }
+}
+
+fn Spot.on(self, storey: Storey) -> Point { point(@x, @y, storey) }
+
+type Low = Int where -2 <= it <= 3
+
+// Whether a nudged path meets a wall strictly between the bottom and the top of the wall's storey.
+fn meets(a: Spot, a_storey: Low, b: Spot, b_storey: Low, piece: (Spot, Spot, Low)) -> Bool {
+  (from, to, storey) = (piece.0.scaled(), piece.1.scaled(), piece.2)
+  if not segments_cross(a.nudged(), b.nudged(), from, to) { return false }
+
+  // They meet `part / whole` of the way along, and heights are in half storeys times `whole`.
+  whole = determinant(minus(b.nudged(), a.nudged()), minus(to, from)).abs()
+  part = determinant(minus(from, a.nudged()), minus(to, from)).abs()
+  height = (2 * a_storey + 1) * whole + 2 * (b_storey - a_storey) * part
+  2 * storey * whole < height < 2 * (storey + 1) * whole
+}
+
+test "a path loses just the walls that it meets on their own storeys, going up or down" (
+  pieces: List<(Spot, Spot, Low)>,
+  a: Spot,
+  a_storey: Low,
+  b_storey: Low,
+) {
+  walls = Walls(pieces.map(((from, to, storey)) => wall(from.on(storey), to.on(storey), 1)))
+  for b in every_spot() {
+    expected = pieces.count(piece => meets(a, a_storey, b, b_storey, piece))
+    expect walls.loss(a.on(a_storey), b.on(b_storey), no_limit) == expected
+    expect walls.loss(b.on(b_storey), a.on(a_storey), no_limit) == expected
+  }
+}
+
+test "a wall that rises through every storey costs a slanting path what it costs a level one" (
+  from: Spot,
+  to: Spot,
+  a: Spot,
+  a_storey: Storey,
+  b_storey: Storey,
+) {
+  walls = Walls(List.filled_by(211, at => wall(from.on(at - 10), to.on(at - 10), 7)))
+  for b in every_spot() {
+    expect walls.loss(a.on(a_storey), b.on(b_storey), no_limit)
+      == walls.loss(a.point(), b.point(), no_limit)
+  }
+}
+
+test "the farthest slanting path doesn't overflow" {
+  far = 1_000_000_000
+  (storey, loss_db) = each((94, 0), (95, 5), (96, 0))
+  walls = Walls([wall(point(-far, far, storey), point(far, -far, storey), 5)])
+  expect walls.loss(point(-far, -far, -10), point(far, far, 200), no_limit) == loss_db
 }

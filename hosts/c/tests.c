@@ -56,6 +56,10 @@ static void test_storey_ranges(void) {
   EXPECT(!accepts(0, 199) && !accepts(0, 2001));
 
   roam_Campus campus;
+  roam_Wall leaning = {.from = {0, 0, 0}, .to = {100, 0, 1}, .loss_db = 3};
+  EXPECT(roam_try_Campus_new(NULL, (roam_WallSlice){&leaning, 1}, STOREY_CM, (roam_AccessPointSlice){0},
+                             SECOND, 1, &campus) != roam_RETURNED);
+
   make_corridor(&campus);
   roam_ReadingList heard;
   EXPECT(roam_try_Campus_survey(NULL, &campus, &(roam_Point){0, 0, 201}, &heard) != roam_RETURNED);
