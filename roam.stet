@@ -6,6 +6,7 @@ part rules, proofs/roam
 
 import random
 import ./model/airtime { Grant, Owed, Request, TickLength, granted_in, share, starves_nobody }
+import ./model/floors { Floor }
 import ./model/groups { Connection, Radio, belongs_in, compete, find_groups }
 import ./model/plane { Point, Rectangle, StoreyHeight, distance_cm }
 import ./model/radio { AccessPoint, Channel, Rate, Reading, Site, rate_kbps }
@@ -99,20 +100,22 @@ pub type Campus {
     (old @people).size <= @people.size and identical(@people[..(old @people).size], old @people)
   }
 
-// Makes a campus that has no devices yet. It keeps its own copy of the walls and access points.
-// The seed decides where people sit, when they leave and how fast they walk.
+// Makes a campus that has no devices yet. It keeps its own copy of the walls, floors and access
+// points. The seed decides where people sit, when they leave and how fast they walk.
 export fn Campus.new(
   walls: [Wall],
+  floors: [Floor],
   storey_height_cm: StoreyHeight,
   access_points: [AccessPoint],
   tick_us: TickLength,
   seed: u64,
 ) -> Campus uses nothing {
-  claim result.site.has_walls(walls) and result.site.access_points == access_points
+  claim result.site.has_walls(walls) and result.site.has_floors(floors)
   claim result.site.storey_height_cm == storey_height_cm
+  claim result.site.access_points == access_points
   claim result.tick_us == tick_us and result.now_us == 0 and result.people.is_empty()
 
-  Campus { site: Site(walls, storey_height_cm, access_points), tick_us, seed }
+  Campus { site: Site(walls, floors, storey_height_cm, access_points), tick_us, seed }
 }
 
 // Invents a class's devices, and returns the number of the first. The others follow it in order.

@@ -1,5 +1,5 @@
 import ./model/fixtures {
-  access_point_at, clingy, laptop, nimble, second, spot, stroll, usual_height_cm,
+  access_point_at, big_floor, clingy, laptop, nimble, second, spot, stroll, usual_height_cm,
 }
 import ./model/plane { point, span }
 
@@ -8,8 +8,9 @@ fn new_campus(
   access_points: [AccessPoint],
   tick_us: TickLength,
   seed: u64,
+  floors: [Floor] = [],
 ) -> Campus {
-  Campus(walls, usual_height_cm, access_points, tick_us, seed)
+  Campus(walls, floors, usual_height_cm, access_points, tick_us, seed)
 }
 
 fn class_of(
@@ -514,6 +515,7 @@ fn shifted(origin: Point, offset: (i16, i16)) -> Point {
 test "a campus with any values that C may pass runs, and its reports agree" (
   origin: Point,
   walls: [Wall; 6],
+  floors: [Floor; 6],
   storey_height_cm: StoreyHeight,
   bases: [((i16, i16), AccessPoint); 4],
   classes: [((i16, i16), Habits, Move); 4],
@@ -526,7 +528,7 @@ test "a campus with any values that C may pass runs, and its reports agree" (
     AccessPoint { ..base, position: Point { ..shifted(origin, offset), storey } }
   })
 
-  var campus = Campus(walls, storey_height_cm, access_points, tick_us, seed)
+  var campus = Campus(walls, floors, storey_height_cm, access_points, tick_us, seed)
   for number, (offset, habits, move) in classes {
     room = span(origin, shifted(origin, offset))
     expect campus.add_class(class_of(2, room, [move], habits)) == 4 * number
@@ -555,8 +557,14 @@ test "a campus with any values that C may pass runs, and its reports agree" (
 }
 
 // Surveys a campus that has one access point, and lists its signal at each point.
-fn signals_from(position: Point, walls: [Wall], points: [Point]) -> List<Int> {
-  campus = new_campus(walls, [AccessPoint { position, channel: 1, power_dbm: 20 }], second / 10, 1)
+fn signals_from(
+  position: Point,
+  walls: [Wall],
+  points: [Point],
+  floors: [Floor] = [],
+) -> List<Int> {
+  campus =
+    new_campus(walls, [AccessPoint { position, channel: 1, power_dbm: 20 }], second / 10, 1, floors)
   points.map(at => Int(campus.survey(at)[0].signal_dbm))
 }
 
@@ -620,4 +628,47 @@ test "a slanting path meets the lower storey's walls first, and the upper one's 
     expect signals_from(point(0, 0), [Wall { ..wall, loss_db: 10 }], [point(2_000, 0, 1)])
       == [signal_dbm]
   }
+}
+
+test "a signal loses each floor that it passes through, and only distance where there's none" {
+  points = [point(0, 0, 1), point(0, 0, 2), point(0, 0, -1), point(300, 0, 1)]
+  expect signals_from(point(0, 0), [], points, [big_floor(15), big_floor(15, storey: 2)])
+    == [-53, -77, -38, -56]
+}
+
+test "a path through a seam pays for the western floor, and one through an edge goes by the north" {
+  floors = [(-1_000, 10), (1_000, 20)].map(((x_cm, loss_db)) => {
+    Floor { area: span(point(0, -1_000, 1), point(x_cm, 1_000, 1)), loss_db }
+  })
+
+  points = [point(0, 0, 1), point(1, 0, 1), point(0, 2_000, 1), point(0, -2_000, 1)]
+  expect signals_from(point(0, 0), [], points, floors) == [-48, -58, -59, -69]
+}
+
+test "a path through the line where a wall meets the ceiling pays for just one of them" {
+  corners = [point(0, 0), point(1_000, 0), point(1_000, 1_000), point(0, 1_000)]
+  walls = List.filled_by(4, at => wall_either_way(corners[at], corners[(at + 1) % 4]))
+  ceiling = Floor { area: span(point(0, 0, 1), point(1_000, 1_000, 1)), loss_db: 20 }
+  points = [point(1_500, 500, 1), point(500, -500, 1), point(-500, 500, 1), point(500, 1_500, 1)]
+  expect signals_from(point(500, 500), walls, points, [ceiling]) == [-71, -71, -81, -81]
+}
+
+const student = Habits {
+  ..nimble,
+  scan_below_dbm: -85,
+  scan_every_us: 10 * second,
+  margin_db: 8,
+  search_every_us: second,
+}
+
+test "stacked halls share a channel just if they hear each other through the floor" {
+  (loss_db, speed_kbps) = each((44, 26_000), (45, 52_000))
+  access_points = [access_point_at(0), access_point_at(0, storey: 1)]
+  var campus = new_campus([], access_points, second / 10, 1, [big_floor(loss_db)])
+  for storey in 0..=1 {
+    _ = campus.add_class(class_of(1, spot(300, 0, storey), habits: student))
+  }
+
+  campus.tick()
+  expect campus.speeds() == [speed_kbps, speed_kbps]
 }

@@ -1,5 +1,7 @@
 // Values that the tests of several modules share.
 
+import ./barriers { Decibels }
+import ./floors { Floor }
 import ./plane { Rectangle, Storey, point, span }
 import ./radio { AccessPoint, Channel, Site }
 import ./roaming { Habits }
@@ -41,8 +43,13 @@ pub fn access_point_at(x_cm: Int, channel: Channel = 1, storey: Storey = 0) -> A
   AccessPoint { position: point(x_cm, 0, storey), channel, power_dbm: 20 }
 }
 
-pub fn site_of(walls: [Wall], access_points: [AccessPoint]) -> Site {
-  Site(walls, usual_height_cm, access_points)
+// This runs 20 m each way from the origin.
+pub fn big_floor(loss_db: Decibels, storey: Storey = 1) -> Floor {
+  Floor { area: span(point(-2_000, -2_000, storey), point(2_000, 2_000, storey)), loss_db }
+}
+
+pub fn site_of(walls: [Wall], access_points: [AccessPoint], floors: [Floor] = []) -> Site {
+  Site(walls, floors, usual_height_cm, access_points)
 }
 
 pub fn spot(x_cm: Int, y_cm: Int = 0, storey: Storey = 0) -> Rectangle {

@@ -1,6 +1,7 @@
 // How strong a signal is where it arrives, and how fast a connection that makes.
 
 import ./barriers { loss_through }
+import ./floors { Floor, Floors }
 import ./plane { Point, StoreyHeight, distance_cm, span }
 import ./walls { Wall, Walls }
 
@@ -28,6 +29,7 @@ pub data Reading { access_point: Size, signal_dbm: Signal }
 // The parts of the campus that never move.
 pub type Site {
   walls: Walls,
+  floors: Floors,
   pub readonly storey_height_cm: StoreyHeight,
   pub readonly access_points: List<AccessPoint>,
 }
@@ -35,15 +37,20 @@ pub type Site {
 // Whether these are all of the site's walls, in any order.
 pub spec fn Site.has_walls(self, walls: [Wall]) -> Bool { is_permutation(@walls.items, walls) }
 
+pub spec fn Site.has_floors(self, floors: [Floor]) -> Bool { is_permutation(@floors.items, floors) }
+
 pub fn Site.new(
   walls: [Wall],
+  floors: [Floor],
   storey_height_cm: StoreyHeight,
   access_points: [AccessPoint],
 ) -> Site {
-  claim result.has_walls(walls) and result.access_points == access_points
+  claim result.has_walls(walls)
+    and result.has_floors(floors)
+    and result.access_points == access_points
   claim result.storey_height_cm == storey_height_cm
 
-  Site { walls: Walls(walls), storey_height_cm, access_points }
+  Site { walls: Walls(walls), floors: Floors(floors), storey_height_cm, access_points }
 }
 
 // Returns the strength at `to` of a signal that's sent at `from`, or none if it can't be heard.
@@ -54,10 +61,11 @@ pub fn Site.signal_between(
   channel: Channel,
   power_dbm: Power,
 ) -> Signal? {
-  // It's what would arrive in open air, less the loss of each wall on the way.
+  // It's what would arrive in open air, less the loss of each wall and floor on the way.
   claim match in_open_air(from, to, channel, power_dbm, @storey_height_cm) {
     some(open_dbm) => {
-      signal_dbm = open_dbm - loss_through(@walls.items, from, to)
+      signal_dbm =
+        open_dbm - loss_through(@walls.items, from, to) - loss_through(@floors.items, from, to)
       if signal_dbm >= faintest_dbm { result == signal_dbm } else { result is none }
     }
     none => result is none
@@ -66,10 +74,11 @@ pub fn Site.signal_between(
   claim never panics
 
   open_dbm = try in_open_air(from, to, channel, power_dbm, @storey_height_cm)
-  open_dbm - try @walls.loss(from, to, open_dbm - faintest_dbm)
+  unwalled_dbm = open_dbm - try @floors.loss(from, to, open_dbm - faintest_dbm)
+  unwalled_dbm - try @walls.loss(from, to, unwalled_dbm - faintest_dbm)
 }
 
-// Returns a signal's strength if there were no walls, or none if it's far out of reach.
+// Returns a signal's strength if there were no walls or floors, or none if it's far out of reach.
 fn in_open_air(
   from: Point,
   to: Point,
@@ -97,7 +106,7 @@ pub proof fn a_wall_never_strengthens(
 ) {
   require removed < walls.size
   require site.has_walls(walls), opened.has_walls(walls.without(removed))
-  require site.storey_height_cm == opened.storey_height_cm
+  require opened.has_floors(site.floors.items), opened.storey_height_cm == site.storey_height_cm
   claim if site.signal_between(from, to, channel, power_dbm) is some(walled_dbm) {
     opened.signal_between(from, to, channel, power_dbm) is some(open_dbm) and open_dbm >= walled_dbm
   }

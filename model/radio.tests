@@ -1,4 +1,4 @@
-import ./fixtures { access_point_at, site_of }
+import ./fixtures { access_point_at, big_floor, site_of }
 import ./plane { Storey, point }
 
 fn signal_at(x_cm: Int, channel: Channel, walls: [Wall] = []) -> Signal? {
@@ -34,7 +34,7 @@ test "going up loses just what going as far across would" (
   storey: Storey,
   height_cm: StoreyHeight,
 ) {
-  site = Site([], height_cm, [AccessPoint { position: point(0, 0), channel: 1, power_dbm: 40 }])
+  site = Site([], [], height_cm, [AccessPoint { position: point(0, 0), channel: 1, power_dbm: 40 }])
   expect site.signal(0, point(0, 0, storey)) == site.signal(0, point(storey * height_cm, 0))
 }
 
@@ -52,6 +52,13 @@ test "a wall takes its loss, and can silence an access point" {
   (from, to) = (point(500, -100), point(500, 100))
   expect signal_at(1_000, 1, [Wall { from, to, loss_db: 32 }]) == -82
   expect signal_at(1_000, 1, [Wall { from, to, loss_db: 33 }]) is none
+}
+
+test "a floor and a wall add up, and can silence an access point" {
+  wall = Wall { from: point(100, -100), to: point(100, 100), loss_db: 11 }
+  (loss_db, signal_dbm) = each((30, some(-82)), (31, none), (42, none))
+  expect site_of([wall], [access_point_at(0)], [big_floor(loss_db)]).signal(0, point(300, 0, 1))
+    == signal_dbm
 }
 
 type Near = Int where -3_000 <= it <= 3_000

@@ -141,7 +141,7 @@ static void print_hogs(const roam_Campus *campus) {
 
 static void simulate(int scan_below_dbm) {
   roam_Campus campus;
-  roam_Campus_new((roam_WallSlice){walls, COUNT(walls)}, STOREY_CM,
+  roam_Campus_new((roam_WallSlice){walls, COUNT(walls)}, (roam_FloorSlice){0}, STOREY_CM,
                   (roam_AccessPointSlice){access_points, COUNT(access_points)}, TICK_US, SEED, &campus);
   add_students(&campus, scan_below_dbm);
 

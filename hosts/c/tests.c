@@ -16,8 +16,8 @@ static const roam_AccessPoint access_points[] = {
 };
 
 static void make_corridor(roam_Campus *campus) {
-  roam_Campus_new((roam_WallSlice){&door, 1}, STOREY_CM, (roam_AccessPointSlice){access_points, 2},
-                  SECOND, 1, campus);
+  roam_Campus_new((roam_WallSlice){&door, 1}, (roam_FloorSlice){0}, STOREY_CM,
+                  (roam_AccessPointSlice){access_points, 2}, SECOND, 1, campus);
 }
 
 static void test_survey(void) {
@@ -35,13 +35,14 @@ static void test_unknown_channel(void) {
   roam_Campus campus;
   roam_WallSlice no_walls = {0};
   roam_AccessPointSlice just_bad = {&bad, 1};
-  EXPECT(roam_try_Campus_new(NULL, no_walls, STOREY_CM, just_bad, SECOND, 1, &campus) != roam_RETURNED);
+  EXPECT(roam_try_Campus_new(NULL, no_walls, (roam_FloorSlice){0}, STOREY_CM, just_bad,
+                             SECOND, 1, &campus) != roam_RETURNED);
 }
 
 static bool accepts(int64_t storey, int64_t storey_height_cm) {
   roam_AccessPoint access_point = {{0, 0, storey}, 1, 20};
   roam_Campus campus;
-  if (roam_try_Campus_new(NULL, (roam_WallSlice){0}, storey_height_cm,
+  if (roam_try_Campus_new(NULL, (roam_WallSlice){0}, (roam_FloorSlice){0}, storey_height_cm,
                           (roam_AccessPointSlice){&access_point, 1}, SECOND, 1, &campus) != roam_RETURNED) {
     return false;
   }
@@ -57,13 +58,33 @@ static void test_storey_ranges(void) {
 
   roam_Campus campus;
   roam_Wall leaning = {.from = {0, 0, 0}, .to = {100, 0, 1}, .loss_db = 3};
-  EXPECT(roam_try_Campus_new(NULL, (roam_WallSlice){&leaning, 1}, STOREY_CM, (roam_AccessPointSlice){0},
-                             SECOND, 1, &campus) != roam_RETURNED);
+  EXPECT(roam_try_Campus_new(NULL, (roam_WallSlice){&leaning, 1}, (roam_FloorSlice){0}, STOREY_CM,
+                             (roam_AccessPointSlice){0}, SECOND, 1, &campus) != roam_RETURNED);
 
   make_corridor(&campus);
   roam_ReadingList heard;
   EXPECT(roam_try_Campus_survey(NULL, &campus, &(roam_Point){0, 0, 201}, &heard) != roam_RETURNED);
   roam_drop_Campus(&campus);
+}
+
+static bool accepts_floor(roam_Floor floor) {
+  roam_Campus campus;
+  if (roam_try_Campus_new(NULL, (roam_WallSlice){0}, (roam_FloorSlice){&floor, 1}, STOREY_CM,
+                          (roam_AccessPointSlice){0}, SECOND, 1, &campus) != roam_RETURNED) {
+    return false;
+  }
+
+  roam_drop_Campus(&campus);
+  return true;
+}
+
+static void test_floor_ranges(void) {
+  roam_Area area = {{0, 0, 1}, {100, 100, 1}};
+  EXPECT(accepts_floor((roam_Floor){area, 0}) && accepts_floor((roam_Floor){area, 200}));
+  EXPECT(!accepts_floor((roam_Floor){area, -1}) && !accepts_floor((roam_Floor){area, 201}));
+  EXPECT(!accepts_floor((roam_Floor){{{0, 0, 201}, {100, 100, 201}}, 10}));
+  EXPECT(!accepts_floor((roam_Floor){{{0, 0, 1}, {100, 100, 2}}, 10}));
+  EXPECT(!accepts_floor((roam_Floor){{area.high, area.low}, 10}));
 }
 
 static const roam_Habits clingy = {
@@ -124,8 +145,8 @@ static void test_clingy_walk(void) {
 static void test_short_dead_zone(void) {
   roam_AccessPoint far_apart[] = {{{0, 0, 0}, 1, 20}, {{24600, 0, 0}, 6, 20}};
   roam_Campus campus;
-  roam_Campus_new((roam_WallSlice){0}, STOREY_CM, (roam_AccessPointSlice){far_apart, 2},
-                  SECOND / 10, 1, &campus);
+  roam_Campus_new((roam_WallSlice){0}, (roam_FloorSlice){0}, STOREY_CM,
+                  (roam_AccessPointSlice){far_apart, 2}, SECOND / 10, 1, &campus);
 
   roam_Habits laptop = {
     .wanted_kbps = 100000,
@@ -190,6 +211,7 @@ int main(void) {
   test_survey();
   test_unknown_channel();
   test_storey_ranges();
+  test_floor_ranges();
   test_clingy_walk();
   test_short_dead_zone();
   test_bad_classes_change_nothing();

@@ -49,7 +49,7 @@ static void make_campus(int rooms, roam_Campus *campus) {
     access_points[room] = (roam_AccessPoint){{middle, low.y_cm + ROOM_CM / 2, 0}, channels[room % 7], 17};
   }
 
-  roam_Campus_new((roam_WallSlice){walls, rooms * WALLS_PER_ROOM}, STOREY_CM,
+  roam_Campus_new((roam_WallSlice){walls, rooms * WALLS_PER_ROOM}, (roam_FloorSlice){0}, STOREY_CM,
                   (roam_AccessPointSlice){access_points, rooms}, SECOND, 1, campus);
   free(walls);
   free(access_points);
