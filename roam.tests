@@ -672,3 +672,36 @@ test "stacked halls share a channel just if they hear each other through the flo
   campus.tick()
   expect campus.speeds() == [speed_kbps, speed_kbps]
 }
+
+// One device walks up a flight of stairs, from under one access point to under the next.
+fn climb_through(floor_db: Int) -> Campus {
+  access_points = [access_point_at(0), access_point_at(0, 6, storey: 1)]
+  var campus = new_campus([], access_points, second / 10, 1, [big_floor(floor_db)])
+  habits = Habits { ..student, scan_us: 100_000, join_us: 300_000 }
+  _ = campus.add_class(class_of(1, spot(0), [stroll(0, spot(300, 0, 1))], habits))
+  campus.run_until(10 * second)
+  campus
+}
+
+const first_join = Gap { cause: :first_join, start_us: 0, end_us: 400_000, is_open: false }
+
+test "a laptop that went upstairs clings to the hall below, and is a hog" {
+  campus = climb_through(35)
+  link = Reading { access_point: 0, signal_dbm: -76 }
+  expect campus.gaps(0) is some(gaps) and gaps == [first_join]
+  expect campus.devices() is [device]
+    and (device.position, device.speed_kbps) == (point(300, 0, 1), 13_000)
+    and device.link == link
+  expect campus.hogs(-75) is [hog]
+    and (hog.link, hog.distance_cm) == (link, 500)
+    and hog.better == Reading { access_point: 1, signal_dbm: -34 }
+}
+
+test "a laptop that goes up through a thick floor loses its signal, and joins the hall above" {
+  campus = climb_through(50)
+  lost = Gap { cause: :lost_signal, start_us: 2_500_000, end_us: 2_900_000, is_open: false }
+  expect campus.gaps(0) is some(gaps) and gaps == [first_join, lost]
+  expect campus.devices() is [device]
+    and device.link?.access_point == 1
+    and device.speed_kbps == 52_000
+}

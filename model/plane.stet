@@ -85,6 +85,11 @@ pub fn sign_at_level(storey: Level, a: Point, at_a: Int, b: Point, at_b: Int) ->
 }
 
 pub fn distance_cm(a: Point, b: Point, storey_height_cm: StoreyHeight) -> F64 {
-  (across, along, up) = (b.x_cm - a.x_cm, b.y_cm - a.y_cm, (b.storey - a.storey) * storey_height_cm)
-  F64(across * across + along * along + up * up).sqrt()
+  F64(distance_squared(a, b, storey_height_cm)).sqrt()
+}
+
+pub fn distance_squared(a: Point, b: Point, storey_height_cm: StoreyHeight) -> Int {
+  (across, along) = (b.x_cm - a.x_cm, b.y_cm - a.y_cm)
+  up = (b.storey - a.storey) * storey_height_cm
+  across * across + along * along + up * up
 }

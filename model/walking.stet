@@ -1,7 +1,7 @@
 // Walks one person from seat to seat.
 
 import random
-import ./plane { Point, Rectangle, StoreyHeight, distance_cm, point }
+import ./plane { Point, Rectangle, Storey, StoreyHeight, distance_cm, distance_squared, point }
 
 // A length of time, or a time since the simulation began, of up to about 30 years.
 pub type Microseconds = Int where 0 <= it <= 1_000_000_000_000_000
@@ -11,7 +11,8 @@ pub type Pace = Int where 1 <= it <= 10_000
 
 // A class leaving one room for another. Each person sets off between `leaves_at_us` and
 // `straggle_us` later, or on finishing the move before if that's later still. They pass through
-// each point of `via` in straight lines, at a pace of their own, and sit somewhere in `to`.
+// each point of `via` in straight lines, at a pace of their own, and sit somewhere in `to`. A
+// line that ends on another storey is a flight of stairs.
 pub data Move {
   leaves_at_us: Microseconds,
   straggle_us: Microseconds,
@@ -67,7 +68,7 @@ pub fn Walker.walk_until(edit self, now_us: Int) -> Point {
       return point(
         part_way(@from.x_cm, leg.to.x_cm, walked_us, takes_us),
         part_way(@from.y_cm, leg.to.y_cm, walked_us, takes_us),
-        @from.storey,
+        @storey_after(walked_us, leg),
       )
     }
 
@@ -81,6 +82,23 @@ pub fn Walker.walk_until(edit self, now_us: Int) -> Point {
 fn Walker.walking_time_us(self, leg: Leg) -> Int {
   (distance_cm(@from, leg.to, @storey_height_cm) * 1_000_000.0 / F64(leg.pace)).ceil().to_int()
     else panic("the longest walk at the slowest pace fits in an Int")
+}
+
+// Returns the storey that holds the person's height partway along a leg, or the upper one if
+// they're exactly at a floor's level. The leg's time is rounded and its length is a square root, so
+// either could miss that moment. This compares the squares of lengths, which are exact.
+fn Walker.storey_after(self, walked_us: Int, leg: Leg) -> Storey {
+  rise = leg.to.storey - @from.storey
+  if rise == 0 { return @from.storey }
+
+  // `part / whole` is the square of how many half storeys they've gone up or down.
+  scaled = i128(walked_us) * leg.pace * 2 * rise
+  part = scaled * scaled
+  whole = i128(distance_squared(@from, leg.to, @storey_height_cm)) * 1_000_000 * 1_000_000
+
+  // A floor is at each odd number. Going up it's enough to reach one, but going down it isn't.
+  half_storeys = Int((if rise > 0 { part } else { part - 1 }) / whole).isqrt()
+  @from.storey + rise.sign() * ((half_storeys + 1) / 2)
 }
 
 fn part_way(from: Int, to: Int, done: Int, whole: Int) -> Int {

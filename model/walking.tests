@@ -33,6 +33,70 @@ test "a person sits on the room's storey, and a leg's length includes its climb"
   expect walker.walk_until(5 * second) == point(300, 0, 3)
 }
 
+test "a person who's exactly at a floor's level is on the upper storey, going up or down" {
+  times_us = [2_400_000, 2_500_000, 2_600_000, 5 * second]
+  var climber = walker_from(spot(0), [stroll(0, spot(300, 0, 1))])
+  expect times_us.map(now_us => climber.walk_until(now_us))
+    == [point(144, 0, 0), point(150, 0, 1), point(156, 0, 1), point(300, 0, 1)]
+
+  var descender = walker_from(spot(300, 0, 1), [stroll(0, spot(0))])
+  expect times_us.map(now_us => descender.walk_until(now_us))
+    == [point(156, 0, 1), point(150, 0, 1), point(144, 0, 0), point(0, 0, 0)]
+}
+
+test "a floor's level is reached on time, even if the leg doesn't take whole microseconds" {
+  // The leg takes 2 2/3 s, and its second floor is three quarters of the way along.
+  (to, storeys) = each((2, [1, 2, 2]), (-2, [-1, -1, -2]))
+  move = Move { ..stroll(0, spot(0, 0, to)), slowest_cm_per_s: 300, fastest_cm_per_s: 300 }
+  var walker = walker_from(spot(0), [move])
+  expect [-1, 0, 1].map(late_us => Int(walker.walk_until(2 * second + late_us).storey)) == storeys
+}
+
+test "a person on a slope is on the storey that holds their height" (
+  from: Storey,
+  to: Storey,
+  pace: Pace,
+  is_sheer: Bool,
+) {
+  // The slope is straight up, or else it's 3 across and 4 up for each 5 along.
+  (across_cm, slope_cm) = if is_sheer { (0, 400) } else { (300, 500) }
+  storeys = (to - from).abs()
+  move = Move {
+    ..stroll(0, spot(across_cm * storeys, 0, to)),
+    slowest_cm_per_s: pace,
+    fastest_cm_per_s: pace,
+  }
+
+  var walker = walker_from(spot(0, 0, from), [move])
+
+  // Look just before, at and just after each floor. Heights are in storeys times `unit`.
+  unit = slope_cm * second
+  for passed in 0..storeys {
+    level_us = (passed * unit + unit / 2) / pace
+    for now_us in level_us - 1..=level_us + 1 {
+      height = from * unit + unit / 2 + (to - from).sign() * now_us * pace
+      expect walker.walk_until(now_us).storey == height.floor_div(unit)
+    }
+  }
+}
+
+test "a route goes up a stairwell and along the storey above" {
+  via: List<Point> = [point(100, 0, 0), point(100, 0, 1)]
+  var walker = walker_from(spot(0), [Move { ..stroll(0, spot(0, 0, 1)), via }])
+  expect [1, 2, 3, 5, 6].map(seconds => walker.walk_until(seconds * second))
+    == [via[0], via[0], via[1], via[1], point(0, 0, 1)]
+}
+
+test "the longest and tallest walk doesn't overflow" {
+  (far, pace) = (1_000_000_000, each(1, 10_000))
+  move = Move { ..stroll(0, spot(far, far, 200)), slowest_cm_per_s: pace, fastest_cm_per_s: pace }
+  var rng = random.new(1)
+  var walker = Walker(spot(-far, -far, -10), [move], 2_000, edit rng)
+  takes_us = walker.walking_time_us(walker.legs_left[0])
+  expect [1, takes_us / 2, takes_us - 1].map(now_us => Int(walker.walk_until(now_us).storey))
+    == [-10, 95, 200]
+}
+
 test "the longest and slowest walk doesn't overflow" {
   far = 1_000_000_000
   move = Move { ..stroll(0, spot(far, 0)), slowest_cm_per_s: 1, fastest_cm_per_s: 1 }
