@@ -1,7 +1,7 @@
 import ./model/fixtures {
   access_point_at, big_floor, clingy, laptop, nimble, second, spot, stroll, usual_height_cm,
 }
-import ./model/plane { point, span }
+import ./model/plane { Storey, point, span }
 
 fn new_campus(
   walls: [Wall],
@@ -310,9 +310,11 @@ test "exactly half of a tick isn't most of it" {
 
 type Step = Int where 0 <= it <= 10
 type Few = Int where 0 <= it <= 3
-data Place { x: Step, y: Step }
+data Place { x: Step, y: Step, storey: Few }
 
-fn Place.point(self) -> Point { point(@x * 2_500, @y * 2_500) }
+fn Place.point(self) -> Point { point(@x * 2_500, @y * 2_500, @storey) }
+
+fn Place.on(self, storey: Storey) -> Point { Point { ..@point(), storey } }
 
 // People who run from one place to another.
 data Runners { headcount: Few, from: Place, to: Place, appetite: Few, patience: Few }
@@ -327,7 +329,7 @@ fn Runners.class(self) -> Class {
   }
 
   run = Move {
-    ..stroll(second, span(@to.point(), @from.point())),
+    ..stroll(second, span(@to.point(), @from.on(@to.storey))),
     via: [@to.point()],
     slowest_cm_per_s: 2_000,
     fastest_cm_per_s: 6_000,
@@ -428,7 +430,9 @@ fn plain_hogs(campus: Campus, access_points: [AccessPoint], weak_dbm: Int) -> Li
     }
 
     own = access_points[link.access_point]
-    square = (own.position.x_cm - position.x_cm).pow(2) + (own.position.y_cm - position.y_cm).pow(2)
+    square = (own.position.x_cm - position.x_cm).pow(2)
+      + (own.position.y_cm - position.y_cm).pow(2)
+      + ((own.position.storey - position.storey) * 400).pow(2)
     hogs.push(Hog {
       device: grant.device,
       link,
@@ -704,4 +708,35 @@ test "a laptop that goes up through a thick floor loses its signal, and joins th
   expect campus.devices() is [device]
     and device.link?.access_point == 1
     and device.speed_kbps == 52_000
+}
+
+test "a campus that's all on one storey gives the same answers on any storey, of any height" (
+  bases: [Place; 3],
+  pieces: List<(Place, Place)>,
+  classes: [Runners; 4],
+  other: (Storey, StoreyHeight),
+  seed: u64,
+) {
+  results = [(Storey(0), StoreyHeight(400)), other].map(((storey, storey_height_cm)) => {
+    walls =
+      pieces.map(((from, to)) => Wall { from: from.on(storey), to: to.on(storey), loss_db: 3 })
+    floors = pieces.map(((a, b)) => Floor { area: span(a.on(storey), b.on(storey)), loss_db: 20 })
+    access_points =
+      bases.map(place => AccessPoint { position: place.on(storey), channel: 1, power_dbm: 20 })
+    var campus = Campus(walls, floors, storey_height_cm, access_points, second, seed)
+    for runners in classes {
+      (from, to) = (runners.from.on(storey), runners.to.on(storey))
+      class = runners.class()
+      run = Move { ..class.moves[0], via: [to], to: span(from, to) }
+      _ = campus.add_class(Class { ..class, room: span(from, from), moves: [run] })
+    }
+
+    campus.run_until(8 * second)
+    expect campus.devices().all(device => device.position.storey == storey)
+    devices = campus.devices()
+      .map(it => DeviceReport { ..it, position: Point { ..it.position, storey: 0 } })
+    (devices, campus.grants(), campus.hogs(-70))
+  })
+
+  expect results[0] == results[1]
 }

@@ -1,4 +1,5 @@
 import ./fixtures { access_point_at, site_of }
+import ./floors { Floor }
 import ./plane { point }
 import ./radio { AccessPoint }
 import ./walls { Wall }
@@ -44,30 +45,55 @@ test "a quiet radio competes with a loud one that can't hear it" {
   expect groups_in(far_apart, [attached(0, 10_000, -30), attached(1, 18_000)]) == "[[0, 1], [0, 1]]"
 }
 
+test "cells that are far apart in height don't compete" {
+  (storey, groups) = each((30, "[[0, 1], [0, 1]]"), (31, "[[0], [1]]"))
+  upstairs = Connection {
+    access_point: 1,
+    device: Radio { position: point(0, 0, storey), power_dbm: 15 },
+  }
+
+  expect groups_in([access_point_at(0), access_point_at(0, 1, storey)], [attached(0, 0), upstairs])
+    == groups
+}
+
 type Step = Int where 0 <= it <= 12
 type Few = Int where 0 <= it <= 3
-data Place { x: Step, y: Step, loudness: Few }
+data Place { x: Step, y: Step, level: Few, loudness: Few }
 
-fn Place.radio(self) -> Radio {
-  Radio { position: point(@x * 3_000, @y * 3_000), power_dbm: @loudness * 8 }
+// A campus is flat if `storeys_apart` is 0.
+fn Place.radio(self, storeys_apart: Few) -> Radio {
+  Radio {
+    position: point(@x * 3_000, @y * 3_000, @level * storeys_apart),
+    power_dbm: @loudness * 8,
+  }
 }
 
 test "the groups are what trying every pair of radios gives" (
   bases: [(Place, Few); 4],
   devices: List<(Few, Place)>,
   pieces: List<(Place, Place)>,
+  slabs: List<(Place, Place)>,
 ) {
+  apart = each(0, 3)
   channels: [Channel; 4] = [1, 1, 3, 6]
   access_points = bases.map(((place, channel)) => {
-    radio = place.radio()
+    radio = place.radio(apart)
     AccessPoint { position: radio.position, channel: channels[channel], power_dbm: radio.power_dbm }
   })
 
-  walls =
-    pieces.map(((a, b)) => Wall { from: a.radio().position, to: b.radio().position, loss_db: 4 })
-  site = site_of(walls, access_points)
+  walls = pieces.map(((a, b)) => {
+    to = Place { ..b, level: a.level }.radio(apart).position
+    Wall { from: a.radio(apart).position, to, loss_db: 4 }
+  })
+
+  floors = slabs.map(((a, b)) => {
+    corner = Place { ..b, level: a.level }.radio(apart).position
+    Floor { area: span(a.radio(apart).position, corner), loss_db: 4 }
+  })
+
+  site = site_of(walls, access_points, floors)
   connections =
-    devices.map(((access_point, place)) => Connection { access_point, device: place.radio() })
+    devices.map(((access_point, place)) => Connection { access_point, device: place.radio(apart) })
 
   var expected = List.filled(connections.size, List<Size>())
   for at, one in connections {

@@ -23,3 +23,7 @@ done
 compile whole_campus -O2
 dist/whole_campus 16 40 > dist/whole_campus.txt
 dist/whole_campus 16 40 | diff dist/whole_campus.txt -
+
+# Here each class takes the stairs, in a building of five storeys.
+dist/whole_campus 1 40 5 > dist/whole_campus.txt
+dist/whole_campus 1 40 5 | diff dist/whole_campus.txt -

@@ -1,8 +1,9 @@
 // Lets every lecture on a large campus out at once, and checks the rules from outside at each tick.
 //
-//     whole_campus BUILDINGS SECONDS
+//     whole_campus BUILDINGS SECONDS [STOREYS]
 //
-// Each building has 10 rooms, 10 access points, 500 devices and 60 pieces of wall.
+// Each storey of a building has 10 rooms, 10 access points, 500 devices and 60 pieces of wall. Those
+// above the ground have a floor under each room and its share of the corridor.
 #include <stdio.h>
 #include <stdlib.h>
 #include <time.h>
@@ -14,44 +15,57 @@
 enum { SECOND = 1000000, ROOMS = 10, WALLS_PER_ROOM = 6, HEADCOUNT = 50, MARGIN_DB = 8 };
 enum { ROOM_CM = 1200, CORRIDOR_CM = 400, STOREY_CM = 400, BUILDINGS_PER_ROW = 8 };
 
-// A building is two rows of five rooms, with a corridor between them.
+static int storeys = 1;
+
+// A storey is two rows of five rooms, with a corridor between them.
 static roam_Area room_area(int room) {
-  int building = room / ROOMS, column = room % ROOMS / 2, row = room % 2;
+  int building = room / ROOMS / storeys, storey = room / ROOMS % storeys;
+  int column = room % ROOMS / 2, row = room % 2;
   int64_t x = building % BUILDINGS_PER_ROW * 9000 + column * ROOM_CM;
   int64_t y = building / BUILDINGS_PER_ROW * 6000 + row * (ROOM_CM + CORRIDOR_CM);
-  return (roam_Area){{x, y, 0}, {x + ROOM_CM, y + ROOM_CM, 0}};
+  return (roam_Area){{x, y, storey}, {x + ROOM_CM, y + ROOM_CM, storey}};
 }
 
 static roam_Point outside_door(int room) {
   roam_Area area = room_area(room);
   int64_t y = room % 2 ? area.low.y_cm - CORRIDOR_CM / 2 : area.high.y_cm + CORRIDOR_CM / 2;
-  return (roam_Point){area.low.x_cm + ROOM_CM / 2, y, 0};
+  return (roam_Point){area.low.x_cm + ROOM_CM / 2, y, area.low.storey};
+}
+
+static roam_Floor floor_under(int room) {
+  roam_Area area = room_area(room);
+  *(room % 2 ? &area.low.y_cm : &area.high.y_cm) = outside_door(room).y_cm;
+  return (roam_Floor){area, 15};
 }
 
 static void make_campus(int rooms, roam_Campus *campus) {
   static const int channels[] = {1, 36, 6, 44, 11, 52, 60};
   roam_Wall *walls = calloc(rooms * WALLS_PER_ROOM, sizeof *walls);
   roam_AccessPoint *access_points = calloc(rooms, sizeof *access_points);
-  EXPECT(walls && access_points);
+  roam_Floor *floors = calloc(rooms, sizeof *floors);
+  size_t floor_count = 0;
+  EXPECT(walls && access_points && floors);
 
   for (int room = 0; room < rooms; room++) {
     roam_Point low = room_area(room).low, high = room_area(room).high;
-    int64_t middle = low.x_cm + ROOM_CM / 2;
+    int64_t middle = low.x_cm + ROOM_CM / 2, storey = low.storey;
     roam_Point outline[WALLS_PER_ROOM] = {
-      low, {middle, low.y_cm, 0}, {high.x_cm, low.y_cm, 0},
-      high, {middle, high.y_cm, 0}, {low.x_cm, high.y_cm, 0},
+      low, {middle, low.y_cm, storey}, {high.x_cm, low.y_cm, storey},
+      high, {middle, high.y_cm, storey}, {low.x_cm, high.y_cm, storey},
     };
 
     for (int i = 0; i < WALLS_PER_ROOM; i++) {
       walls[room * WALLS_PER_ROOM + i] = (roam_Wall){outline[i], outline[(i + 1) % WALLS_PER_ROOM], 4};
     }
 
-    access_points[room] = (roam_AccessPoint){{middle, low.y_cm + ROOM_CM / 2, 0}, channels[room % 7], 17};
+    access_points[room] = (roam_AccessPoint){{middle, low.y_cm + ROOM_CM / 2, storey}, channels[room % 7], 17};
+    if (storey > 0) floors[floor_count++] = floor_under(room);
   }
 
-  roam_Campus_new((roam_WallSlice){walls, rooms * WALLS_PER_ROOM}, (roam_FloorSlice){0}, STOREY_CM,
-                  (roam_AccessPointSlice){access_points, rooms}, SECOND, 1, campus);
+  roam_Campus_new((roam_WallSlice){walls, rooms * WALLS_PER_ROOM}, (roam_FloorSlice){floors, floor_count},
+                  STOREY_CM, (roam_AccessPointSlice){access_points, rooms}, SECOND, 1, campus);
   free(walls);
+  free(floors);
   free(access_points);
 }
 
@@ -127,12 +141,13 @@ static void check_loads(const roam_Campus *campus, roam_DeviceReportList devices
 }
 
 int main(int argc, char **argv) {
-  if (argc != 3 || atoi(argv[1]) < 1 || atoi(argv[2]) < 1) {
-    fputs("usage: whole_campus BUILDINGS SECONDS\n", stderr);
+  if (argc == 4) storeys = atoi(argv[3]);
+  if (argc < 3 || argc > 4 || atoi(argv[1]) < 1 || atoi(argv[2]) < 1 || storeys < 1 || storeys > 201) {
+    fputs("usage: whole_campus BUILDINGS SECONDS [STOREYS]\n", stderr);
     return 2;
   }
 
-  int rooms = atoi(argv[1]) * ROOMS, seconds = atoi(argv[2]);
+  int rooms = atoi(argv[1]) * storeys * ROOMS, seconds = atoi(argv[2]);
   roam_Campus campus;
   make_campus(rooms, &campus);
   add_classes(rooms, &campus);
