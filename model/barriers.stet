@@ -56,10 +56,12 @@ fn add_nodes<T: Barrier>(edit nodes: List<Node>, edit items: [T], first: Size, e
     return
   }
 
+  // Storeys are parted first, so that a level path soon leaves the others behind.
+  is_tall = bounds.low.storey < bounds.high.storey
   is_wide = bounds.high.x_cm - bounds.low.x_cm >= bounds.high.y_cm - bounds.low.y_cm
   items[first..end].sort_by(item => {
     Area { low, high } = item.bounds()
-    if is_wide { low.x_cm + high.x_cm } else { low.y_cm + high.y_cm }
+    if is_tall { low.storey } else if is_wide { low.x_cm + high.x_cm } else { low.y_cm + high.y_cm }
   })
 
   middle = (first + end) / 2

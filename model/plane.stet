@@ -59,6 +59,10 @@ pub fn Area.touches(self, other: Area) -> Bool {
 pub fn Area.is_within(self, reach_cm: u32, other: Area, storey_height_cm: StoreyHeight) -> Bool {
   across = max(max(@low.x_cm - other.high.x_cm, other.low.x_cm - @high.x_cm), 0)
   along = max(max(@low.y_cm - other.high.y_cm, other.low.y_cm - @high.y_cm), 0)
+
+  // Most areas are too far apart on the plan alone, and it's quicker to stop there.
+  if u64(across * across + along * along) > u64(reach_cm) * reach_cm { return false }
+
   storeys = max(max(@low.storey - other.high.storey, other.low.storey - @high.storey), 0)
   up = storeys * storey_height_cm
   u64(across * across + along * along + up * up) <= u64(reach_cm) * reach_cm

@@ -2,7 +2,7 @@
 
 import ./barriers { loss_through }
 import ./floors { Floor, Floors }
-import ./plane { Point, StoreyHeight, distance_cm, span }
+import ./plane { Point, StoreyHeight, distance_squared }
 import ./walls { Wall, Walls }
 
 // A 20 MHz channel, in the 2.4 GHz band (1 to 13) or the 5 GHz band (32 to 177).
@@ -86,11 +86,11 @@ fn in_open_air(
   power_dbm: Power,
   storey_height_cm: StoreyHeight,
 ) -> Int? {
-  if not span(from, from).is_within(reach_cm(channel, power_dbm), span(to, to), storey_height_cm) {
-    return none
-  }
+  square = distance_squared(from, to, storey_height_cm)
+  reach = u64(reach_cm(channel, power_dbm))
+  if u64(square) > reach * reach { return none }
 
-  power_dbm - try distance_loss_db(distance_cm(from, to, storey_height_cm), channel)
+  power_dbm - distance_loss_db(square, channel)
 }
 
 // Whatever is heard with a wall is heard at least as strongly without it.
@@ -186,12 +186,18 @@ fn first_meter_loss_db(channel: Channel) -> Int {
 }
 
 // This is the log-distance model, in whole decibels. Anything nearer than a meter counts as a
-// meter. It returns none for a loss of over 300 dB, which nothing could be heard through.
-fn distance_loss_db(centimeters: F64, channel: Channel) -> Int? {
-  tenfolds = max(centimeters / 100.0, 1.0).log10()
-  beyond_db = try (loss_db_per_tenfold_distance * tenfolds).round().to_int(0, 300)
-  first_meter_loss_db(channel) + beyond_db
+// meter. It's looked up by the distance's square, which is quicker than a root and a logarithm.
+fn distance_loss_db(square: Int, channel: Channel) -> Int {
+  first_meter_loss_db(channel) + squares_by_db.partition_point(least => least <= square)
 }
+
+// The least square of a distance at which each further decibel is lost, when that's rounded.
+// Nothing is heard at the last.
+const squares_by_db: List<Int> = List.filled_by(83, db => {
+  meters = F64(10.0).pow((F64(db) + 0.5) / loss_db_per_tenfold_distance)
+  (meters * 100.0).powi(2).ceil().to_int()
+    else panic("the loudest signal reaches under a kilometer")
+})
 
 // Returns a distance past which a signal can't be heard, even with no walls. It's a little
 // generous, since it's only for ruling out far radios without working out their signals.

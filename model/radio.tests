@@ -117,13 +117,21 @@ test "each signal gets two thirds of the fastest 802.11ac rate that it can carry
 test "nothing past a radio's reach would have been heard" {
   for channel in [1, 36] {
     for power_dbm in -30..=40 {
-      loss_db = distance_loss_db(F64(reach_cm(channel, power_dbm)), channel)
+      loss_db = distance_loss_db(Int(reach_cm(channel, power_dbm)).pow(2), channel)
       expect loss_db == power_dbm - faintest_dbm + 1
     }
   }
 }
 
-// This uses no logarithm, and covers every distance that the library ever takes one of.
+test "each decibel is lost at just the distance that the logarithm gives" {
+  for db, least in squares_by_db {
+    for (square, beyond_db) in [(least - 1, db), (least, db + 1)] {
+      expect (30.0 * (F64(square).sqrt() / 100.0).log10()).round() == F64(beyond_db)
+      expect distance_loss_db(square, 1) == 40 + beyond_db
+    }
+  }
+}
+
 test "the loudest signal is right at every centimeter, until it fades out" {
   var signal_dbm = 0
   for x_cm in 0..=Int(reach_cm(1, 40)) + 1 {
