@@ -112,6 +112,26 @@ pub proof fn a_wall_never_strengthens(
   }
 }
 
+// And so it is with a floor.
+pub proof fn a_floor_never_strengthens(
+  floors: [Floor],
+  removed: Size,
+  site: Site,
+  opened: Site,
+  from: Point,
+  to: Point,
+  channel: Channel,
+  power_dbm: Power,
+) {
+  require removed < floors.size
+  require site.has_floors(floors), opened.has_floors(floors.without(removed))
+  require opened.has_walls(site.walls.items), opened.storey_height_cm == site.storey_height_cm
+  claim if site.signal_between(from, to, channel, power_dbm) is some(floored_dbm) {
+    opened.signal_between(from, to, channel, power_dbm) is some(open_dbm)
+      and open_dbm >= floored_dbm
+  }
+}
+
 // If either of two radios hears the other, then the louder one is heard. That's so on any two
 // channels that overlap.
 pub proof fn the_louder_is_heard(
@@ -131,6 +151,7 @@ pub proof fn the_louder_is_heard(
 
   louder_reaches_further(channel, power_dbm, louder_dbm)
   prove loss_through(site.walls.items, a, b) == loss_through(site.walls.items, b, a)
+  prove loss_through(site.floors.items, a, b) == loss_through(site.floors.items, b, a)
 }
 
 // Returns the strength of an access point at a position, or none if it can't be heard there.

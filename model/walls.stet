@@ -1,7 +1,12 @@
 // Decides which walls a signal passes through.
 
+part proofs/walls
+
 import ./barriers { Barrier, Barriers, Decibels }
-import ./plane { Area, Point, side, sign_at_level, span }
+import ./hairs {
+  FinePoint, are_opposite, cross_outright, hairs, magnified, meets_within, nudged, turn,
+}
+import ./plane { Area, Level, Point, side, sign_at_level, span }
 
 // A straight piece of wall, which takes `loss_db` from each signal that passes through it. Both
 // ends are on one storey, and it fills that storey's height.
@@ -13,6 +18,8 @@ pub Wall is Barrier {
   fn bounds(self) -> Area { span(@from, @to) }
 
   fn loss(self, a: Point, b: Point) -> Decibels {
+    proof if @blocks(a, b) { blocking_wall_is_near(self, a, b) }
+    proof if @blocks(b, a) { blocking_wall_is_near(self, b, a) }
     if @is_between(a, b) { @loss_db } else { 0 }
   }
 }
@@ -54,11 +61,11 @@ pub fn Wall.is_between(self, a: Point, b: Point) -> Bool {
   }
 }
 
-// A path through the joint of two walls that lead off to either side of it crosses exactly one of
-// them, whichever way each is drawn.
+// A level path through the joint of two walls that lead off to either side of it crosses exactly
+// one of them, whichever way each is drawn.
 pub proof fn joints_are_tight(one: Wall, other: Wall, joint: Point, a: Point, b: Point) {
   require one.from == joint or one.to == joint, other.from == joint or other.to == joint
-  require joint.is_between(a, b)
+  require joint.is_between(a, b), a.storey == b.storey
   require side(a, b, one.from) > 0 or side(a, b, one.to) > 0
   require side(a, b, other.from) < 0 or side(a, b, other.to) < 0
   claim one.is_between(a, b) != other.is_between(a, b)
@@ -68,10 +75,10 @@ pub proof fn joints_are_tight(one: Wall, other: Wall, joint: Point, a: Point, b:
   prove other.has_on_left(a) != other.has_on_left(b)
 }
 
-// A radio is on just one side of a wall. So if a wall parts two points, a radio that's mounted on
-// it hears exactly one of them through it.
+// A radio is on just one side of a wall. So if a wall parts two points on its storey, a radio
+// that's mounted on it hears exactly one of them through it.
 pub proof fn a_radio_is_on_one_side(wall: Wall, radio: Point, a: Point, b: Point) {
-  require radio.is_between(wall.from, wall.to), wall.is_between(a, b)
+  require radio.is_between(wall.from, wall.to), wall.is_between(a, b), a.storey == b.storey
   claim wall.is_between(radio, a) != wall.is_between(radio, b)
 }
 
@@ -79,36 +86,22 @@ pub proof fn walls_cost_the_same_both_ways(walls: Walls, a: Point, b: Point, lim
   claim walls.loss(a, b, limit_db) == walls.loss(b, a, limit_db)
 }
 
-// A signal passes through just the walls that it would cross outright if both radios stood a hair
-// to the north, and a far smaller hair to the west.
+// A signal passes through just the walls that it would cross outright, between the bottom and the
+// top of their storeys, if both radios stood a hair to the north and a far smaller hair to the
+// west.
 pub proof fn radios_stand_a_hair_northwest(wall: Wall, a: Point, b: Point) {
   claim wall.is_between(a, b)
-    == cross_outright(nudged(a), nudged(b), magnified(wall.from), magnified(wall.to))
+    == pierces(nudged(a), nudged(b), magnified(wall.from), magnified(wall.to))
+
+  spec from = if (a.x_cm, a.y_cm) <= (b.x_cm, b.y_cm) { a } else { b }
+  spec to = if from == a { b } else { a }
+  plans_agree(wall, from, to)
+  if cross_outright(nudged(from), nudged(to), magnified(wall.from), magnified(wall.to)) {
+    heights_agree(wall, from, to)
+  }
 }
 
-// A centimeter is this many hairs, and a hair is this many of the smaller ones. No wall or path is
-// that many centimeters long, so a nudge never carries a radio over a line that it wasn't on.
-const hairs = 3_000_000_000
-
-// A position that's measured in the smaller hairs.
-spec data FinePoint { x: Int, y: Int }
-
-spec fn magnified(at: Point) -> FinePoint {
-  FinePoint { x: at.x_cm * hairs * hairs, y: at.y_cm * hairs * hairs }
+spec fn pierces(a: FinePoint, b: FinePoint, from: FinePoint, to: FinePoint) -> Bool {
+  cross_outright(a, b, from, to)
+    and meets_within(from.z, from.z + 2, a.z, turn(from, to, a), b.z, turn(from, to, b))
 }
-
-spec fn nudged(at: Point) -> FinePoint {
-  FinePoint { x: magnified(at).x - 1, y: magnified(at).y + hairs }
-}
-
-// Whether the lines from a to b and from c to d each have their ends on opposite sides of the
-// other.
-spec fn cross_outright(a: FinePoint, b: FinePoint, c: FinePoint, d: FinePoint) -> Bool {
-  are_opposite(turn(a, b, c), turn(a, b, d)) and are_opposite(turn(c, d, a), turn(c, d, b))
-}
-
-spec fn turn(from: FinePoint, to: FinePoint, at: FinePoint) -> Int {
-  (to.x - from.x) * (at.y - from.y) - (to.y - from.y) * (at.x - from.x)
-}
-
-spec fn are_opposite(one: Int, other: Int) -> Bool { one < 0 < other or other < 0 < one }

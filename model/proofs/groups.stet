@@ -122,9 +122,27 @@ proof fn areas_are_no_further(
   storey_height_cm: StoreyHeight,
 ) {
   require a_area.holds(a), b_area.holds(b), near_cm <= far_cm
-  claim if span(a, a).is_within(near_cm, span(b, b), storey_height_cm) {
+  claim if distance_squared(a, b, storey_height_cm) <= near_cm * near_cm {
     a_area.is_within(far_cm, b_area, storey_height_cm)
   }
+
+  spec storeys =
+    max(max(a_area.low.storey - b_area.high.storey, b_area.low.storey - a_area.high.storey), 0)
+  shorter_has_smaller_square(
+    max(max(a_area.low.x_cm - b_area.high.x_cm, b_area.low.x_cm - a_area.high.x_cm), 0),
+    b.x_cm - a.x_cm,
+  )
+  shorter_has_smaller_square(
+    max(max(a_area.low.y_cm - b_area.high.y_cm, b_area.low.y_cm - a_area.high.y_cm), 0),
+    b.y_cm - a.y_cm,
+  )
+  shorter_has_smaller_square(storeys * storey_height_cm, (b.storey - a.storey) * storey_height_cm)
+  shorter_has_smaller_square(near_cm, far_cm)
+}
+
+proof fn shorter_has_smaller_square(short: Int, long: Int) {
+  require 0 <= short <= long.abs()
+  claim short * short <= long * long
 }
 
 proof fn quick_test_is_safe(cell: Cell, outsider: Radio, area: Area, power_dbm: Power, site: Site) {
