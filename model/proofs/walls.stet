@@ -112,3 +112,98 @@ proof fn heights_agree(wall: Wall, a: Point, b: Point) {
     levels_agree(wall, wall.from.storey + 1, a, at_a, b, at_b, fine_a, fine_b)
   }
 }
+
+// The next two say, without cross products, when a path from a wall's storey passes through it, for
+// walls that run along an axis. `gap` is how far the path starts from the wall's line.
+pub proof fn wall_runs_north(wall: Wall, a: Point, b: Point) {
+  require wall.from.x_cm == wall.to.x_cm,
+    wall.from.y_cm != wall.to.y_cm,
+    a.storey == wall.from.storey
+
+  spec line = wall.from.x_cm
+  spec gap = (line - a.x_cm).abs()
+  spec across = (b.x_cm - a.x_cm).abs()
+  spec drift = gap * (b.y_cm - a.y_cm)
+  spec climb = gap * 2 * (b.storey - a.storey).abs()
+  claim wall.is_between(a, b)
+    == ((a.x_cm > line) != (b.x_cm > line)
+      and ((wall.from.y_cm - a.y_cm) * across > drift) != ((wall.to.y_cm - a.y_cm) * across > drift)
+      and (climb < across or (climb == across and a.x_cm > line)))
+
+  spec length = wall.to.y_cm - wall.from.y_cm
+  if (a.x_cm > line) != (b.x_cm > line) {
+    met_by_climb(wall, a, line - a.x_cm, b, line - b.x_cm, length)
+    prove wall.has_on_left(a) != wall.has_on_left(b)
+    prove wall.is_left(0) == (length > 0)
+    prove wall.is_met_on_its_storey(a, b) == (climb < across or (climb == across and a.x_cm > line))
+    prove every end in [wall.from, wall.to] {
+      (if a.x_cm < b.x_cm { side(a, b, end) } else { side(b, a, end) })
+        == (end.y_cm - a.y_cm) * across - drift
+    }
+  } else {
+    prove wall.has_on_left(a) == wall.has_on_left(b)
+  }
+}
+
+pub proof fn wall_runs_east(wall: Wall, a: Point, b: Point) {
+  require wall.from.y_cm == wall.to.y_cm,
+    wall.from.x_cm != wall.to.x_cm,
+    a.storey == wall.from.storey
+
+  spec line = wall.from.y_cm
+  spec gap = (line - a.y_cm).abs()
+  spec across = (b.y_cm - a.y_cm).abs()
+  spec drift = gap * (b.x_cm - a.x_cm)
+  spec climb = gap * 2 * (b.storey - a.storey).abs()
+
+  // On a line from northwest to southeast, a hair to the north carries the crossing east.
+  spec tie = if a.x_cm != b.x_cm and (a.x_cm < b.x_cm) != (a.y_cm < b.y_cm) { 1 } else { 0 }
+  claim wall.is_between(a, b)
+    == ((a.y_cm < line) != (b.y_cm < line)
+      and ((wall.from.x_cm - a.x_cm) * across < drift + tie)
+        != ((wall.to.x_cm - a.x_cm) * across < drift + tie)
+      and (climb < across or (climb == across and a.y_cm < line)))
+
+  spec length = wall.to.x_cm - wall.from.x_cm
+  if (a.y_cm < line) != (b.y_cm < line) {
+    met_by_climb(wall, a, a.y_cm - line, b, b.y_cm - line, length)
+    prove wall.has_on_left(a) != wall.has_on_left(b)
+    prove wall.is_left(0) == (length > 0)
+    prove wall.is_met_on_its_storey(a, b) == (climb < across or (climb == across and a.y_cm < line))
+    prove every end in [wall.from, wall.to] {
+      (if a.y_cm < b.y_cm { side(b, a, end) } else { side(a, b, end) })
+        == (end.x_cm - a.x_cm) * across - drift
+    }
+
+    prove every end in [wall.from, wall.to] { side(a, b, end) == -side(b, a, end) }
+  } else {
+    prove wall.has_on_left(a) == wall.has_on_left(b)
+  }
+}
+
+// A path from a wall's storey meets the wall if it gets there before it has climbed half a storey.
+proof fn met_by_climb(wall: Wall, a: Point, at_a: Int, b: Point, at_b: Int, length: Int) {
+  require a.storey == wall.from.storey, (at_a < 0) != (at_b < 0)
+  require length != 0, wall.is_left(0) == (length > 0)
+  require side(wall.from, wall.to, a) == length * at_a, side(wall.from, wall.to, b) == length * at_b
+
+  spec climb = at_a.abs() * 2 * (b.storey - a.storey).abs()
+  spec across = (at_b - at_a).abs()
+  claim wall.is_met_on_its_storey(a, b) == (climb < across or (climb == across and at_a < 0))
+  claim wall.is_met_on_its_storey(b, a) == wall.is_met_on_its_storey(a, b)
+
+  sign_scales(a.storey, a, at_a, b, at_b, length)
+  sign_scales(a.storey + 1, a, at_a, b, at_b, length)
+}
+
+proof fn sign_scales(level: Level, a: Point, at_a: Int, b: Point, at_b: Int, length: Int) {
+  require length != 0,
+    (length * at_a).abs() <= Int.max_value(),
+    (length * at_b).abs() <= Int.max_value()
+
+  spec sign = sign_at_level(level, a, at_a, b, at_b)
+  claim sign_at_level(level, a, length * at_a, b, length * at_b)
+    == if length > 0 { sign } else { -sign }
+  claim sign_at_level(level, b, length * at_b, a, length * at_a)
+    == if length > 0 { sign } else { -sign }
+}
