@@ -51,6 +51,7 @@ pub proof fn floors_cost_the_same_both_ways(floors: Floors, a: Point, b: Point, 
 pub proof fn paths_lie_a_hair_northwest(floor: Floor, a: Point, b: Point) {
   claim floor.is_between(a, b)
     == pierces(nudged(a), nudged(b), magnified(floor.area.low), magnified(floor.area.high))
+  claim floor.loss(a, b) == if floor.is_between(a, b) { floor.loss_db } else { 0 }
 
   if (a.storey < floor.area.low.storey) != (b.storey < floor.area.low.storey) {
     edges_part_nudged_paths(floor.area.low, a, b)

@@ -6,7 +6,7 @@ import ./barriers { Barrier, Barriers, Decibels }
 import ./hairs {
   FinePoint, are_opposite, cross_outright, hairs, magnified, meets_within, nudged, turn,
 }
-import ./plane { Area, Level, Point, side, sign_at_level, span }
+import ./plane { Area, Level, Point, Storey, side, sign_at_level, span }
 
 // A straight piece of wall, which takes `loss_db` from each signal that passes through it. Both
 // ends are on one storey, and it fills that storey's height.
@@ -75,6 +75,36 @@ pub proof fn joints_are_tight(one: Wall, other: Wall, joint: Point, a: Point, b:
   prove other.has_on_left(a) != other.has_on_left(b)
 }
 
+// A wall that rises through every storey is crossed on just one of them, and only if a level path
+// would cross it. So its joints are as tight for a slanting path as for a level one.
+pub proof fn a_tall_wall_counts_once(wall: Wall, a: Point, b: Point) {
+  spec level = wall.from.storey
+  claim wall.is_between(Point { ..a, storey: level }, Point { ..b, storey: level })
+    == any storey: Storey { wall.on(storey).is_between(a, b) }
+  claim every storey: Storey {
+    if wall.is_between(a, b) and wall.on(storey).is_between(a, b) { storey == level }
+  }
+
+  if wall.has_on_left(a) != wall.has_on_left(b) {
+    some_storey_is_met(wall, a, b)
+    prove every storey: Storey {
+      wall.on(storey).is_met_on_its_storey(a, b) == wall.on(storey).is_met_on_its_storey(b, a)
+    }
+
+    prove every storey: Storey {
+      if wall.is_met_on_its_storey(a, b) and wall.on(storey).is_met_on_its_storey(a, b) {
+        storey == level
+      }
+    } by {
+      one_storey_is_met(wall, storey, a, b)
+    }
+  }
+}
+
+spec fn Wall.on(self, storey: Storey) -> Wall {
+  Wall { ..self, from: Point { ..@from, storey }, to: Point { ..@to, storey } }
+}
+
 // A radio is on just one side of a wall. So if a wall parts two points on its storey, a radio
 // that's mounted on it hears exactly one of them through it.
 pub proof fn a_radio_is_on_one_side(wall: Wall, radio: Point, a: Point, b: Point) {
@@ -92,6 +122,7 @@ pub proof fn walls_cost_the_same_both_ways(walls: Walls, a: Point, b: Point, lim
 pub proof fn radios_stand_a_hair_northwest(wall: Wall, a: Point, b: Point) {
   claim wall.is_between(a, b)
     == pierces(nudged(a), nudged(b), magnified(wall.from), magnified(wall.to))
+  claim wall.loss(a, b) == if wall.is_between(a, b) { wall.loss_db } else { 0 }
 
   spec from = if (a.x_cm, a.y_cm) <= (b.x_cm, b.y_cm) { a } else { b }
   spec to = if from == a { b } else { a }

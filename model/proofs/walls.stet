@@ -35,6 +35,80 @@ proof fn met_storey_is_on_path(wall: Wall, a: Point, at_a: Int, b: Point, at_b: 
   claim min(a.storey, b.storey) <= wall.from.storey <= max(a.storey, b.storey)
 }
 
+spec fn Wall.is_left_at(self, level: Level, a: Point, b: Point) -> Bool {
+  @is_left(sign_at_level(level, a, side(@from, @to, a), b, side(@from, @to, b)))
+}
+
+// Going up, a slanting path's line changes sides once, from its lower end's to its upper end's.
+proof fn sides_change_once(
+  wall: Wall,
+  lower: Level,
+  upper: Level,
+  a: Point,
+  at_a: Int,
+  b: Point,
+  at_b: Int,
+) {
+  require a.storey != b.storey, wall.is_left(at_a) != wall.is_left(at_b), lower <= upper
+
+  spec top = wall.is_left(if a.storey < b.storey { at_b } else { at_a })
+  claim if wall.is_left(sign_at_level(lower, a, at_a, b, at_b)) == top {
+    wall.is_left(sign_at_level(upper, a, at_a, b, at_b)) == top
+  }
+
+  claim wall.is_left(sign_at_level(-10, a, at_a, b, at_b)) != top
+  claim wall.is_left(sign_at_level(201, a, at_a, b, at_b)) == top
+}
+
+proof fn some_storey_is_met(wall: Wall, a: Point, b: Point) {
+  require wall.has_on_left(a) != wall.has_on_left(b)
+  claim any storey: Storey { wall.on(storey).is_met_on_its_storey(a, b) }
+
+  if a.storey == b.storey {
+    prove wall.on(a.storey).is_met_on_its_storey(a, b)
+  } else {
+    sides_change_once(
+      wall,
+      -10,
+      201,
+      a,
+      side(wall.from, wall.to, a),
+      b,
+      side(wall.from, wall.to, b),
+    )
+    some_storey_below_is_met(wall, 201, a, b)
+  }
+}
+
+proof fn some_storey_below_is_met(wall: Wall, level: Level, a: Point, b: Point) {
+  require a.storey != b.storey, wall.is_left_at(-10, a, b) != wall.is_left_at(level, a, b)
+  claim any storey: Storey { wall.on(storey).is_met_on_its_storey(a, b) }
+  decreases level + 10
+
+  if wall.is_left_at(level - 1, a, b) == wall.is_left_at(level, a, b) {
+    some_storey_below_is_met(wall, level - 1, a, b)
+  } else {
+    prove wall.on(level - 1).is_met_on_its_storey(a, b)
+  }
+}
+
+proof fn one_storey_is_met(wall: Wall, storey: Storey, a: Point, b: Point) {
+  require wall.has_on_left(a) != wall.has_on_left(b)
+  claim if wall.is_met_on_its_storey(a, b) and wall.on(storey).is_met_on_its_storey(a, b) {
+    storey == wall.from.storey
+  }
+
+  spec at_a = side(wall.from, wall.to, a)
+  spec at_b = side(wall.from, wall.to, b)
+  spec lower = min(storey, wall.from.storey)
+  spec upper = max(storey, wall.from.storey)
+  if a.storey != b.storey and lower < upper {
+    sides_change_once(wall, lower, lower + 1, a, at_a, b, at_b)
+    sides_change_once(wall, lower + 1, upper, a, at_a, b, at_b)
+    sides_change_once(wall, upper, upper + 1, a, at_a, b, at_b)
+  }
+}
+
 // Returns how far a nudge moves a point to the left of a line, in the units of `side` times hairs
 // squared.
 spec fn lean(from: Point, to: Point) -> Int {
