@@ -87,9 +87,6 @@ pub proof fn a_tall_wall_counts_once(wall: Wall, a: Point, b: Point) {
 
   if wall.has_on_left(a) != wall.has_on_left(b) {
     some_storey_is_met(wall, a, b)
-    prove every storey: Storey {
-      wall.on(storey).is_met_on_its_storey(a, b) == wall.on(storey).is_met_on_its_storey(b, a)
-    }
 
     prove every storey: Storey {
       if wall.is_met_on_its_storey(a, b) and wall.on(storey).is_met_on_its_storey(a, b) {

@@ -32,8 +32,6 @@ proof fn far_items_cost_nothing<T: Barrier>(
     and every i in first..end { bounds.encloses(items[i].bounds()) }
   require not bounds.touches(span(a, b))
   claim loss_through(items[..end], a, b) == loss_through(items[..first], a, b)
-
-  prove every i in first..end { items[i].loss(a, b) == 0 }
 }
 
 proof fn halves_permuted<T: Barrier>(a: [T], b: [T], first: Int, middle: Int, end: Int) {

@@ -137,7 +137,6 @@ proof fn areas_are_no_further(
     b.y_cm - a.y_cm,
   )
   shorter_has_smaller_square(storeys * storey_height_cm, (b.storey - a.storey) * storey_height_cm)
-  shorter_has_smaller_square(near_cm, far_cm)
 }
 
 proof fn shorter_has_smaller_square(short: Int, long: Int) {

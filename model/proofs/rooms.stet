@@ -54,7 +54,6 @@ proof fn west_is_first(room: Rectangle, wall: Wall, a: Point, b: Point) {
 
   wall_runs_north(wall, a, b)
   spec path = exits(room, a, b)
-  prove path.to_y * path.x >= 0 and path.to_x * path.y >= 0
   prove (room.low.y_cm - a.y_cm) * path.x <= 0 and (room.high.y_cm - a.y_cm) * path.x >= path.x
   prove if path.is_west {
     (room.low.x_cm - a.x_cm).abs() * (b.y_cm - a.y_cm)
@@ -88,13 +87,6 @@ proof fn south_is_first(room: Rectangle, wall: Wall, a: Point, b: Point) {
     (room.low.y_cm - a.y_cm).abs() * (b.x_cm - a.x_cm)
       == if path.is_west { -(path.to_y * path.x) } else { path.to_y * path.x }
   }
-
-  prove path.to_x * path.y
-    == if path.is_west {
-      -((room.low.x_cm - a.x_cm) * path.y)
-    } else {
-      (room.high.x_cm - a.x_cm) * path.y
-    }
 }
 
 proof fn north_is_first(room: Rectangle, wall: Wall, a: Point, b: Point) {

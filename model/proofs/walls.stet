@@ -67,6 +67,7 @@ proof fn some_storey_is_met(wall: Wall, a: Point, b: Point) {
   if a.storey == b.storey {
     prove wall.on(a.storey).is_met_on_its_storey(a, b)
   } else {
+    // The path's line is on one side at the very bottom and the other at the very top.
     sides_change_once(
       wall,
       -10,
@@ -133,12 +134,11 @@ proof fn plans_agree(wall: Wall, from: Point, to: Point) {
   claim cross_outright(nudged(from), nudged(to), magnified(wall.from), magnified(wall.to))
     == cross_outright(nudged(to), nudged(from), magnified(wall.from), magnified(wall.to))
 
+  // Each turn is the code's own cross product, plus a lean that only matters when that's 0.
   nudged_radio_leans(wall.from, wall.to, from)
   nudged_radio_leans(wall.from, wall.to, to)
   nudged_path_leans(from, to, wall.from)
   nudged_path_leans(from, to, wall.to)
-  nudged_path_leans(to, from, wall.from)
-  nudged_path_leans(to, from, wall.to)
 }
 
 // A nudged path is on the side of a wall that the code says, where it's level with a floor.
@@ -177,8 +177,6 @@ proof fn heights_agree(wall: Wall, a: Point, b: Point) {
   claim wall.is_met_on_its_storey(a, b)
     == meets_within(bottom, bottom + 2, nudged(a).z, fine_a, nudged(b).z, fine_b)
 
-  nudged_radio_leans(wall.from, wall.to, a)
-  nudged_radio_leans(wall.from, wall.to, b)
   if a.storey != b.storey {
     spec at_a = side(wall.from, wall.to, a)
     spec at_b = side(wall.from, wall.to, b)
@@ -208,14 +206,6 @@ pub proof fn wall_runs_north(wall: Wall, a: Point, b: Point) {
   if (a.x_cm > line) != (b.x_cm > line) {
     met_by_climb(wall, a, line - a.x_cm, b, line - b.x_cm, length)
     prove wall.has_on_left(a) != wall.has_on_left(b)
-    prove wall.is_left(0) == (length > 0)
-    prove wall.is_met_on_its_storey(a, b) == (climb < across or (climb == across and a.x_cm > line))
-    prove every end in [wall.from, wall.to] {
-      (if a.x_cm < b.x_cm { side(a, b, end) } else { side(b, a, end) })
-        == (end.y_cm - a.y_cm) * across - drift
-    }
-  } else {
-    prove wall.has_on_left(a) == wall.has_on_left(b)
   }
 }
 
@@ -242,16 +232,6 @@ pub proof fn wall_runs_east(wall: Wall, a: Point, b: Point) {
   if (a.y_cm < line) != (b.y_cm < line) {
     met_by_climb(wall, a, a.y_cm - line, b, b.y_cm - line, length)
     prove wall.has_on_left(a) != wall.has_on_left(b)
-    prove wall.is_left(0) == (length > 0)
-    prove wall.is_met_on_its_storey(a, b) == (climb < across or (climb == across and a.y_cm < line))
-    prove every end in [wall.from, wall.to] {
-      (if a.y_cm < b.y_cm { side(b, a, end) } else { side(a, b, end) })
-        == (end.x_cm - a.x_cm) * across - drift
-    }
-
-    prove every end in [wall.from, wall.to] { side(a, b, end) == -side(b, a, end) }
-  } else {
-    prove wall.has_on_left(a) == wall.has_on_left(b)
   }
 }
 
