@@ -1,9 +1,9 @@
 # roam
 
 A library for C programs that shows why campus wireless crawls when a lecture lets out. You give it
-walls, access points, channels, class movements and device habits. It invents the people, walks them
-between rooms, lets their devices scan and switch, and shares out airtime. You get back speeds,
-connection gaps, and the slow, distant devices that use most of a channel. It reads no files and
+walls, floors, access points, channels, class movements and device habits. It invents the people, walks
+them between rooms and storeys, lets their devices scan and switch, and shares out airtime. You get back
+speeds, connection gaps, and the slow, distant devices that use most of a channel. It reads no files and
 touches no equipment.
 
 ## Try it
@@ -28,17 +28,17 @@ This prints `4333 kbps at -80 dBm`. Compile it as you would the demo.
 #include "roam.h"
 
 int main(void) {
-  roam_Wall wall = {.from = {500, -900}, .to = {500, 900}, .loss_db = 30};
-  roam_AccessPoint access_point = {.position = {0, 0}, .channel = 1, .power_dbm = 20};
-  int64_t tick_us = 100000, seed = 1;
+  roam_Wall wall = {.from = {500, -900, 0}, .to = {500, 900, 0}, .loss_db = 30};
+  roam_AccessPoint access_point = {.position = {0, 0, 0}, .channel = 1, .power_dbm = 20};
+  int64_t storey_height_cm = 400, tick_us = 100000, seed = 1;
   roam_Campus campus;
-  roam_Campus_new((roam_WallSlice){&wall, 1}, (roam_AccessPointSlice){&access_point, 1},
-                  tick_us, seed, &campus);
+  roam_Campus_new((roam_WallSlice){&wall, 1}, (roam_FloorSlice){0}, storey_height_cm,
+                  (roam_AccessPointSlice){&access_point, 1}, tick_us, seed, &campus);
 
   roam_Class reader = {
     .headcount = 1,
     .habits = {.wanted_kbps = 20000, .power_dbm = 15, .scan_below_dbm = -85, .margin_db = 8},
-    .room = {.low = {1000, 0}, .high = {1000, 0}},
+    .room = {.low = {1000, 0, 0}, .high = {1000, 0, 0}},
   };
   if (roam_Campus_add_class(&campus, &reader).kind != roam_IntOrMoveOutOfOrder_ok) return 1;
   roam_Campus_tick(&campus);
@@ -57,7 +57,7 @@ int main(void) {
 |-|-|
 | `new`, `add_class` | Set up a campus, and add people. For a class with mixed habits, add each kind. |
 | `tick`, `elapsed_us` | Simulate one tick, and read the clock. |
-| `devices` | Each device's position, access point, signal and speed in the last tick |
+| `devices` | Each device's position and storey, access point, signal and speed in the last tick |
 | `gaps` | One device's times without a connection, with their causes |
 | `hogs` | The weak devices that had most of a channel in the last tick, and what they could have joined |
 | `access_points`, `grants` | Airtime by access point, and by device |
@@ -86,15 +86,83 @@ Speeds can be understated where one cell (an access point and its busy devices) 
 hear each other. The two share one tick as soon as the one between them has any traffic, so 1 kbps
 there can take each from 52,000 to 25,999 kbps.
 
-NOTES.md has the radio model and the choices that the spec left open. On one core, a tick of 20,000
-busy devices, 400 access points and 2,400 walls takes 0.3 to 0.4 s in rooms of 50. The time grows with
-the square of the crowd in nearby rooms that share a channel but can't hear each other: two such halls
-take 0.16 s with 1,000 devices in each, and 2.8 s with 4,000.
+NOTES.md has the radio model and the choices that the spec left open.
+
+## Storeys, floors and stairs
+
+A point is `{x_cm, y_cm, storey}`, with a storey from -10 to 200. All storeys have one height, from 200
+to 2,000 cm. Here are two halls, one above the other, with an access point and 80 laptops in each:
+
+```c
+roam_Area halls[] = {{{0, 0, 0}, {2000, 1500, 0}}, {{0, 0, 1}, {2000, 1500, 1}}};
+roam_Floor floor = {.area = halls[1], .loss_db = 15};
+roam_AccessPoint access_points[] = {{{1000, 750, 0}, 1, 20}, {{1000, 750, 1}, 1, 20}};
+roam_Campus campus;
+roam_Campus_new((roam_WallSlice){0}, (roam_FloorSlice){&floor, 1}, 400,
+                (roam_AccessPointSlice){access_points, 2}, 100000, 1, &campus);
+
+roam_Habits laptop = {.wanted_kbps = 1000, .power_dbm = 15, .scan_below_dbm = -85, .margin_db = 8};
+for (int storey = 0; storey < 2; storey++) {
+  roam_Class lecture = {.headcount = 80, .habits = laptop, .room = halls[storey]};
+  roam_Campus_add_class(&campus, &lecture);
+}
+
+roam_Campus_tick(&campus);
+```
+
+Each laptop joins its own hall's access point. But the halls hear each other on channel 1, so a laptop
+gets 325 kbps. With a floor of 45 dB, or channel 6 upstairs, it gets 650.
+
+- **Distance** is the straight line, height included, and every radio is halfway up its storey.
+- **A wall** fills its storey's height, and only counts if a path crosses it on that storey. Give one
+  that rises through several storeys once for each.
+- **A floor** is a rectangle at the bottom of its storey, with a loss of 0 to 200 dB. A signal loses that
+  if its straight path passes through it. Floors that overlap each count. Where none is given, changing
+  storey costs only the distance, so remember the floors of corridors.
+- **Exact hits** go by the hair to the north and west, for the whole path. So a floor has its south and
+  east edges and not the other two, and one with no area costs nothing.
+- **Stairs** are any leg of a move that ends on another storey. The person walks the slope at their own
+  pace, and is on the storey that holds their height, or the upper one at a floor's level. A change of
+  storey alone causes no scan, switch or gap.
+- Both ends of a wall, and both corners of a room or a floor, have to name the same storey. If they
+  don't, that's refused like any value that's out of range.
+
+The model has no mezzanines, half-height walls or raked seats, and a floor's edges run along the axes.
+A floor costs the same at any angle, and no signal bends round one or bounces up a stairwell. On the
+stairs a radio jumps a whole storey at once, and so does its signal. Floors don't stop people, so
+route a move through the stairwell with `via`, or it goes straight through the ceiling. There are no lifts.
+
+### Updating a tool from before storeys
+
+1. Recompile it, since `roam_Point`, and each struct that holds one, has grown.
+2. `roam_Campus_new` and its `try` form take two more arguments after the walls: the floors and the
+   storey height. For a flat campus, pass `(roam_FloorSlice){0}, 400`. It gives the same answers as before.
+3. `storey` is a point's last field, so `{x, y}` is on storey 0, though `-Wextra` asks for the third
+   number. Set it wherever a point is filled in field by field, and add it to any initializer that
+   leaves out a point's own braces.
+
+## Speed
+
+These are for one core, with every device busy. The first three are from
+[hosts/c/whole_campus.c](hosts/c/whole_campus.c), whose rooms each have 50 devices, an access point and
+six pieces of wall, with floors of 15 dB.
+
+| Campus | A tick takes |
+|-|-|
+| 20,000 devices in 40 buildings of one storey (`40 20`) | about 0.4 s |
+| 20,000 devices in 8 buildings of five storeys (`8 20 5`) | about 2 s |
+| 100,500 devices in one tower of 201 storeys (`1 2 201`) | about a minute |
+| Two halls of 1,000 that share a channel but can't hear each other | 0.08 s |
+| Two such halls of 4,000 | 1.4 s |
+
+The time grows with the square of the crowd in nearby rooms that share a channel but can't hear each
+other. Stacking rooms puts many more of them near one another.
 
 ## What's proved
 
 These hold for every call that returns. It isn't proved that a call never panics. The terms that the
-claims use are in [rules.stet](rules.stet) and [model/roaming_rules.stet](model/roaming_rules.stet).
+claims use are in [rules.stet](rules.stet), [model/roaming_rules.stet](model/roaming_rules.stet),
+[model/hairs.stet](model/hairs.stet) and [model/rooms.stet](model/rooms.stet).
 
 - **One access point.** A device has room for only one, and can hear it at the strength that's
   reported. It gets at most one grant of airtime in a tick, and no method of Campus but `tick`
@@ -110,27 +178,32 @@ claims use are in [rules.stet](rules.stet) and [model/roaming_rules.stet](model/
   the scan didn't hear.
 - **Airtime.** No group is granted more than the tick. A grant is in its own access point's group,
   in the group of each busy device that it competes with, and in no other. So a device and all that
-  compete with it have at most one tick between them. Each device that wants data and has time for
-  it gets a grant, which is only of 0 if one of its groups has used the whole tick. That shares are
-  fair, and fill the tick, is only tested.
+  compete with it have at most one tick between them, whatever storeys they're on. Each device that
+  wants data and has time for it gets a grant, which is only of 0 if one of its groups has used the
+  whole tick. That shares are fair, and fill the tick, is only tested.
 - **Gaps and data.** A device's gaps cover just the microseconds when it had no working connection,
   joins included, and a closed gap never changes. Its airtime fits in the time after its last gap
   and its scan. Its speed and received bits are what that airtime carries at its signal's rate, up to
   what it wants, and it gets nothing without a grant. A gap's cause is only tested.
-- **Walls.** A signal is what it would be in open air, less the loss of each wall that it crosses,
-  so adding a wall never strengthens it. It crosses just the walls that it would if both radios stood
-  a hair to the north and a far smaller hair to the west, and they cost the same in both directions.
-  So a radio that's on a wall is on just one side of it, and a path through the joint of two walls
-  that lead off to either side of it crosses exactly one. That no signal gets out of a closed room of
-  any shape without crossing a wall is only tested.
+- **Walls and floors.** A signal is what it would be in open air, less the loss of each wall and floor
+  that it crosses, so adding one never strengthens it. It crosses just the floors, and the walls on
+  their own storeys, that it would if both radios stood a hair to the north and a far smaller hair to
+  the west. They cost the same in both directions, and so going up as going down. A radio that's on a
+  wall is on just one side of it, and a level path through the joint of two walls that lead off to
+  either side of it crosses exactly one. A wall that rises through every storey is crossed once by a
+  slanting path if a level one would cross it, and otherwise not at all.
+- **Seams and rooms.** If a floor is cut in two, a path that passed through it passes through exactly
+  one piece. A signal that leaves a closed, box-shaped room of one storey crosses exactly one of its
+  six faces. That's only tested for a taller room, and so is that no level signal gets out of a closed
+  room of any other shape without crossing a wall.
 - **Reports.** `devices`, `gaps`, `grants` and `last_scan` return the values that these claims are
   about, `survey` lists all that's in the air, and `access_points` has the right counts and totals.
   A class is refused just if its moves are out of order, and then nothing changes.
 - **Rates.** A stronger signal never gives a lower rate.
 
 Wherever those say what a radio hears, or what a signal carries, they take the code's own word for the
-signal in open air, from a radio's position, channel and power, and for the table of rates. Those are
-only tested, and so are walking, hogs and `elapsed_us`.
+signal in open air, from a radio's position, height, channel and power, and for the table of rates.
+Those are only tested, and so are walking, stairs, hogs and `elapsed_us`.
 
 The compiler checks that no call uses the clock, real randomness or anything else outside the
 library. That a run repeats is tested, on one machine at a time. Ranges are checked at run time, on
