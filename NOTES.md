@@ -1,5 +1,10 @@
 # Notes
 
+## Open questions
+- Should a device that's handed on move to any stronger access point, even one that doesn't lead by its
+  margin? The ticket says "a better access point", but rule 2 is the spec's, so the margin still holds.
+  A level therefore cures a low `scan_below_dbm` or a long interval, and not a wide `margin_db`.
+
 ## Rules that must always hold
 1. A device is attached to at most one access point.
 2. A device leaves a working connection only for one that beat it by its margin in its last scan.
@@ -14,6 +19,9 @@
    going up as going down.
 9. A signal that leaves a closed, box-shaped room pays for exactly one of its six faces.
 10. Radios that hear one another share the tick's airtime, whatever storeys they're on.
+11. A device that's handed on and finds nothing better keeps its connection, and has no gap.
+12. An access point with no hand-on level hands nobody on. A level stops nobody from joining, and
+    changes no signal or survey.
 
 ## Other rules
 Storeys
@@ -55,7 +63,7 @@ Roaming
 - A device starts unattached and scans in its first tick. It also scans as soon as it loses its
   connection, and then needs no margin. A join that's under way is then abandoned, but a scan that's
   under way outlasts the lost connection, and then it's the next scan that waits for neither interval.
-- Otherwise a scan is due once an interval has passed since the last one began. That's
+- Otherwise its habits make a scan due once an interval has passed since the last one began. That's
   `search_every_us` while the device has no access point, and `scan_every_us` while it's attached, even
   if it was unattached at its last scan. Either may be the longer, and 0 means as often as the other
   rules allow.
@@ -69,6 +77,17 @@ Roaming
 - Even with a margin of 0, the new access point has to be stronger.
 - A gap lasts until a join is over. A scan while connected pauses data but isn't a gap, and a gap of
   no length isn't reported.
+
+Handing on
+- An access point may have a hand-on level, from -81 to -30 dBm. It asks each of its devices that hears
+  it more weakly than that to scan, unless the device is scanning or joining.
+- That scan is due once 5 s have passed since the device's last one began, whatever its habits are. A
+  connection that was lost during the last one doesn't shorten the 5 s.
+- It's a scan like any other, so the device's own interval starts again from it. One that stays weak,
+  and whose interval is over 5 s, therefore only scans when it's asked.
+- The gap of a move has the cause "handed on" if the device's habits wouldn't have begun its scan in the
+  same tick. That's settled when the scan begins. A gap that's already open keeps its cause, so it's
+  "lost signal" if the connection fails during the scan.
 
 Airtime
 - Each access point that has traffic has a group. It holds that access point's connections, and every
