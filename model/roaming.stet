@@ -47,9 +47,11 @@ pub type Device {
   is_scanning: Bool = false,
   // When its scan or its join will be over.
   busy_until_us: Int = 0,
-  // When its last scan began, or none if it needn't wait for the next: it's new, or has lost a
-  // connection since.
-  waiting_since_us: Int? = none,
+  // When its last scan began.
+  scan_start_us: Int = 0,
+  // Whether its next scan waits for neither of its intervals: it's new, or has lost a connection
+  // since its last one began.
+  is_scan_owed: Bool = true,
 }
 
 pub fn Device.new(habits: Habits) -> Device { Device { habits } }
@@ -101,7 +103,7 @@ fn listen(site: Site, access_point: Size, position: Point) -> Reading? {
 // A join that was under way is abandoned, but a scan carries on.
 fn Device.lose_connection(edit self, now_us: Int) {
   @begin_gap(:lost_signal, now_us)
-  @waiting_since_us = none
+  @is_scan_owed = true
   if not @is_scanning { @busy_until_us = now_us }
 }
 
@@ -112,15 +114,15 @@ fn Device.wants_scan(self, now_us: Int) -> Bool {
 }
 
 fn Device.has_waited(self, interval_us: Microseconds, now_us: Int) -> Bool {
-  since_us = @waiting_since_us else return true
-  now_us - since_us >= interval_us
+  @is_scan_owed or now_us - @scan_start_us >= interval_us
 }
 
 fn Device.start_scan(edit self, take readings: List<Reading>, now_us: Int) {
   @last_scan = readings
   @is_scanning = true
   @busy_until_us = now_us + @habits.scan_us
-  @waiting_since_us = now_us
+  @scan_start_us = now_us
+  @is_scan_owed = false
 }
 
 fn Device.finish_scan(edit self, site: Site, position: Point) {

@@ -73,7 +73,7 @@ spec fn Device.is_due_to_scan(self, site: Site, position: Point, now_us: Int) ->
 
 // Whether its last scan began less than an interval ago, and it hasn't lost a connection since.
 spec fn Device.is_too_soon(self, interval_us: Int, now_us: Int) -> Bool {
-  @waiting_since_us is some(since_us) and now_us < since_us + interval_us
+  not @is_scan_owed and now_us < @scan_start_us + interval_us
 }
 
 // Returns the end of the scan that's under way at `now_us`, or that begins then, if there is one.
@@ -92,11 +92,14 @@ spec fn scans_when_due(
   tick: Tick,
 ) -> Bool {
   has_true_readings = if before.is_due_to_scan(site, position, tick.start_us) {
-    site.is_survey(after.last_scan, position) and after.waiting_since_us == tick.start_us
+    site.is_survey(after.last_scan, position)
+      and after.scan_start_us == tick.start_us
+      and not after.is_scan_owed
   } else {
     has_lost_link = before.link is not none and not before.hears_own(site, position)
-    since_us = if has_lost_link { none } else { before.waiting_since_us }
-    after.last_scan == before.last_scan and after.waiting_since_us == since_us
+    after.last_scan == before.last_scan
+      and after.scan_start_us == before.scan_start_us
+      and after.is_scan_owed == (before.is_scan_owed or has_lost_link)
   }
 
   if not has_true_readings { return false }
@@ -118,8 +121,8 @@ spec fn is_not_stranded(
     or before.is_scanning
     or after.is_scanning
     or (before.link is none
-      and before.waiting_since_us is some(since_us)
-      and tick.start_us - since_us < before.habits.search_every_us)
+      and not before.is_scan_owed
+      and tick.start_us - before.scan_start_us < before.habits.search_every_us)
     or every access_point: Size { not site.is_in_range(access_point, position) }
 }
 
