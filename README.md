@@ -96,7 +96,7 @@ to 2,000 cm. Here are two halls, one above the other, with an access point and 8
 ```c
 roam_Area halls[] = {{{0, 0, 0}, {2000, 1500, 0}}, {{0, 0, 1}, {2000, 1500, 1}}};
 roam_Floor floor = {.area = halls[1], .loss_db = 15};
-roam_AccessPoint access_points[] = {{{1000, 750, 0}, 1, 20}, {{1000, 750, 1}, 1, 20}};
+roam_AccessPoint access_points[] = {{{1000, 750, 0}, 1, 20, {0}}, {{1000, 750, 1}, 1, 20, {0}}};
 roam_Campus campus;
 roam_Campus_new((roam_WallSlice){0}, (roam_FloorSlice){&floor, 1}, 400,
                 (roam_AccessPointSlice){access_points, 2}, 100000, 1, &campus);

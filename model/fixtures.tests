@@ -3,7 +3,7 @@
 import ./barriers { Decibels }
 import ./floors { Floor }
 import ./plane { Rectangle, Storey, point, span }
-import ./radio { AccessPoint, Channel, Site }
+import ./radio { AccessPoint, Channel, HandOnLevel, Site }
 import ./roaming { Habits }
 import ./walking { Microseconds, Move }
 import ./walls { Wall }
@@ -41,6 +41,10 @@ pub const laptop = Habits {
 // On channels 1 to 13 this gives -50 dBm at 10 m and -80 dBm at 100 m, and fades out past 121 m.
 pub fn access_point_at(x_cm: Int, channel: Channel = 1, storey: Storey = 0) -> AccessPoint {
   AccessPoint { position: point(x_cm, 0, storey), channel, power_dbm: 20 }
+}
+
+pub fn with_level(access_point: AccessPoint, level_dbm: HandOnLevel?) -> AccessPoint {
+  AccessPoint { ..access_point, hand_on_below_dbm: level_dbm }
 }
 
 // This runs 20 m each way from the origin.

@@ -20,8 +20,18 @@ pub const faintest_dbm = -82
 // The strength of a signal that can be heard, in dBm.
 pub type Signal = Int where faintest_dbm <= it <= 0
 
+// The signal, in dBm, below which an access point asks a device to move on.
+pub type HandOnLevel = Int where -81 <= it <= -30
+
 // An access point's number is its position in the list that the campus was made from.
-pub data AccessPoint { position: Point, channel: Channel, power_dbm: Power }
+pub data AccessPoint {
+  position: Point,
+  channel: Channel,
+  power_dbm: Power,
+  // Each of its devices that hears it more weakly than this is asked to scan, once 5 s have passed
+  // since its last scan began. With no level, it hands nobody on.
+  hand_on_below_dbm: HandOnLevel? = none,
+}
 
 // How strongly one access point is heard.
 pub data Reading { access_point: Size, signal_dbm: Signal }

@@ -13,9 +13,9 @@ pub data Habits {
   wanted_kbps: u32,
   // How strongly it transmits, which decides how far away it competes for airtime.
   power_dbm: Power,
-  // While it's connected, it only scans if its signal is weaker than this.
+  // While it's connected, it only scans unasked if its signal is weaker than this.
   scan_below_dbm: Int,
-  // While it's attached, the least time from the start of its last scan to the next.
+  // While it's attached, the least time from the start of its last scan to an unasked one.
   scan_every_us: Microseconds,
   // How long a scan takes. It gets no data meanwhile.
   scan_us: Microseconds,
@@ -27,6 +27,9 @@ pub data Habits {
   // doesn't wait in its first tick, or when it has just lost its connection.
   search_every_us: Microseconds,
 }
+
+// An access point doesn't ask a device to scan until this long after its last scan began.
+const hand_on_every_us = 5_000_000
 
 // One step of simulated time, which includes its start and not its end.
 pub data Tick { start_us: Int, end_us: Int }
@@ -79,7 +82,10 @@ pub fn Device.roam(edit self, site: Site, position: Point, tick: Tick) {
     @begin_gap(:first_join, tick.start_us)
   }
 
-  if @wants_scan(tick.start_us) { @start_scan(site.scan(position), tick.start_us) }
+  if @wants_scan(tick.start_us) or @is_asked_to_scan(site, tick.start_us) {
+    @start_scan(site.scan(position), tick.start_us)
+  }
+
   if @is_scanning and @busy_until_us < tick.end_us { @finish_scan(site, position) }
   @extend_gap(tick.end_us)
 }
@@ -107,14 +113,25 @@ fn Device.lose_connection(edit self, now_us: Int) {
   if not @is_scanning { @busy_until_us = now_us }
 }
 
+fn Device.is_busy(self, now_us: Int) -> Bool { @is_scanning or now_us < @busy_until_us }
+
+// Whether its own habits begin a scan now.
 fn Device.wants_scan(self, now_us: Int) -> Bool {
-  if @is_scanning or now_us < @busy_until_us { return false }
+  if @is_busy(now_us) { return false }
   link = @link else return @has_waited(@habits.search_every_us, now_us)
   link.signal_dbm < @habits.scan_below_dbm and @has_waited(@habits.scan_every_us, now_us)
 }
 
 fn Device.has_waited(self, interval_us: Microseconds, now_us: Int) -> Bool {
   @is_scan_owed or now_us - @scan_start_us >= interval_us
+}
+
+// Whether its access point hands it on now.
+fn Device.is_asked_to_scan(self, site: Site, now_us: Int) -> Bool {
+  if @is_busy(now_us) { return false }
+  link = @link else return false
+  level_dbm = site.access_points[link.access_point].hand_on_below_dbm else return false
+  link.signal_dbm < level_dbm and now_us - @scan_start_us >= hand_on_every_us
 }
 
 fn Device.start_scan(edit self, take readings: List<Reading>, now_us: Int) {

@@ -1,8 +1,10 @@
 import random
 import ./fixtures {
   access_point_at, clingy, laptop, nimble, second, site_of, spot, stroll, usual_height_cm,
+  with_level,
 }
 import ./plane { point }
+import ./radio { HandOnLevel }
 import ./walking { Move, Walker }
 
 fn corridor() -> Site {
@@ -262,4 +264,58 @@ test "a device scans by its search interval while it has no access point, and el
 
     if device.link != own { join_end_us = scan_end_us + join_us }
   }
+}
+
+// Both access points of the corridor have this level.
+fn corridor_with(level_dbm: HandOnLevel) -> Site {
+  site_of([], corridor().access_points.map(it => with_level(it, level_dbm)))
+}
+
+// This one never scans unasked while its connection works.
+const stubborn = Habits { ..laptop, scan_below_dbm: -85 }
+
+test "a device is asked every 5 s while it's weaker than the level, and not if it's just at it" {
+  // Both access points give -71 dBm at 50 m.
+  (level_dbm, scans_ms) = each((-70, List.filled_by(4, at => at * 5_000)), (-71, [0]))
+  var device = Device(stubborn)
+  expect device.walk(corridor_with(level_dbm), 5_000, 5_000, seconds: 16) == scans_ms
+  expect device.gaps() == [closed(:first_join, 0, 400_000)] and device.link?.access_point == 0
+}
+
+test "a device's own habits still start scans, and both intervals count from the last of any kind" {
+  (every_s, scans_s) = each((3, [0, 3, 6, 9]), (7, [0, 5, 10]))
+  var device = Device(Habits { ..laptop, scan_below_dbm: -70, scan_every_us: every_s * second })
+  expect device.walk(corridor_with(-70), 5_000, 5_000, seconds: 11) == scans_s.map(at => at * 1_000)
+}
+
+test "a device isn't asked while it's scanning or joining" {
+  (scan_us, join_us, next_ms) = each((6 * second, 0, 6_100), (0, 7 * second, 7_000))
+  var device = Device(Habits { ..stubborn, scan_us, join_us })
+  expect device.walk(corridor_with(-70), 5_000, 5_000, seconds: 8) == [0, next_ms]
+}
+
+test "a device that's asked only moves for a lead of its margin" {
+  // The readings are -74 and -68 dBm at 61 m.
+  (margin_db, access_point) = each((6, 1), (7, 0))
+  var device = Device(Habits { ..stubborn, margin_db })
+  _ = device.walk(corridor_with(-70), 4_000, 6_100, seconds: 30)
+  expect device.link?.access_point == access_point and device.gaps().size == 1 + access_point
+}
+
+test "a connection that's lost during a scan doesn't let the next access point ask any sooner" {
+  // The second scan runs from 5 to 6.5 s, and the first access point fades out at 6 s.
+  var device = Device(Habits { ..stubborn, scan_us: 3 * second / 2 }), scans_s = List<Int>()
+  for at, x_cm in [0, 0, 0, 0, 0, 10_000, 16_000, 16_000, 16_000, 16_000, 16_000] {
+    tick = Tick { start_us: at * second, end_us: (at + 1) * second }
+    if device.begins_scan(corridor_with(-70), point(x_cm, 0), tick) { scans_s.push(at) }
+  }
+
+  expect scans_s == [0, 5, 10]
+  expect device.gaps()[1..] == [closed(:lost_signal, 6 * second, 6_800_000)]
+}
+
+test "levels don't change when a device with no access point searches" {
+  site = site_of([], dead_zone().access_points.map(it => with_level(it, -30)))
+  var device = Device(Habits { ..laptop, search_every_us: 20 * second })
+  expect device.walk(site, 11_000, 20_000, seconds: 30) == [0, 5_000, 8_000, 28_000]
 }

@@ -63,12 +63,29 @@ spec fn Device.hears_own(self, site: Site, position: Point) -> Bool {
 }
 
 spec fn Device.is_due_to_scan(self, site: Site, position: Point, now_us: Int) -> Bool {
+  @is_due_by_habit(site, position, now_us) or @is_due_by_level(site, position, now_us)
+}
+
+spec fn Device.is_due_by_habit(self, site: Site, position: Point, now_us: Int) -> Bool {
   if @is_scanning { return false }
   own = @link else return not @is_too_soon(@habits.search_every_us, now_us)
   signal_dbm = site.signal(own.access_point, position) else return true
   not @is_joining()
     and signal_dbm < @habits.scan_below_dbm
     and not @is_too_soon(@habits.scan_every_us, now_us)
+}
+
+// Whether it hears its access point more weakly than that one's level, is neither scanning nor
+// joining, and began its last scan 5 s ago or more.
+spec fn Device.is_due_by_level(self, site: Site, position: Point, now_us: Int) -> Bool {
+  @link is some(own)
+    and site.access_points.get(own.access_point) is some(holder)
+    and holder.hand_on_below_dbm is some(level_dbm)
+    and site.signal(own.access_point, position) is some(signal_dbm)
+    and signal_dbm < level_dbm
+    and not @is_scanning
+    and not @is_joining()
+    and @scan_start_us + 5_000_000 <= now_us
 }
 
 // Whether its last scan began less than an interval ago, and it hasn't lost a connection since.

@@ -40,7 +40,7 @@ static void test_unknown_channel(void) {
 }
 
 static bool accepts(int64_t storey, int64_t storey_height_cm) {
-  roam_AccessPoint access_point = {{0, 0, storey}, 1, 20};
+  roam_AccessPoint access_point = {.position = {0, 0, storey}, .channel = 1, .power_dbm = 20};
   roam_Campus campus;
   if (roam_try_Campus_new(NULL, (roam_WallSlice){0}, (roam_FloorSlice){0}, storey_height_cm,
                           (roam_AccessPointSlice){&access_point, 1}, SECOND, 1, &campus) != roam_RETURNED) {
@@ -85,6 +85,26 @@ static void test_floor_ranges(void) {
   EXPECT(!accepts_floor((roam_Floor){{{0, 0, 201}, {100, 100, 201}}, 10}));
   EXPECT(!accepts_floor((roam_Floor){{{0, 0, 1}, {100, 100, 2}}, 10}));
   EXPECT(!accepts_floor((roam_Floor){{area.high, area.low}, 10}));
+}
+
+static bool accepts_level(bool is_some, int64_t level_dbm) {
+  roam_AccessPoint access_point = {.channel = 1, .power_dbm = 20, .hand_on_below_dbm = {is_some, level_dbm}};
+  roam_Campus campus;
+  if (roam_try_Campus_new(NULL, (roam_WallSlice){0}, (roam_FloorSlice){0}, STOREY_CM,
+                          (roam_AccessPointSlice){&access_point, 1}, SECOND, 1, &campus) != roam_RETURNED) {
+    return false;
+  }
+
+  roam_drop_Campus(&campus);
+  return true;
+}
+
+static void test_level_range(void) {
+  EXPECT(accepts_level(true, -81) && accepts_level(true, -30));
+  EXPECT(!accepts_level(true, -82) && !accepts_level(true, -29) && !accepts_level(true, 0));
+
+  // With no level, the number isn't looked at.
+  EXPECT(accepts_level(false, 0) && accepts_level(false, 99));
 }
 
 static const roam_Habits clingy = {
@@ -143,7 +163,7 @@ static void test_clingy_walk(void) {
 }
 
 static void test_short_dead_zone(void) {
-  roam_AccessPoint far_apart[] = {{{0, 0, 0}, 1, 20}, {{24600, 0, 0}, 6, 20}};
+  roam_AccessPoint far_apart[] = {{{0, 0, 0}, 1, 20, {0}}, {{24600, 0, 0}, 6, 20, {0}}};
   roam_Campus campus;
   roam_Campus_new((roam_WallSlice){0}, (roam_FloorSlice){0}, STOREY_CM,
                   (roam_AccessPointSlice){far_apart, 2}, SECOND / 10, 1, &campus);
@@ -176,7 +196,7 @@ static void test_short_dead_zone(void) {
 static int64_t speed_in_stacked_halls(int64_t floor_db) {
   roam_Area halls[] = {{{0, 0, 0}, {2000, 1500, 0}}, {{0, 0, 1}, {2000, 1500, 1}}};
   roam_Floor floor = {.area = halls[1], .loss_db = floor_db};
-  roam_AccessPoint stacked[] = {{{1000, 750, 0}, 1, 20}, {{1000, 750, 1}, 1, 20}};
+  roam_AccessPoint stacked[] = {{{1000, 750, 0}, 1, 20, {0}}, {{1000, 750, 1}, 1, 20, {0}}};
   roam_Campus campus;
   roam_Campus_new((roam_WallSlice){0}, (roam_FloorSlice){&floor, 1}, STOREY_CM,
                   (roam_AccessPointSlice){stacked, 2}, SECOND / 10, 1, &campus);
@@ -246,6 +266,7 @@ int main(void) {
   test_unknown_channel();
   test_storey_ranges();
   test_floor_ranges();
+  test_level_range();
   test_clingy_walk();
   test_short_dead_zone();
   test_stacked_halls();

@@ -58,7 +58,7 @@ static void make_campus(int rooms, roam_Campus *campus) {
       walls[room * WALLS_PER_ROOM + i] = (roam_Wall){outline[i], outline[(i + 1) % WALLS_PER_ROOM], 4};
     }
 
-    access_points[room] = (roam_AccessPoint){{middle, low.y_cm + ROOM_CM / 2, storey}, channels[room % 7], 17};
+    access_points[room] = (roam_AccessPoint){{middle, low.y_cm + ROOM_CM / 2, storey}, channels[room % 7], 17, {0}};
     if (storey > 0) floors[floor_count++] = floor_under(room);
   }
 
