@@ -1,7 +1,10 @@
 import ./model/fixtures {
   access_point_at, big_floor, clingy, laptop, nimble, second, spot, stroll, usual_height_cm,
+  with_level,
 }
 import ./model/plane { Storey, point, span }
+import ./model/radio { HandOnLevel }
+import ./model/roaming { GapCause }
 
 fn new_campus(
   walls: [Wall],
@@ -739,4 +742,89 @@ test "a campus that's all on one storey gives the same answers on any storey, of
   })
 
   expect results[0] == results[1]
+}
+
+const stubborn = Habits { ..laptop, scan_below_dbm: -85 }
+
+// One device is between two access points that are 60 m apart, and have these levels.
+fn two_halls(
+  levels: (HandOnLevel?, HandOnLevel?),
+  from_cm: Int = 100,
+  to_cm: Int = 5_900,
+  habits: Habits = stubborn,
+) -> Campus {
+  access_points = [
+    with_level(access_point_at(0), levels.0),
+    with_level(access_point_at(6_000, 6), levels.1),
+  ]
+  var campus = new_campus([], access_points, second / 10, 1)
+  _ = campus.add_class(class_of(1, spot(from_cm), [stroll(0, spot(to_cm))], habits))
+  campus
+}
+
+// Returns the only device's access point, signal and speed.
+fn Campus.outcome(self) -> (Int, Int, Int) {
+  [DeviceReport { link: some(link), speed_kbps, .. }] = @devices() else panic("it's attached")
+  (link.access_point, link.signal_dbm, speed_kbps)
+}
+
+fn move_at(start_us: Int, cause: GapCause) -> Gap {
+  Gap { cause, start_us, end_us: start_us + 300_000, is_open: false }
+}
+
+test "a laptop clings to an access point that has no level, whatever level another has" {
+  var campus = two_halls((none, each(none, some(HandOnLevel(-70)))))
+  campus.run_until(70 * second)
+  expect campus.outcome() == (0, -73, 17_333)
+  expect campus.gaps(0) is some(gaps) and gaps == [first_join]
+}
+
+test "an access point hands on a laptop as soon as it's weaker than the level" {
+  var campus = two_halls((-70, none))
+  campus.run_until(47_300_000)
+  expect campus.last_scan(0) is some(scan) and scan == campus.survey(point(100, 0))
+  campus.tick()
+  expect campus.last_scan(0) is some(heard) and heard.map(it => Int(it.signal_dbm)) == [-71, -52]
+
+  campus.run_until(70 * second)
+  expect campus.gaps(0) is some(gaps) and gaps == [first_join, move_at(47_400_000, :handed_on)]
+  expect campus.outcome() == (1, -20, 52_000)
+}
+
+test "a laptop that's exactly at the level is left alone" {
+  var campus = two_halls((-70, none), to_cm: 4_700)
+  campus.run_until(70 * second)
+  expect campus.outcome() == (0, -70, 26_000)
+  expect campus.last_scan(0) is some(scan) and scan == campus.survey(point(100, 0))
+}
+
+test "a move isn't put down to the level if the laptop would have scanned then anyway" {
+  (every_s, cause) = each((10, GapCause.switched), (60, GapCause.handed_on))
+  habits = Habits { ..laptop, scan_below_dbm: -70, scan_every_us: every_s * second }
+  var campus = two_halls((-70, none), habits: habits)
+  campus.run_until(70 * second)
+  expect campus.gaps(0) is some(gaps) and gaps == [first_join, move_at(47_400_000, cause)]
+}
+
+test "a laptop with nowhere better to go joins, stays, and loses a scan's data every 5 s" {
+  var campus = two_halls((-60, -60), 3_000, 3_000)
+  for tenth in 0..120 {
+    campus.tick()
+    expect campus.speeds() == [if tenth is 0..=3 | 50 | 100 { 0 } else { 43_333 }]
+  }
+
+  expect campus.outcome() == (0, -64, 43_333)
+  expect campus.gaps(0) is some(gaps) and gaps == [first_join]
+}
+
+test "a laptop that went upstairs is handed on 5 s after its last scan began" {
+  access_points = [with_level(access_point_at(0), -70), access_point_at(0, 6, storey: 1)]
+  var campus = new_campus([], access_points, second / 10, 1, [big_floor(35)])
+  _ = campus.add_class(class_of(1, spot(0), [stroll(0, spot(300, 0, 1))], stubborn))
+  campus.run_until(2_600_000)
+  expect campus.devices()[0].position.storey == 1
+
+  campus.run_until(10 * second)
+  expect campus.gaps(0) is some(gaps) and gaps == [first_join, move_at(5_100_000, :handed_on)]
+  expect campus.outcome() == (1, -34, 52_000)
 }

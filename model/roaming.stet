@@ -34,8 +34,9 @@ const hand_on_every_us = 5_000_000
 // One step of simulated time, which includes its start and not its end.
 pub data Tick { start_us: Int, end_us: Int }
 
-// Why a gap began: the device had never connected, its signal faded out, or it chose to move.
-pub type GapCause = first_join | lost_signal | switched
+// Why a gap began: the device had never connected, its signal faded out, it chose to move, or it
+// moved after a scan that only its access point's hand-on level began.
+pub type GapCause = first_join | lost_signal | switched | handed_on
 
 // A time when a device had no connection. An open gap is still going on, and `end_us` is now.
 pub data Gap { cause: GapCause, start_us: Int, end_us: Int, is_open: Bool }
@@ -55,6 +56,8 @@ pub type Device {
   // Whether its next scan waits for neither of its intervals: it's new, or has lost a connection
   // since its last one began.
   is_scan_owed: Bool = true,
+  // Whether its own habits began its last scan, and not just its access point.
+  is_own_scan: Bool = true,
 }
 
 pub fn Device.new(habits: Habits) -> Device { Device { habits } }
@@ -82,8 +85,9 @@ pub fn Device.roam(edit self, site: Site, position: Point, tick: Tick) {
     @begin_gap(:first_join, tick.start_us)
   }
 
-  if @wants_scan(tick.start_us) or @is_asked_to_scan(site, tick.start_us) {
-    @start_scan(site.scan(position), tick.start_us)
+  is_own_scan = @wants_scan(tick.start_us)
+  if is_own_scan or @is_asked_to_scan(site, tick.start_us) {
+    @start_scan(site.scan(position), tick.start_us, is_own_scan)
   }
 
   if @is_scanning and @busy_until_us < tick.end_us { @finish_scan(site, position) }
@@ -134,12 +138,13 @@ fn Device.is_asked_to_scan(self, site: Site, now_us: Int) -> Bool {
   link.signal_dbm < level_dbm and now_us - @scan_start_us >= hand_on_every_us
 }
 
-fn Device.start_scan(edit self, take readings: List<Reading>, now_us: Int) {
+fn Device.start_scan(edit self, take readings: List<Reading>, now_us: Int, is_own_scan: Bool) {
   @last_scan = readings
   @is_scanning = true
   @busy_until_us = now_us + @habits.scan_us
   @scan_start_us = now_us
   @is_scan_owed = false
+  @is_own_scan = is_own_scan
 }
 
 fn Device.finish_scan(edit self, site: Site, position: Point) {
@@ -149,7 +154,7 @@ fn Device.finish_scan(edit self, site: Site, position: Point) {
   in_range = @last_scan.filter(reading => site.signal(reading.access_point, position) is not none)
   choice = choose(in_range, @link?.access_point, @habits.margin_db) else return
   @link = listen(site, choice.access_point, position)
-  @begin_gap(:switched, @busy_until_us)
+  @begin_gap(if @is_own_scan { :switched } else { :handed_on }, @busy_until_us)
   @busy_until_us += @habits.join_us
 }
 

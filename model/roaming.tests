@@ -314,6 +314,18 @@ test "a connection that's lost during a scan doesn't let the next access point a
   expect device.gaps()[1..] == [closed(:lost_signal, 6 * second, 6_800_000)]
 }
 
+test "a gap's cause is settled when its scan begins" {
+  // The scan that's asked for runs from 5 to 6.5 s, and the device's own interval is up at 6 s.
+  (every_s, cause) = each((5, GapCause.switched), (6, GapCause.handed_on))
+  var device = Device(Habits { ..laptop, scan_us: 3 * second / 2, scan_every_us: every_s * second })
+  for at, x_cm in [0, 0, 0, 0, 0, 10_000, 10_000] {
+    tick = Tick { start_us: at * second, end_us: (at + 1) * second }
+    device.roam(corridor_with(-70), point(x_cm, 0), tick)
+  }
+
+  expect device.gaps()[1..] == [closed(cause, 6_500_000, 6_800_000)]
+}
+
 test "levels don't change when a device with no access point searches" {
   site = site_of([], dead_zone().access_points.map(it => with_level(it, -30)))
   var device = Device(Habits { ..laptop, search_every_us: 20 * second })

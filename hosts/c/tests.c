@@ -192,6 +192,31 @@ static void test_short_dead_zone(void) {
   roam_drop_Campus(&campus);
 }
 
+static void test_handing_on(void) {
+  roam_AccessPoint halls[] = {
+    {.position = {0, 0, 0}, .channel = 1, .power_dbm = 20, .hand_on_below_dbm = {true, -70}},
+    {.position = {6000, 0, 0}, .channel = 6, .power_dbm = 20},
+  };
+
+  roam_Campus campus;
+  roam_Campus_new((roam_WallSlice){0}, (roam_FloorSlice){0}, STOREY_CM,
+                  (roam_AccessPointSlice){halls, 2}, SECOND / 10, 1, &campus);
+
+  roam_Move move = stroll(0, 5900);
+  roam_Class walker = {1, clingy, {{100, 0, 0}, {100, 0, 0}}, {.data = &move, .size = 1}};
+  EXPECT(roam_Campus_add_class(&campus, &walker).kind == roam_IntOrMoveOutOfOrder_ok);
+
+  run_until(&campus, 70 * SECOND);
+  roam_GapListOrNone gaps = roam_Campus_gaps(&campus, 0);
+  EXPECT(gaps.is_some && gaps.value.size == 2);
+  EXPECT(gaps.value.data[1].cause == roam_GapCause_handed_on && gaps.value.data[1].start_us == 47300000);
+  roam_drop_GapListOrNone(&gaps);
+  roam_drop_Campus(&campus);
+
+  // A tool may have stored the older causes by number.
+  EXPECT(roam_GapCause_first_join == 0 && roam_GapCause_lost_signal == 1 && roam_GapCause_switched == 2);
+}
+
 // This is the README's example. It returns the speed of the first laptop upstairs.
 static int64_t speed_in_stacked_halls(int64_t floor_db) {
   roam_Area halls[] = {{{0, 0, 0}, {2000, 1500, 0}}, {{0, 0, 1}, {2000, 1500, 1}}};
@@ -269,6 +294,7 @@ int main(void) {
   test_level_range();
   test_clingy_walk();
   test_short_dead_zone();
+  test_handing_on();
   test_stacked_halls();
   test_bad_classes_change_nothing();
   puts("The C tests passed.");
