@@ -341,9 +341,16 @@ fn Runners.class(self) -> Class {
   class_of(u32(@headcount), span(@from.point(), @from.point()), [run], habits)
 }
 
-fn campus_of(bases: [Place], classes: [Runners], seed: u64) -> Campus {
-  access_points =
-    bases.map(place => AccessPoint { position: place.point(), channel: 1, power_dbm: 20 })
+data Base { place: Place, level_dbm: HandOnLevel? }
+
+fn campus_of(bases: [Base], classes: [Runners], seed: u64) -> Campus {
+  access_points = bases.map(base => AccessPoint {
+    position: base.place.point(),
+    channel: 1,
+    power_dbm: 20,
+    hand_on_below_dbm: base.level_dbm,
+  })
+
   var campus = new_campus([], access_points, second, seed)
   for runners in classes { _ = campus.add_class(runners.class()) }
   campus
@@ -351,7 +358,7 @@ fn campus_of(bases: [Place], classes: [Runners], seed: u64) -> Campus {
 
 // This doesn't look at the groups that the library found, so it also catches one that's too small.
 test "devices that all hear one another share one tick, and none is given data it couldn't get" (
-  bases: [Place; 3],
+  bases: [Base; 3],
   classes: [Runners; 4],
   seed: u64,
 ) {
@@ -382,7 +389,7 @@ test "devices that all hear one another share one tick, and none is given data i
 }
 
 test "the same campus and seed give the same results, whatever else runs meanwhile" (
-  bases: [Place; 3],
+  bases: [Base; 3],
   classes: [Runners; 4],
   seed: u64,
 ) {
@@ -827,4 +834,20 @@ test "a laptop that went upstairs is handed on 5 s after its last scan began" {
   campus.run_until(10 * second)
   expect campus.gaps(0) is some(gaps) and gaps == [first_join, move_at(5_100_000, :handed_on)]
   expect campus.outcome() == (1, -34, 52_000)
+}
+
+test "levels change no survey, and nothing at all before a device can first be asked" (
+  bases: [Base; 3],
+  classes: [Runners; 4],
+  surveyed: Place,
+  seed: u64,
+) {
+  var campus = campus_of(bases, classes, seed)
+  var plain = campus_of(bases.map(base => Base { ..base, level_dbm: none }), classes, seed)
+  expect campus.survey(surveyed.point()) == plain.survey(surveyed.point())
+  for _ in 0..5 {
+    campus.tick()
+    plain.tick()
+    expect campus.devices() == plain.devices() and campus.grants() == plain.grants()
+  }
 }

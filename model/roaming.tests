@@ -233,36 +233,62 @@ test "a connection that's lost during a scan makes the next scan due, whatever t
   expect device.walk(dead_zone(), 11_000, 20_000, seconds: 10) == [0, 7_800, 8_400]
 }
 
+type Seconds = Int where 1 <= it <= 8
+
 // This keeps its own record of scans, joins and lost connections, and doesn't use the device's.
-test "a device scans by its search interval while it has no access point, and else by its other" (
-  stops: [Stop; 30],
+test "a device scans just when its habits or a level make it due, and each gap names its cause" (
+  stays: [(Stop, Seconds); 30],
+  is_hurried: Bool,
+  levels: [HandOnLevel?; 2],
   scan: Tenths,
   join: Tenths,
   every_tenths: Tenths,
   search_tenths: Tenths,
 ) {
+  stops =
+    stays.flat_map(((stop, seconds)) => List.filled(if is_hurried { 1 } else { seconds }, stop))
+  site = site_of([], List.filled_by(2, at => with_level(corridor().access_points[at], levels[at])))
   (scan_us, join_us) = (scan * 100_000, join * 100_000)
   (scan_every_us, search_every_us) = (every_tenths * 250_000, search_tenths * 250_000)
   var device = Device(Habits { ..laptop, scan_us, join_us, scan_every_us, search_every_us })
   var is_scan_owed = true, scan_start_us = 0, scan_end_us = -1, join_end_us = 0
+  var move_cause = GapCause.switched
   for at, stop in stops {
     (position, now_us) = (point(stop * 4_900, 0), at * second)
     own = corridor().scan(position).first_where(it => it.access_point == device.link?.access_point)
-    if device.link is not none and own is none { is_scan_owed = true }
+    is_lost = device.link is not none and own is none
+    if is_lost { is_scan_owed = true }
 
     interval_us = if own is none { search_every_us } else { scan_every_us }
     is_held = own is some(link) and (link.signal_dbm >= -75 or now_us < join_end_us)
-    is_due = scan_end_us < now_us
-      and not is_held
-      and (is_scan_owed or scan_start_us + interval_us <= now_us)
-    tick = Tick { start_us: now_us, end_us: now_us + second }
-    expect device.begins_scan(corridor(), position, tick) == is_due
+    is_wanted = not is_held and (is_scan_owed or scan_start_us + interval_us <= now_us)
+    is_asked = own is some(link)
+      and levels[link.access_point] is some(level_dbm)
+      and link.signal_dbm < level_dbm
+      and join_end_us <= now_us
+      and scan_start_us + 5 * second <= now_us
+    is_due = scan_end_us < now_us and (is_wanted or is_asked)
+    (tick, causes) =
+      (Tick { start_us: now_us, end_us: now_us + second }, device.gaps().map(gap => gap.cause))
+    expect device.begins_scan(site, position, tick) == is_due
 
     if is_due {
       (is_scan_owed, scan_start_us, scan_end_us) = (false, now_us, now_us + scan_us)
+      move_cause = if is_wanted { :switched } else { :handed_on }
     }
 
     if device.link != own { join_end_us = scan_end_us + join_us }
+
+    cause: GapCause = if at == 0 {
+      :first_join
+    } else if is_lost {
+      :lost_signal
+    } else {
+      move_cause
+    }
+
+    expect device.gaps().map(gap => gap.cause) == causes
+      or device.gaps().map(gap => gap.cause) == causes + [cause]
   }
 }
 

@@ -27,3 +27,8 @@ dist/whole_campus 16 40 | diff dist/whole_campus.txt -
 # Here each class takes the stairs, in a building of five storeys.
 dist/whole_campus 1 40 5 > dist/whole_campus.txt
 dist/whole_campus 1 40 5 | diff dist/whole_campus.txt -
+
+# Here every access point hands on its weak devices, which still have to keep their margins.
+dist/whole_campus 1 40 5 -60 > dist/whole_campus.txt
+dist/whole_campus 1 40 5 -60 | diff dist/whole_campus.txt -
+grep '^[1-9][0-9]* of the switches were handed on' dist/whole_campus.txt

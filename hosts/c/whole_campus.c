@@ -1,9 +1,10 @@
 // Lets every lecture on a large campus out at once, and checks the rules from outside at each tick.
 //
-//     whole_campus BUILDINGS SECONDS [STOREYS]
+//     whole_campus BUILDINGS SECONDS [STOREYS [LEVEL]]
 //
 // Each storey of a building has 10 rooms, 10 access points, 500 devices and 60 pieces of wall. Those
-// above the ground have a floor under each room and its share of the corridor.
+// above the ground have a floor under each room and its share of the corridor. LEVEL is a hand-on
+// level for every access point.
 #include <stdio.h>
 #include <stdlib.h>
 #include <time.h>
@@ -16,6 +17,7 @@ enum { SECOND = 1000000, ROOMS = 10, WALLS_PER_ROOM = 6, HEADCOUNT = 50, MARGIN_
 enum { ROOM_CM = 1200, CORRIDOR_CM = 400, STOREY_CM = 400, BUILDINGS_PER_ROW = 8 };
 
 static int storeys = 1;
+static roam_IntOrNone level_dbm;
 
 // A storey is two rows of five rooms, with a corridor between them.
 static roam_Area room_area(int room) {
@@ -58,7 +60,7 @@ static void make_campus(int rooms, roam_Campus *campus) {
       walls[room * WALLS_PER_ROOM + i] = (roam_Wall){outline[i], outline[(i + 1) % WALLS_PER_ROOM], 4};
     }
 
-    access_points[room] = (roam_AccessPoint){{middle, low.y_cm + ROOM_CM / 2, storey}, channels[room % 7], 17, {0}};
+    access_points[room] = (roam_AccessPoint){{middle, low.y_cm + ROOM_CM / 2, storey}, channels[room % 7], 17, level_dbm};
     if (storey > 0) floors[floor_count++] = floor_under(room);
   }
 
@@ -140,10 +142,22 @@ static void check_loads(const roam_Campus *campus, roam_DeviceReportList devices
   roam_drop_AccessPointReportList(&loads);
 }
 
+static long count_handed_on(const roam_Campus *campus, size_t devices) {
+  long count = 0;
+  for (size_t device = 0; device < devices; device++) {
+    roam_GapListOrNone gaps = roam_Campus_gaps(campus, device);
+    for (size_t i = 0; i < gaps.value.size; i++) count += gaps.value.data[i].cause == roam_GapCause_handed_on;
+    roam_drop_GapListOrNone(&gaps);
+  }
+
+  return count;
+}
+
 int main(int argc, char **argv) {
-  if (argc == 4) storeys = atoi(argv[3]);
-  if (argc < 3 || argc > 4 || atoi(argv[1]) < 1 || atoi(argv[2]) < 1 || storeys < 1 || storeys > 201) {
-    fputs("usage: whole_campus BUILDINGS SECONDS [STOREYS]\n", stderr);
+  if (argc > 3) storeys = atoi(argv[3]);
+  if (argc > 4) level_dbm = (roam_IntOrNone){true, atoi(argv[4])};
+  if (argc < 3 || argc > 5 || atoi(argv[1]) < 1 || atoi(argv[2]) < 1 || storeys < 1 || storeys > 201) {
+    fputs("usage: whole_campus BUILDINGS SECONDS [STOREYS [LEVEL]]\n", stderr);
     return 2;
   }
 
@@ -170,6 +184,11 @@ int main(int argc, char **argv) {
   long long received_bits = 0;
   for (size_t i = 0; i < before.size; i++) received_bits += before.data[i].received_bits;
   printf("%zu devices made %ld switches and received %lld bits.\n", before.size, switches, received_bits);
+
+  long handed_on = count_handed_on(&campus, before.size);
+  EXPECT(handed_on <= (level_dbm.is_some ? switches : 0));
+  if (level_dbm.is_some) printf("%ld of the switches were handed on.\n", handed_on);
+
   fprintf(stderr, "A tick took %.1f ms.\n", 1000.0 * ticking / CLOCKS_PER_SEC / seconds);
   roam_drop_DeviceReportList(&before);
   roam_drop_Campus(&campus);
