@@ -170,6 +170,20 @@ pub fn Site.signal(self, access_point: Size, position: Point) -> Signal? {
   @signal_between(source.position, position, source.channel, source.power_dbm)
 }
 
+// An access point is heard just as strongly whatever level it has, or any other has.
+pub proof fn a_level_changes_no_signal(
+  site: Site,
+  other: Site,
+  access_point: Size,
+  position: Point,
+) {
+  require identical(other, Site { ..site, access_points: other.access_points })
+  require access_point < site.access_points.size, access_point < other.access_points.size
+  require AccessPoint { ..site.access_points[access_point], hand_on_below_dbm: none }
+    == AccessPoint { ..other.access_points[access_point], hand_on_below_dbm: none }
+  claim site.signal(access_point, position) == other.signal(access_point, position)
+}
+
 pub spec fn Site.is_in_range(self, access_point: Size, position: Point) -> Bool {
   access_point < @access_points.size and @signal(access_point, position) is not none
 }

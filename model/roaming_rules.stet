@@ -38,6 +38,8 @@ pub spec fn follows_rules(
     and moves_when_beaten(before, after, site, position, tick)
     and joins_on_time(before, after, site, position, tick)
     and reports_every_gap(before, after, site, position, tick)
+    and names_every_cause(before, after, site, position, tick)
+    and is_unharmed_if_unbeaten(before, after, site, position)
     and is_free_when_done(after, tick)
 }
 
@@ -112,10 +114,12 @@ spec fn scans_when_due(
     site.is_survey(after.last_scan, position)
       and after.scan_start_us == tick.start_us
       and not after.is_scan_owed
+      and after.is_own_scan == before.is_due_by_habit(site, position, tick.start_us)
   } else {
     has_lost_link = before.link is not none and not before.hears_own(site, position)
     after.last_scan == before.last_scan
       and after.scan_start_us == before.scan_start_us
+      and after.is_own_scan == before.is_own_scan
       and after.is_scan_owed == (before.is_scan_owed or has_lost_link)
   }
 
@@ -231,6 +235,50 @@ spec fn reports_every_gap(
         at_us < tick.end_us and is_cut_off(before, after, site, position, tick, at_us)
       }
   }
+}
+
+// Returns the cause of any gap that the device has in the tick that begins at `now_us`.
+spec fn Device.cause_of_gap(self, site: Site, position: Point, now_us: Int) -> GapCause {
+  if @open_gap is some(gap) { return gap.cause }
+  if @link is none { return :first_join }
+  if not @hears_own(site, position) { return :lost_signal }
+  is_by_habit = if @is_scanning { @is_own_scan } else { @is_due_by_habit(site, position, now_us) }
+  if is_by_habit { :switched } else { :handed_on }
+}
+
+// Whether each gap that was open during the tick has the right cause.
+spec fn names_every_cause(
+  before: Device,
+  after: Device,
+  site: Site,
+  position: Point,
+  tick: Tick,
+) -> Bool {
+  cause = before.cause_of_gap(site, position, tick.start_us)
+  (after.open_gap is none or after.open_gap?.cause == cause)
+    and every at in before.past_gaps.size..after.past_gaps.size {
+      after.past_gaps[at].cause == cause
+    }
+}
+
+// Whether a device whose connection works, and whose last scan found nothing better, still has that
+// connection and no new gap. It makes no difference why it scanned.
+spec fn is_unharmed_if_unbeaten(
+  before: Device,
+  after: Device,
+  site: Site,
+  position: Point,
+) -> Bool {
+  own = before.link else return true
+  if before.is_joining() or not before.hears_own(site, position) { return true }
+  has_found_better = any other in after.last_scan {
+    beat(after.last_scan, other.access_point, own.access_point, before.habits.margin_db)
+  }
+
+  has_found_better
+    or (after.link?.access_point == own.access_point
+      and after.open_gap is none
+      and after.past_gaps == before.past_gaps)
 }
 
 // Whether a device only joined an access point as a scan that heard it ended, and takes its whole
