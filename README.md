@@ -88,6 +88,42 @@ there can take each from 52,000 to 25,999 kbps.
 
 NOTES.md has the radio model and the choices that the spec left open.
 
+## Handing on weak devices
+
+An access point can ask its weak devices to move on. Give it a level, from -81 to -30 dBm:
+
+```c
+roam_AccessPoint access_points[] = {
+  {.position = {0, 0, 0}, .channel = 1, .power_dbm = 20, .hand_on_below_dbm = {true, -70}},
+  {.position = {6000, 0, 0}, .channel = 6, .power_dbm = 20},  // This one hands nobody on.
+};
+```
+
+A laptop that clings, and walks from the first to the second, now moves over at 48 m. It ends at 52,000
+kbps, where without the level it would end at 17,333.
+
+- **Who's asked.** A device that hears its own access point more weakly than that one's level scans,
+  whatever its threshold and interval are. That's due 5 s after its last scan began, but not while it's
+  scanning or joining. Its habits still start scans too, and their interval counts from its last scan of
+  either kind.
+- **Where it goes.** The scan and the join take its usual times, and it still only moves for a lead of
+  its `margin_db`. So a level doesn't shift a device whose margin is too wide. If it finds nothing
+  better, it keeps its connection and has no gap.
+- **What it costs.** The gap of such a move has the cause `roam_GapCause_handed_on`, unless the device's
+  habits would have begun that scan in the same tick, or a gap was already open. A device that stays
+  weak also loses a scan's worth of data every 5 s, which shows in its speed and not in its gaps.
+- A level stops nobody from joining, and changes no signal or survey. One that's out of range is refused
+  like any other value.
+
+### Updating a tool from before levels
+
+1. Recompile it, since `roam_AccessPoint` has grown. With no levels, it gives the same answers as before.
+2. `hand_on_below_dbm` is the last field, and an initializer that leaves it out gives no level. If the
+   initializer doesn't name its fields, `-Wextra` asks for it, so add `{0}`. Where an access point is
+   filled in field by field, in memory that wasn't zeroed, set `hand_on_below_dbm.is_some`.
+3. Before you set a level, add `roam_GapCause_handed_on` to any switch or table of causes. It's the
+   fourth, and the other three keep their numbers.
+
 ## Storeys, floors and stairs
 
 A point is `{x_cm, y_cm, storey}`, with a storey from -10 to 200. All storeys have one height, from 200
@@ -169,9 +205,13 @@ claims use are in [rules.stet](rules.stet), [model/roaming_rules.stet](model/roa
   changes it. A plain function that was added to roam.stet wouldn't be held to that.
 - **Scans.** A scan begins just when it's due, and its readings are all that's in the air where it
   begins. A device with no access point goes by its search interval alone, and an attached one by its
-  other interval. Neither delays its first scan, or the first after a lost connection. A device is only
-  left unattached in coverage if its scan spans more than that tick, or if its last scan began less
-  than its search interval before.
+  other interval and its access point's level. Neither interval delays its first scan, or the first after
+  a lost connection. A device is only left unattached in coverage if its scan spans more than that tick,
+  or if its last scan began less than its search interval before.
+- **Handing on.** A device is asked to scan just when it hears its own access point more weakly than
+  that one's level, is neither scanning nor joining, and began its last scan at least 5 s before. So an
+  access point with no level asks nobody. A device that finds nothing better keeps its working
+  connection, and has no gap. A level changes no signal, and the rules for joining take no notice of it.
 - **Margins.** A device leaves a working connection only as a scan ends, and only for an access
   point that beat its own by its margin in that scan. It does move to the best one in the scan
   that's still in range, if that has such a lead or if it has no connection. It never joins one that
@@ -184,7 +224,9 @@ claims use are in [rules.stet](rules.stet), [model/roaming_rules.stet](model/roa
 - **Gaps and data.** A device's gaps cover just the microseconds when it had no working connection,
   joins included, and a closed gap never changes. Its airtime fits in the time after its last gap
   and its scan. Its speed and received bits are what that airtime carries at its signal's rate, up to
-  what it wants, and it gets nothing without a grant. A gap's cause is only tested.
+  what it wants, and it gets nothing without a grant. A gap keeps the cause that it began with, and
+  that's "handed on" just if the device left a working connection after a scan that its habits wouldn't
+  have begun in that tick.
 - **Walls and floors.** A signal is what it would be in open air, less the loss of each wall and floor
   that it crosses, so adding one never strengthens it. It crosses just the floors, and the walls on
   their own storeys, that it would if both radios stood a hair to the north and a far smaller hair to
