@@ -112,6 +112,7 @@ kbps, where without the level it would end at 17,333.
 - **What it costs.** The gap of such a move has the cause `roam_GapCause_handed_on`, unless the device's
   habits would have begun that scan in the same tick, or a gap was already open. A device that stays
   weak also loses a scan's worth of data every 5 s, which shows in its speed and not in its gaps.
+  A crowd may lose only the whole ticks that its scans take, and so nothing if a scan is under a tick.
 - A level stops nobody from joining, and changes no signal or survey. One that's out of range is refused
   like any other value.
 
@@ -196,57 +197,69 @@ other. Stacking rooms puts many more of them near one another.
 
 ## What's proved
 
-These hold for every call that returns. It isn't proved that a call never panics. The terms that the
-claims use are in [rules.stet](rules.stet), [model/roaming_rules.stet](model/roaming_rules.stet),
-[model/hairs.stet](model/hairs.stet) and [model/rooms.stet](model/rooms.stet).
+These hold for every call that returns. It isn't proved that a call never panics.
 
-- **One access point.** A device has room for only one, and can hear it at the strength that's
-  reported. It gets at most one grant of airtime in a tick, and no method of Campus but `tick`
-  changes it. A plain function that was added to roam.stet wouldn't be held to that.
-- **Scans.** A scan begins just when it's due, and its readings are all that's in the air where it
-  begins. A device with no access point goes by its search interval alone, and an attached one by its
-  other interval and its access point's level. Neither interval delays its first scan, or the first after
-  a lost connection. A device is only left unattached in coverage if its scan spans more than that tick,
-  or if its last scan began less than its search interval before.
+- **One access point.** A device is attached to at most one, and hears it at the strength that's
+  reported. It gets at most one grant of airtime in a tick. Adding a class changes no device that's
+  already there.
+- **Scans.** A scan begins just when it's due, and hears every access point that's in range there. A
+  device with no access point goes by its search interval alone. An attached one goes by its threshold,
+  its other interval and its access point's level. Neither interval delays the first scan after a lost
+  connection. A device that's in range of an access point only ends a tick unattached if its scan runs
+  over from one tick to another, or it's waiting out its search interval.
 - **Handing on.** A device is asked to scan just when it hears its own access point more weakly than
   that one's level, is neither scanning nor joining, and began its last scan at least 5 s before. So an
   access point with no level asks nobody. A device that finds nothing better keeps its working
-  connection, and has no gap. A level changes no signal, and the rules for joining take no notice of it.
+  connection, and has no gap. A level changes no signal, and stops nobody from joining.
 - **Margins.** A device leaves a working connection only as a scan ends, and only for an access
   point that beat its own by its margin in that scan. It does move to the best one in the scan
   that's still in range, if that has such a lead or if it has no connection. It never joins one that
   the scan didn't hear.
-- **Airtime.** No group is granted more than the tick. A grant is in its own access point's group,
-  in the group of each busy device that it competes with, and in no other. So a device and all that
-  compete with it have at most one tick between them, whatever storeys they're on. Each device that
-  wants data and has time for it gets a grant, which is only of 0 if one of its groups has used the
-  whole tick. That shares are fair, and fill the tick, is only tested.
-- **Gaps and data.** A device's gaps cover just the microseconds when it had no working connection,
-  joins included, and a closed gap never changes. Its airtime fits in the time after its last gap
-  and its scan. Its speed and received bits are what that airtime carries at its signal's rate, up to
-  what it wants, and it gets nothing without a grant. A gap keeps the cause that it began with, and
-  that's "handed on" just if the device left a working connection after a scan that its habits wouldn't
-  have begun in that tick.
+- **Airtime.** Two devices compete if they use the same access point. They also do if their channels
+  overlap, and one of them or its access point is in earshot of the other or its access point. An access
+  point's group is its busy devices and all the busy ones that compete with them.
+  - No group is granted more than the tick, so a device and all that compete with it have at most one
+    tick between them. That limit is the whole tick, even if they all spent most of it scanning or joining.
+  - Each device that wants data and has time for it gets some airtime, unless one of its groups has used
+    the whole tick. That shares are fair, and fill the tick, is only tested.
+- **Gaps.** A device's gaps cover just the microseconds when it had no working connection, joins
+  included, and a closed gap never changes. A gap keeps the cause that it began with. That's "handed on"
+  just if the device left a working connection after a scan that its habits wouldn't have begun in that
+  tick. That each break is listed once, as one gap, is only tested, and so a count of gaps is too.
+- **Data.** A device's airtime fits in the part of the tick after its last gap and its scan. Its speed and
+  received bits are what that airtime carries at its signal's rate, up to what it wants. It gets nothing
+  without a grant. A stronger signal never gives a lower rate.
 - **Walls and floors.** A signal is what it would be in open air, less the loss of each wall and floor
-  that it crosses, so adding one never strengthens it. It crosses just the floors, and the walls on
-  their own storeys, that it would if both radios stood a hair to the north and a far smaller hair to
-  the west. They cost the same in both directions, and so going up as going down. A radio that's on a
-  wall is on just one side of it, and a level path through the joint of two walls that lead off to
-  either side of it crosses exactly one. A wall that rises through every storey is crossed once by a
-  slanting path if a level one would cross it, and otherwise not at all.
-- **Seams and rooms.** If a floor is cut in two, a path that passed through it passes through exactly
-  one piece. A signal that leaves a closed, box-shaped room of one storey crosses exactly one of its
-  six faces. That's only tested for a taller room, and so is that no level signal gets out of a closed
-  room of any other shape without crossing a wall.
-- **Reports.** `devices`, `gaps`, `grants` and `last_scan` return the values that these claims are
-  about, `survey` lists all that's in the air, and `access_points` has the right counts and totals.
-  A class is refused just if its moves are out of order, and then nothing changes.
-- **Rates.** A stronger signal never gives a lower rate.
+  that it crosses, so adding one never strengthens it.
+  - It crosses just the walls and floors that it would if both radios stood a hair to the north, and a
+    far smaller hair to the west. So a radio that's on a wall is on just one side of it.
+  - Walls and floors cost the same in both directions, and so going up as going down.
+  - A wall only counts on its own storey. One that's given on every storey counts once for a slanting
+    path, if it would for a level one.
+- **Joints, seams and rooms.** A level path through the joint of two walls, one on each side of it,
+  crosses exactly one. If a floor is cut in two, a path that passed through it passes through exactly one
+  piece. A signal that leaves a closed, box-shaped room of one storey crosses exactly one of its six
+  faces. Taller rooms, and level signals in rooms of other shapes, are only tested.
+- **Reports.** `devices`, `gaps`, `grants` and `last_scan` return the values that these rules are
+  about, `survey` lists every access point that's in range, and `access_points` has the right counts and
+  totals. A class whose values are in range is refused just if its moves are out of order, and then
+  nothing changes.
 
-Wherever those say what a radio hears, or what a signal carries, they take the code's own word for the
-signal in open air, from a radio's position, height, channel and power, and for the table of rates.
-Those are only tested, and so are walking, stairs, hogs and `elapsed_us`.
+These are only tested, and the rules above take them on trust:
 
-The compiler checks that no call uses the clock, real randomness or anything else outside the
-library. That a run repeats is tested, on one machine at a time. Ranges are checked at run time, on
-every call from C. The radio model hasn't been compared with a real site.
+- How a new device starts: with its class's habits, and with its first scan due at once.
+- A signal's strength in open air, from a radio's position, height, channel and power.
+- The table of rates.
+- Where people are, as they sit, walk and take the stairs.
+
+`hogs`, `elapsed_us` and the numbers that `add_class` returns are only tested too. So is that a run
+repeats, on one machine at a time, though the compiler checks that no call uses the clock, real
+randomness or anything else outside the library. The radio model hasn't been compared with a real site.
+
+Ranges are checked at run time, on every call from C. If a `roam_try_…` call has a heap, a value that's
+out of range frees all that was made with that heap, the campus included.
+
+The claims' terms are in [rules.stet](rules.stet), [model/roaming_rules.stet](model/roaming_rules.stet),
+[model/groups.stet](model/groups.stet), [model/hairs.stet](model/hairs.stet) and
+[model/rooms.stet](model/rooms.stet). The claim that only `tick` changes a device covers any method that's
+added to Campus, but not a plain function in roam.stet.
