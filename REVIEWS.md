@@ -43,9 +43,9 @@ devices have the habits of the hand-on ticket's cases.
    ticket's walk at 48.5 m, with a level of -70 and a margin of 20 dB. The laptop stays at -71 dBm and
    17,333 kbps beside an idle access point at -52, and scans every 5 s for nothing.
 6. **One tick's report can hide every hog.** A class scans in step. With 40 laptops 90 m from an access
-   point whose level is -70, each wanting 1,000 kbps, the ticks at 5 s and 10 s have no hogs, and a nearby
-   laptop gets 52,000 kbps. The ticks on either side have 40 hogs, and it gets 215. So a tool that samples
-   the tick at each multiple of 5 s sees a healthy hall.
+   point whose level is -70, each wanting 1,000 kbps, the ticks that start at 5 s and 10 s have no hogs,
+   and a nearby laptop gets 52,000 kbps. The ticks on either side have 40 hogs, and it gets 215. So a tool
+   that samples the tick that starts at each multiple of 5 s sees a healthy hall.
 7. **Scans can take most of the data, with no gap to show for it.** A laptop that stays under its level,
    with scans of 3 s, receives 59% less in two minutes. With scans of 5 s it's 98% less.
 8. **A dense building is slow, even while nobody moves.** Take five storeys of 40 rooms, each 10 m square
