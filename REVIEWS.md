@@ -55,3 +55,59 @@ devices have the habits of the hand-on ticket's cases.
    point, gets 17,333 kbps, though the access point couldn't hear it.
 10. **Very short ticks let quiet devices fill a channel.** Beside 200 devices that want 1 kbps, a busy
     laptop gets 51,792 kbps with ticks of 0.1 s, 41,600 with 1 ms, and 0 with 0.1 ms.
+
+## 2027-01-08, a second look at the same code (afa749e)
+
+No bug found in the library. README's advice on heaps can crash a caller, which is the first item below.
+
+### What was tried
+This went where the review above didn't, through callers in C and C++.
+- Older builds. With no levels, 3,000 random campuses of 120 ticks gave the same answers as the library
+  from before levels (20f966e). So did 3,000 flat ones against the one from before storeys (8544f26).
+- Changes that shouldn't matter, on 2,000 campuses run four at a time in threads: moving the whole
+  campus and its storeys, shuffling, reversing and splitting walls, adding empty classes, and the host's
+  rounding mode and float traps. None changed an answer. Nor did a late class, a longer tick or other
+  habits change where anyone was.
+- The invented people, 100,000 on each of seven seeds. Seats are even, and departures and paces span their
+  ranges with the right means. None follows another draw, the next person or another seed.
+- Fair shares at scale, on 30 campuses of 100 to 900 access points. Each of 96,248 grants met its device's
+  want, or was the fastest in a full group. No group was over its tick.
+- Running out of memory at each allocation in turn, 641 cases. Each was reported, and nothing leaked.
+- 171 simulated years with habits, powers and coordinates at their limits, and empty campuses.
+- Times, with one thing changed: walls in 100 pieces, turned by 45°, shuffled or repeated, 1,600 access
+  points on one channel, and 200,000 classes of one. No tick took over 3 s. The first three rows of
+  README's table of times are about right.
+
+### For the owner to decide
+The ten above still stand, and these have the same defaults. The likeliest to matter come first.
+
+11. **Following README's advice on heaps corrupts memory.** It says to give the `roam_try_…` calls a heap
+    with a `limit`, and to free results with `roam_drop_…`. In its first example, change `new` and
+    `add_class` to their `try` forms with such a heap. It prints the right speed, and then
+    `roam_drop_Campus` aborts with `free(): invalid pointer`. It also aborts if only `add_class` gets the
+    heap. The caller is at fault, since roam_rt.h says that every call that makes, edits or takes a value
+    needs that value's heap, and with `roam_try_Campus_tick` and `roam_try_drop_Campus` it runs cleanly.
+    But README says none of that. Should it?
+12. **A student can be seated outside their own hall.** Seats include a room's edges, and a radio on the
+    north or west wall is outside it. Give a 20 by 15 m hall the same corners as its walls, a central
+    access point, and 80 laptops that want 1,000 kbps. Someone is outside on 76 of the seeds from 1 to
+    1,000. With 30 dB walls and seed 14, device 5 sits at (368, 1500) at -80 dBm, and the hall falls from
+    650 to 571 kbps. README says to move such a radio, but the library picks the seats. Should it advise
+    rooms that stop a centimeter short of their walls?
+13. **A second radio in the same place is never used.** Give that hall a second access point beside the
+    first, on channel 36 or 6, as a dual-band unit has. All 80 laptops stay on the first at 650 kbps, and
+    the second is idle, even with levels of -50. Devices ignore load, and 5 GHz is 7 dB weaker at the same
+    power. So the office would conclude that such a radio adds nothing.
+14. **One class's headcount reseats every class that's added after it.** With seed 1, five laptops in a
+    room from (0, 0) to (9000, 3000) share an access point at (0, 0), at 4,642 kbps each. When the class
+    before them, a kilometer away, grows from 20 to 21, they get 4,262. So two runs with one seed don't
+    show the effect of a headcount alone, and README doesn't warn of that.
+15. **Devices that join at once are handed on without being counted.** Send 40 on the ticket's walk with
+    a level of -70. There are 40 "handed on" gaps with a join of 0.3 s, and none with `join_us` left at 0,
+    as README's examples leave it, though all 40 move. Nothing else counts such moves.
+16. **A quicker scan can cost five times the data.** A laptop 30 m from its access point scans below -60
+    dBm, with `scan_every_us` left at 0. In 60 s it receives 259 million bits with scans of 0.09 s, and
+    1,291 million with 0.1 s. The second kind counts as ending in the next tick, where no scan may start.
+17. **A nearly silent device is named as a hog.** Put one busy laptop and 30 that want 1 kbps 90 m from an
+    access point. `hogs` lists all 31, though the first has 99,640 µs and each of the others has 12. A tool
+    that counts the list, as the demo does, blames 31 students for one.
