@@ -88,6 +88,70 @@ there can take each from 52,000 to 25,999 kbps.
 
 NOTES.md has the radio model and the choices that the spec left open.
 
+## Under a memory limit
+
+This is the first example again, under a limit of 64 MB. Compile it with out/roam_try.c as well.
+
+```c
+#include <stdio.h>
+#include <stdlib.h>
+#include "roam.h"
+
+static void must(roam_TryStatus status) {
+  if (status == roam_RETURNED) return;
+  fprintf(stderr, "The campus is lost: %s\n", roam_stopped());
+  exit(1);
+}
+
+static void add_class(roam_Heap *heap, roam_Campus *campus, roam_Class students) {
+  roam_IntOrMoveOutOfOrder first;
+  must(roam_try_Campus_add_class(heap, campus, &students, &first));
+  if (first.kind == roam_IntOrMoveOutOfOrder_ok) printf("Added from device %d\n", (int)first.ok);
+  else printf("Refused a class: move %d is out of order\n", (int)first.failed.move);
+}
+
+static void tick(roam_Heap *heap, roam_Campus *campus) {
+  roam_Campus_tick(campus);
+  roam_DeviceReportList devices;
+  must(roam_try_Campus_devices(heap, campus, &devices));
+  for (size_t i = 0; i < devices.size; i++) {
+    roam_DeviceReport device = devices.data[i];
+    if (!device.link.is_some) continue;
+    printf("Device %zu: %d kbps at %d dBm, %lld bits so far\n", i, (int)device.speed_kbps,
+           (int)device.link.value.signal_dbm, (long long)device.received_bits);
+  }
+  roam_drop_DeviceReportList(&devices);
+}
+
+int main(void) {
+  roam_Wall wall = {.from = {500, -900, 0}, .to = {500, 900, 0}, .loss_db = 30};
+  roam_AccessPoint access_point = {.position = {0, 0, 0}, .channel = 1, .power_dbm = 20};
+  roam_Heap heap = {.limit = 64 << 20};
+  roam_Campus campus;
+  must(roam_try_Campus_new(&heap, (roam_WallSlice){&wall, 1}, (roam_FloorSlice){0}, 400,
+                           (roam_AccessPointSlice){&access_point, 1}, 100000, 1, &campus));
+
+  roam_Class reader = {
+    .headcount = 1,
+    .habits = {.wanted_kbps = 20000, .power_dbm = 15, .scan_below_dbm = -85, .margin_db = 8},
+    .room = {.low = {1000, 0, 0}, .high = {1000, 0, 0}},
+  };
+  add_class(&heap, &campus, reader);
+  tick(&heap, &campus);
+
+  roam_drop_Campus(&campus);
+  printf("%zu bytes are still in use\n", heap.size);
+}
+```
+
+It prints:
+
+```text
+Added from device 0
+Device 0: 4333 kbps at -80 dBm, 433300 bits so far
+0 bytes are still in use
+```
+
 ## Handing on weak devices
 
 An access point can ask its weak devices to move on. Give it a level, from -81 to -30 dBm:
