@@ -21,7 +21,7 @@ everyone falls from 600 to 196 kbps while two access points sit idle
 
 ## Call it
 
-This prints `4333 kbps at -80 dBm`. Compile it as you would the demo.
+Compile this as you would the demo.
 
 ```c
 #include <stdio.h>
@@ -51,6 +51,12 @@ int main(void) {
   roam_drop_DeviceReportList(&devices);
   roam_drop_Campus(&campus);
 }
+```
+
+It prints:
+
+```text
+4333 kbps at -80 dBm
 ```
 
 | `roam_Campus_…` | What it does |

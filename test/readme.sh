@@ -1,5 +1,6 @@
 #!/bin/sh
-# Runs README.md's example of a memory limit, and compares what it prints with the block after it.
+# Runs each whole program in README.md, and compares what it prints with the `text` block after it.
+# The address sanitizer fails one that leaks, or frees anything with the wrong heap.
 set -eu
 
 dir=dist/readme
@@ -11,7 +12,11 @@ awk -v dir=$dir '
   file { print > (dir "/example" file) }
 ' README.md
 
-cc -Wall -Wextra -Werror -g -iquote $dir/c $dir/example2.c \
-  $dir/c/roam_rt.c $dir/c/roam_try.c $dir/c/libroam.a -pthread -o $dir/example
-$dir/example > $dir/printed.txt
-diff $dir/example2.txt $dir/printed.txt
+programs=$(grep -l '^int main' $dir/example*.c)
+for program in $programs; do
+  name=${program%.c}
+  cc -Wall -Wextra -Werror -g -fsanitize=address -iquote $dir/c "$program" \
+    $dir/c/roam_rt.c $dir/c/roam_try.c $dir/c/libroam.a -pthread -o "$name"
+  "$name" > "$name.printed"
+  diff "$name.txt" "$name.printed"
+done
