@@ -72,8 +72,8 @@ It prints:
 out/roam.h describes every field and its range. Lengths are in centimeters and times in microseconds.
 Free each result that holds a list with its `roam_drop_…`. A value that's out of range aborts the
 process, so pass unchecked data through a `roam_try_…` form, which returns a status instead. Those
-need out/roam_try.c, and [hosts/c/tests.c](hosts/c/tests.c) shows them. Nothing limits a
-headcount, so give those calls a heap with a `limit` if a wild one mustn't use up the memory.
+need out/roam_try.c, and take a heap first, or `NULL` for none. Nothing limits a headcount, so if a
+wild one mustn't use up the memory, follow [Under a memory limit](#under-a-memory-limit).
 
 Habits have two intervals between scans: `scan_every_us` while a device is attached, and
 `search_every_us` while it has no access point. With 60 s and 1 s, a laptop clings while it's connected
@@ -96,6 +96,18 @@ NOTES.md has the radio model and the choices that the spec left open.
 
 ## Under a memory limit
 
+A limit belongs to a `roam_Heap`, which only the `roam_try_…` forms take.
+
+- **`new`, `add_class`, `tick` and `drop_Campus` have to share one heap.** If a campus was made with a
+  heap, never pass it to the plain form of one of those, or give it another heap or `NULL`. That corrupts
+  memory. Don't move or copy the heap either.
+- **Free a report with the heap that made it.** The other calls only read the campus. Give them its heap,
+  so that their results count toward the limit, and free those by `roam_try_drop_…` with that heap. A
+  result from a plain call is outside the limit, and takes the plain `roam_drop_…`.
+- **Reaching the limit loses the campus.** The call gives `roam_OUT_OF_MEMORY`, and the process goes on,
+  but all that was made with that heap has been freed, reports included. Don't read or drop any of it.
+  Later calls give `roam_HEAP_LOST`, so start again with a new heap, and give each campus its own.
+
 This is the first example again, under a limit of 64 MB. Compile it with out/roam_try.c as well.
 
 ```c
@@ -117,7 +129,7 @@ static void add_class(roam_Heap *heap, roam_Campus *campus, roam_Class students)
 }
 
 static void tick(roam_Heap *heap, roam_Campus *campus) {
-  roam_Campus_tick(campus);
+  must(roam_try_Campus_tick(heap, campus));
   roam_DeviceReportList devices;
   must(roam_try_Campus_devices(heap, campus, &devices));
   for (size_t i = 0; i < devices.size; i++) {
@@ -126,7 +138,7 @@ static void tick(roam_Heap *heap, roam_Campus *campus) {
     printf("Device %zu: %d kbps at %d dBm, %lld bits so far\n", i, (int)device.speed_kbps,
            (int)device.link.value.signal_dbm, (long long)device.received_bits);
   }
-  roam_drop_DeviceReportList(&devices);
+  must(roam_try_drop_DeviceReportList(heap, &devices));
 }
 
 int main(void) {
@@ -145,7 +157,7 @@ int main(void) {
   add_class(&heap, &campus, reader);
   tick(&heap, &campus);
 
-  roam_drop_Campus(&campus);
+  must(roam_try_drop_Campus(&heap, &campus));
   printf("%zu bytes are still in use\n", heap.size);
 }
 ```

@@ -11,7 +11,7 @@ compile() {
     dist/c/roam_rt.c dist/c/roam_try.c dist/c/libroam.a -pthread -o "dist/$name"
 }
 
-compile tests -g
+compile tests -g -fsanitize=address
 dist/tests
 
 for storey in 0 3; do

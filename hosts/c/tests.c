@@ -286,6 +286,44 @@ static void test_bad_classes_change_nothing(void) {
   roam_drop_Campus(&campus);
 }
 
+// This class, and the campus below, are those of the README's first example.
+static const roam_Class reader = {
+  .headcount = 1,
+  .habits = {.wanted_kbps = 20000, .power_dbm = 15, .scan_below_dbm = -85, .margin_db = 8},
+  .room = {{1000, 0, 0}, {1000, 0, 0}},
+};
+
+static void make_reading_room(roam_Heap *heap, roam_Campus *campus) {
+  roam_Wall wall = {.from = {500, -900, 0}, .to = {500, 900, 0}, .loss_db = 30};
+  EXPECT(roam_try_Campus_new(heap, (roam_WallSlice){&wall, 1}, (roam_FloorSlice){0}, STOREY_CM,
+                             (roam_AccessPointSlice){access_points, 1}, SECOND / 10, 1, campus) == roam_RETURNED);
+
+  roam_IntOrMoveOutOfOrder first;
+  EXPECT(roam_try_Campus_add_class(heap, campus, &reader, &first) == roam_RETURNED);
+}
+
+static void test_reaching_the_limit(void) {
+  roam_Heap heap = {.limit = 64 << 20};
+  roam_Campus campus;
+  make_reading_room(&heap, &campus);
+
+  roam_Class everyone = reader;
+  everyone.headcount = 4000000000;
+  roam_IntOrMoveOutOfOrder first;
+  EXPECT(roam_try_Campus_add_class(&heap, &campus, &everyone, &first) == roam_OUT_OF_MEMORY);
+  EXPECT(heap.size == 0 && roam_try_Campus_tick(&heap, &campus) == roam_HEAP_LOST);
+
+  // A new heap starts afresh, and a plain call's report is outside its limit.
+  roam_Heap next = {.limit = 64 << 20};
+  make_reading_room(&next, &campus);
+  EXPECT(roam_try_Campus_tick(&next, &campus) == roam_RETURNED);
+  size_t held = next.size;
+  roam_DeviceReportList devices = roam_Campus_devices(&campus);
+  EXPECT(devices.size == 1 && devices.data[0].speed_kbps == 4333 && next.size == held);
+  roam_drop_DeviceReportList(&devices);
+  EXPECT(roam_try_drop_Campus(&next, &campus) == roam_RETURNED && next.size == 0);
+}
+
 int main(void) {
   test_survey();
   test_unknown_channel();
@@ -297,5 +335,6 @@ int main(void) {
   test_handing_on();
   test_stacked_halls();
   test_bad_classes_change_nothing();
+  test_reaching_the_limit();
   puts("The C tests passed.");
 }
