@@ -123,9 +123,24 @@ static void must(roam_TryStatus status) {
 
 static void add_class(roam_Heap *heap, roam_Campus *campus, roam_Class students) {
   roam_IntOrMoveOutOfOrder first;
-  must(roam_try_Campus_add_class(heap, campus, &students, &first));
+  if (roam_try_Campus_add_class(heap, campus, &students, &first) != roam_RETURNED) {
+    puts("Refused a class: a value is out of range");
+    return;
+  }
+
   if (first.kind == roam_IntOrMoveOutOfOrder_ok) printf("Added from device %d\n", (int)first.ok);
   else printf("Refused a class: move %d is out of order\n", (int)first.failed.move);
+}
+
+static void survey(roam_Heap *heap, const roam_Campus *campus, roam_Point point) {
+  roam_ReadingList heard;
+  if (roam_try_Campus_survey(heap, campus, &point, &heard) != roam_RETURNED) {
+    puts("Refused a survey: the point is out of range");
+    return;
+  }
+
+  printf("Access points heard: %zu\n", heard.size);
+  must(roam_try_drop_ReadingList(heap, &heard));
 }
 
 static void tick(roam_Heap *heap, roam_Campus *campus) {
@@ -157,6 +172,15 @@ int main(void) {
   add_class(&heap, &campus, reader);
   tick(&heap, &campus);
 
+  roam_Class mistyped = reader;
+  mistyped.habits.power_dbm = 99;
+  add_class(&heap, &campus, mistyped);
+  survey(&heap, &campus, (roam_Point){1000, 0, 201});
+
+  tick(&heap, &campus);
+  add_class(&heap, &campus, reader);
+  survey(&heap, &campus, (roam_Point){1000, 0, 0});
+
   must(roam_try_drop_Campus(&heap, &campus));
   printf("%zu bytes are still in use\n", heap.size);
 }
@@ -167,6 +191,11 @@ It prints:
 ```text
 Added from device 0
 Device 0: 4333 kbps at -80 dBm, 433300 bits so far
+Refused a class: a value is out of range
+Refused a survey: the point is out of range
+Device 0: 4333 kbps at -80 dBm, 866600 bits so far
+Added from device 1
+Access points heard: 1
 0 bytes are still in use
 ```
 
