@@ -1,10 +1,13 @@
 // Tests the library as a C program sees it.
 #include <stdio.h>
 #include <stdlib.h>
+#include <string.h>
 #include "roam.h"
 
 #define EXPECT(condition) \
   ((condition) ? (void)0 : (printf("tests.c:%d: failed: %s\n", __LINE__, #condition), exit(1)))
+
+#define COUNT(array) (sizeof(array) / sizeof((array)[0]))
 
 enum { SECOND = 1000000, STOREY_CM = 400 };
 
@@ -324,6 +327,90 @@ static void test_reaching_the_limit(void) {
   EXPECT(roam_try_drop_Campus(&next, &campus) == roam_RETURNED && next.size == 0);
 }
 
+// These two take unchecked data as the README's example does, and return false if it's refused.
+static bool add_under_limit(roam_Heap *heap, roam_Campus *campus, const roam_Class *students) {
+  roam_IntOrMoveOutOfOrder first;
+  return roam_try_Campus_add_class(heap, campus, students, &first) == roam_RETURNED
+    && first.kind == roam_IntOrMoveOutOfOrder_ok;
+}
+
+static bool survey_under_limit(roam_Heap *heap, const roam_Campus *campus, const roam_Point *point) {
+  roam_ReadingList heard;
+  if (roam_try_Campus_survey(heap, campus, point, &heard) != roam_RETURNED) return false;
+  EXPECT(roam_try_drop_ReadingList(heap, &heard) == roam_RETURNED);
+  return true;
+}
+
+// Gives a class and a point to a running campus under a limit. Each has to be refused just if a spare
+// campus refuses it, and the run has to go on. Returns whether either was refused.
+static bool is_refused_harmlessly(const roam_Class *students, const roam_Point *point) {
+  roam_Heap spare_heap = {0};
+  roam_Campus spare;
+  make_reading_room(&spare_heap, &spare);
+  roam_ReadingList heard;
+  bool is_good_point = roam_try_Campus_survey(NULL, &spare, point, &heard) == roam_RETURNED;
+  if (is_good_point) roam_drop_ReadingList(&heard);
+  roam_IntOrMoveOutOfOrder first;
+  bool is_good_class = roam_try_Campus_add_class(&spare_heap, &spare, students, &first) == roam_RETURNED
+    && first.kind == roam_IntOrMoveOutOfOrder_ok;
+  roam_free_heap(&spare_heap);
+
+  roam_Heap heap = {.limit = 64 << 20};
+  roam_Campus campus;
+  make_reading_room(&heap, &campus);
+  EXPECT(roam_try_Campus_tick(&heap, &campus) == roam_RETURNED);
+  EXPECT(add_under_limit(&heap, &campus, students) == is_good_class);
+  EXPECT(survey_under_limit(&heap, &campus, point) == is_good_point);
+
+  roam_DeviceReportList devices;
+  EXPECT(roam_try_Campus_devices(&heap, &campus, &devices) == roam_RETURNED);
+  EXPECT(devices.size == 1 + (is_good_class ? students->headcount : 0));
+  EXPECT(devices.data[0].received_bits == 433300);
+  EXPECT(roam_try_drop_DeviceReportList(&heap, &devices) == roam_RETURNED);
+  EXPECT(roam_try_Campus_tick(&heap, &campus) == roam_RETURNED);
+  EXPECT(roam_try_drop_Campus(&heap, &campus) == roam_RETURNED && heap.size == 0);
+  return !is_good_class || !is_good_point;
+}
+
+static void test_any_mistyped_value(void) {
+  roam_Point surveyed = {1000, 0, 0}, route[] = {{0, 100, 0}, {100, 100, 0}};
+  roam_Move moves[] = {stroll(0, 100), stroll(SECOND, 200)};
+  moves[1].via = (roam_PointList){.data = route, .size = 2};
+  roam_Class students = reader;
+  students.moves = (roam_MoveList){.data = moves, .size = 2};
+
+  // Each 64-bit word of these is mistyped in turn. That's every number but the headcount and the lists' sizes.
+  struct { void *start, *end; } parts[] = {
+    {&surveyed, &surveyed + 1}, {route, route + 2}, {&students.habits, &students.moves},
+    {&moves[0], &moves[0].via}, {&moves[0].to, &moves[1].via}, {&moves[1].to, moves + 2},
+  };
+
+  // These are on both sides of each end of each range.
+  const int64_t values[] = {
+    INT64_MIN, -1000000001, -1000000000, -31, -30, -11, -10, -1, 0, 1, 40, 41, 200, 201, 10000, 10001,
+    1000000000, 1000000001, 1000000000000000, 1000000000000001, INT64_MAX,
+  };
+
+  int never_refused = 0;
+  for (size_t part = 0; part < COUNT(parts); part++) {
+    for (char *word = parts[part].start; word < (char *)parts[part].end; word += sizeof(int64_t)) {
+      int64_t right;
+      memcpy(&right, word, sizeof right);
+      int refusals = 0;
+      for (size_t i = 0; i < COUNT(values); i++) {
+        memcpy(word, &values[i], sizeof right);
+        refusals += is_refused_harmlessly(&students, &surveyed);
+      }
+
+      memcpy(word, &right, sizeof right);
+      never_refused += refusals == 0;
+    }
+  }
+
+  // Only `wanted_kbps` and `scan_below_dbm` may have any value.
+  EXPECT(never_refused == 2 && !is_refused_harmlessly(&students, &surveyed));
+}
+
 int main(void) {
   test_survey();
   test_unknown_channel();
@@ -336,5 +423,6 @@ int main(void) {
   test_stacked_halls();
   test_bad_classes_change_nothing();
   test_reaching_the_limit();
+  test_any_mistyped_value();
   puts("The C tests passed.");
 }
