@@ -22,6 +22,8 @@
 11. A device that's handed on and finds nothing better keeps its connection, and has no gap.
 12. An access point with no hand-on level hands nobody on. A level stops nobody from joining, and
     changes no signal or survey.
+13. Under a memory limit, a tool can have any out-of-range class or surveyed point refused, and keep its
+    campus.
 
 ## Other rules
 Storeys

@@ -104,11 +104,16 @@ A limit belongs to a `roam_Heap`, which only the `roam_try_…` forms take.
 - **Free a report with the heap that made it.** The other calls only read the campus. Give them its heap,
   so that their results count toward the limit, and free those by `roam_try_drop_…` with that heap. A
   result from a plain call is outside the limit, and takes the plain `roam_drop_…`.
+- **Check each class and surveyed point first,** by `roam_try_check_class` and `roam_try_check_point`, with
+  `NULL` for the heap. They refuse just the values that `add_class` and `survey` find out of range, and
+  `roam_stopped()` says which range. They use no memory, and a refusal loses nothing. But a value that's
+  out of range in any call that has the heap loses the campus, as the limit does.
 - **Reaching the limit loses the campus.** The call gives `roam_OUT_OF_MEMORY`, and the process goes on,
   but all that was made with that heap has been freed, reports included. Don't read or drop any of it.
   Later calls give `roam_HEAP_LOST`, so start again with a new heap, and give each campus its own.
 
-This is the first example again, under a limit of 64 MB. Compile it with out/roam_try.c as well.
+This is the first example again, under a limit of 64 MB and with two mistyped values. Compile it with
+out/roam_try.c as well.
 
 ```c
 #include <stdio.h>
@@ -122,23 +127,25 @@ static void must(roam_TryStatus status) {
 }
 
 static void add_class(roam_Heap *heap, roam_Campus *campus, roam_Class students) {
-  roam_IntOrMoveOutOfOrder first;
-  if (roam_try_Campus_add_class(heap, campus, &students, &first) != roam_RETURNED) {
+  if (roam_try_check_class(NULL, &students) != roam_RETURNED) {
     puts("Refused a class: a value is out of range");
     return;
   }
 
+  roam_IntOrMoveOutOfOrder first;
+  must(roam_try_Campus_add_class(heap, campus, &students, &first));
   if (first.kind == roam_IntOrMoveOutOfOrder_ok) printf("Added from device %d\n", (int)first.ok);
   else printf("Refused a class: move %d is out of order\n", (int)first.failed.move);
 }
 
 static void survey(roam_Heap *heap, const roam_Campus *campus, roam_Point point) {
-  roam_ReadingList heard;
-  if (roam_try_Campus_survey(heap, campus, &point, &heard) != roam_RETURNED) {
+  if (roam_try_check_point(NULL, &point) != roam_RETURNED) {
     puts("Refused a survey: the point is out of range");
     return;
   }
 
+  roam_ReadingList heard;
+  must(roam_try_Campus_survey(heap, campus, &point, &heard));
   printf("Access points heard: %zu\n", heard.size);
   must(roam_try_drop_ReadingList(heap, &heard));
 }
@@ -367,8 +374,8 @@ These are only tested, and the rules above take them on trust:
 repeats, on one machine at a time, though the compiler checks that no call uses the clock, real
 randomness or anything else outside the library. The radio model hasn't been compared with a real site.
 
-Ranges are checked at run time, on every call from C. If a `roam_try_…` call has a heap, a value that's
-out of range frees all that was made with that heap, the campus included.
+Ranges are checked at run time, on every call from C. That a run under a memory limit survives a refused
+class or point, and leaks nothing, is only tested. The tests run both of this page's whole programs.
 
 The claims' terms are in [rules.stet](rules.stet), [model/roaming_rules.stet](model/roaming_rules.stet),
 [model/groups.stet](model/groups.stet), [model/hairs.stet](model/hairs.stet) and

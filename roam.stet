@@ -100,6 +100,15 @@ pub type Campus {
     (old @people).size <= @people.size and identical(@people[..(old @people).size], old @people)
   }
 
+// Stops if any of a class's values is out of range, as `add_class` would. Call its `try` form with
+// NULL for the heap, so that a refusal loses nothing. It allocates no memory.
+export fn check_class(_class: Class) uses nothing {
+  // C's arguments are tested against their types on the way in, which leaves nothing to do here.
+}
+
+// Does the same for a point that's to be surveyed.
+export fn check_point(_point: Point) uses nothing {}
+
 // Makes a campus that has no devices yet. It keeps its own copy of the walls, floors and access
 // points. The seed decides where people sit, when they leave and how fast they walk.
 export fn Campus.new(

@@ -329,14 +329,16 @@ static void test_reaching_the_limit(void) {
 
 // These two take unchecked data as the README's example does, and return false if it's refused.
 static bool add_under_limit(roam_Heap *heap, roam_Campus *campus, const roam_Class *students) {
+  if (roam_try_check_class(NULL, students) != roam_RETURNED) return false;
   roam_IntOrMoveOutOfOrder first;
-  return roam_try_Campus_add_class(heap, campus, students, &first) == roam_RETURNED
-    && first.kind == roam_IntOrMoveOutOfOrder_ok;
+  EXPECT(roam_try_Campus_add_class(heap, campus, students, &first) == roam_RETURNED);
+  return first.kind == roam_IntOrMoveOutOfOrder_ok;
 }
 
 static bool survey_under_limit(roam_Heap *heap, const roam_Campus *campus, const roam_Point *point) {
+  if (roam_try_check_point(NULL, point) != roam_RETURNED) return false;
   roam_ReadingList heard;
-  if (roam_try_Campus_survey(heap, campus, point, &heard) != roam_RETURNED) return false;
+  EXPECT(roam_try_Campus_survey(heap, campus, point, &heard) == roam_RETURNED);
   EXPECT(roam_try_drop_ReadingList(heap, &heard) == roam_RETURNED);
   return true;
 }
