@@ -633,6 +633,32 @@ test "two crowded rooms that a thick wall separates never share a tick, wherever
   expect campus.access_points().map(it => it.airtime_us) == [100_000, 100_000]
 }
 
+// Eighty laptops sit in a hall that has the same corners as its walls.
+fn walled_hall(seed: u64) -> Campus {
+  corners = [point(0, 0), point(2_000, 0), point(2_000, 1_500), point(0, 1_500)]
+  walls =
+    List.filled_by(4, at => Wall { from: corners[at], to: corners[(at + 1) % 4], loss_db: 30 })
+  access_point = AccessPoint { position: point(1_000, 750), channel: 1, power_dbm: 20 }
+  var campus = new_campus(walls, [access_point], second / 10, seed)
+  habits = Habits { ..stubborn, wanted_kbps: 1_000 }
+  _ = campus.add_class(class_of(80, span(corners[0], corners[2]), habits: habits))
+  campus.run_until(second)
+  campus
+}
+
+test "a seat that's drawn on a hall's north or west wall is a centimeter inside it" {
+  (seed, number, seat, signal_dbm) =
+    each((14, 5, point(368, 1_499), -50), (333, 0, point(1, 60), -53))
+  device = walled_hall(u64(seed)).devices()[number]
+  expect device.position == seat and device.link?.signal_dbm == signal_dbm
+}
+
+test "everyone in a walled hall gets the same speed, on every seed" {
+  for seed in 1..=1_000 {
+    expect walled_hall(u64(seed)).speeds() == List.filled(80, 650)
+  }
+}
+
 test "a slanting path meets the lower storey's walls first, and the upper one's after" {
   // At 10 m the path is level with the floor, but it lies a hair to the west, so it
   // reaches a wall there just above the floor.

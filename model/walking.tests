@@ -161,6 +161,13 @@ test "departures are spread evenly over the time for straggling" {
   expect is_spread(progress_cm(move, 9 * second), 200, 600)
 }
 
+test "a room keeps its one x if it has no width, and its one y if it has no depth" (seed: Int) {
+  (width_cm, depth_cm) = (each(0, 1), each(0, 1))
+  (room, seat) = (span(point(0, 0), point(width_cm, depth_cm)), point(width_cm, 0))
+  var sitter = walker_from(room, [], seed), mover = walker_from(spot(500), [stroll(0, room)], seed)
+  expect sitter.walk_until(0) == seat and mover.walk_until(9 * second) == seat
+}
+
 test "seats are spread evenly over the room, edges included" {
   room = span(point(10, 20), point(13, 23))
   seats = List.filled_by(400, seed => walker_from(room, [], seed).from)
