@@ -1,4 +1,5 @@
-// The rule that no signal slips out of a room between a wall and a floor. None of this is run.
+// The rules about what's inside a room, and that no signal slips out of one between a wall and a
+// floor. None of this is run.
 
 part proofs/rooms
 
@@ -34,6 +35,26 @@ spec fn is_inside(radio: Point, room: Rectangle) -> Bool {
   radio.storey == room.low.storey
     and room.low.x_cm < radio.x_cm <= room.high.x_cm
     and room.low.y_cm <= radio.y_cm < room.high.y_cm
+}
+
+// Whether a seat is in its room, and on the inner side of its edges if it has some width and depth.
+pub spec fn is_seat_in(seat: Point, room: Rectangle) -> Bool {
+  room.holds(seat)
+    and if room.low.x_cm < room.high.x_cm and room.low.y_cm < room.high.y_cm {
+      is_inside(seat, room)
+    }
+}
+
+// The wall may be just a piece of the edge, or run on past the room.
+spec fn runs_along_edge(wall: Wall, room: Rectangle) -> Bool {
+  (wall.from.x_cm == wall.to.x_cm and [room.low.x_cm, room.high.x_cm].has(wall.from.x_cm))
+    or (wall.from.y_cm == wall.to.y_cm and [room.low.y_cm, room.high.y_cm].has(wall.from.y_cm))
+}
+
+// No wall along a room's edge comes between a seat and a radio that's inside the room.
+pub proof fn no_seat_is_behind_a_wall(room: Rectangle, wall: Wall, seat: Point, radio: Point) {
+  require is_seat_in(seat, room), is_inside(radio, room), runs_along_edge(wall, room)
+  claim not wall.is_between(seat, radio) and not wall.is_between(radio, seat)
 }
 
 spec fn one_if(is_so: Bool) -> Int {

@@ -2,6 +2,7 @@
 
 import random
 import ./plane { Point, Rectangle, Storey, StoreyHeight, distance_cm, distance_squared, point }
+import ./rooms { is_seat_in }
 
 // A length of time, or a time since the simulation began, of up to about 30 years.
 pub type Microseconds = Int where 0 <= it <= 1_000_000_000_000_000
@@ -40,6 +41,15 @@ pub fn Walker.new(
   storey_height_cm: StoreyHeight,
   edit rng: random.Rng,
 ) -> Walker {
+  // They start on a seat in the room, and each move's last leg ends on one in the room that it's
+  // to.
+  claim is_seat_in(result.from, room)
+  claim result.legs_left.size == leg_count(moves)
+  claim every at, move in moves {
+    result.legs_left.get(leg_count(moves[..at]) + move.via.size) is some(leg)
+      and is_seat_in(leg.to, move.to)
+  }
+
   var walker = Walker { storey_height_cm, from: pick_seat(room, edit rng), legs_left: Deque() }
   for move in moves {
     not_before_us = move.leaves_at_us + rng.between(0, move.straggle_us)
@@ -50,6 +60,8 @@ pub fn Walker.new(
 
   walker
 }
+
+spec fn leg_count(moves: [Move]) -> Int { moves.sum(move => move.via.size + 1) }
 
 fn pick_seat(room: Rectangle, edit rng: random.Rng) -> Point {
   x_cm = rng.between(room.low.x_cm, room.high.x_cm)

@@ -1,5 +1,6 @@
 import ./fixtures { second, spot, stroll, usual_height_cm }
 import ./plane { span }
+import ./walls { Wall }
 
 fn walker_from(room: Rectangle, moves: [Move], seed: Int = 1) -> Walker {
   var rng = random.new(seed)
@@ -159,6 +160,30 @@ test "departures are spread evenly over the time for straggling" {
   // At 9 s, someone who left between 3 s and 7 s has been walking for 2 to 6 s.
   move = Move { ..stroll(3 * second, spot(9_000)), straggle_us: 4 * second }
   expect is_spread(progress_cm(move, 9 * second), 200, 600)
+}
+
+type Extent = Int where 1 <= it <= 4
+
+test "nobody sits behind a wall of their first room, or of any that they move to" (
+  sizes: [(Extent, Extent); 3],
+  seed: Int,
+) {
+  rooms = List.filled_by(3, at => {
+    span(point(at * 90, -at * 70, at), point(at * 90 + sizes[at].0, -at * 70 + sizes[at].1, at))
+  })
+
+  moves = [1, 2].map(at => Move { ..stroll(at * 20 * second, rooms[at]), via: [point(0, 50)] })
+  var walker = walker_from(rooms[0], moves, seed)
+  for at, room in rooms {
+    seat = walker.walk_until((at + 1) * 20 * second)
+    expect room.touches(span(seat, seat))
+
+    // A path from inside the room to somewhere far away crosses just one of its walls.
+    (low, high) = (room.low, room.high)
+    corners = [low, Point { ..low, x_cm: high.x_cm }, high, Point { ..low, y_cm: high.y_cm }]
+    walls = List.filled_by(4, i => Wall { from: corners[i], to: corners[(i + 1) % 4], loss_db: 30 })
+    expect walls.count(wall => wall.is_between(seat, point(9_000, 7_000, at))) == 1
+  }
 }
 
 test "a room keeps its one x if it has no width, and its one y if it has no depth" (seed: Int) {
