@@ -24,6 +24,7 @@
     changes no signal or survey.
 13. Under a memory limit, a tool can have any out-of-range class or surveyed point refused, and keep its
     campus.
+14. In a room with some width and depth, nobody's seat is behind a wall that runs along its edge.
 
 ## Other rules
 Storeys

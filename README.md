@@ -88,6 +88,10 @@ y), and a far smaller hair to the west. So it's on the north side, or on the wes
 runs due north. That goes for access points, devices and surveyed points, and for who competes with
 whom. If you mean the other side, move the radio a centimeter.
 
+A room may have the same corners as its walls. A seat that's drawn on its west edge is put a centimeter
+to the east, and one on its north edge a centimeter to the south, so everyone sits inside. A room with no
+width keeps its one x, and one with no depth its one y.
+
 Speeds can be understated where one cell (an access point and its busy devices) links two that can't
 hear each other. The two share one tick as soon as the one between them has any traffic, so 1 kbps
 there can take each from 52,000 to 25,999 kbps.
@@ -358,6 +362,9 @@ These hold for every call that returns. It isn't proved that a call never panics
   crosses exactly one. If a floor is cut in two, a path that passed through it passes through exactly one
   piece. A signal that leaves a closed, box-shaped room of one storey crosses exactly one of its six
   faces. Taller rooms, and level signals in rooms of other shapes, are only tested.
+- **Seats.** Each seat that's picked for a person is in its room, whether they start there or move there.
+  If the room has some width and depth, no wall along its edge comes between that seat and a radio that's
+  inside. That people then sit in those seats is only tested.
 - **Reports.** `devices`, `gaps`, `grants` and `last_scan` return the values that these rules are
   about, `survey` lists every access point that's in range, and `access_points` has the right counts and
   totals. A class whose values are in range is refused just if its moves are out of order, and then

@@ -63,9 +63,18 @@ pub fn Walker.new(
 
 spec fn leg_count(moves: [Move]) -> Int { moves.sum(move => move.via.size + 1) }
 
+// A radio on a room's west or north edge would count as outside its walls, so a seat that's drawn
+// there moves in by a centimeter, if the room has one. Drawing from a smaller range instead would
+// change every seat that a seed gives.
 fn pick_seat(room: Rectangle, edit rng: random.Rng) -> Point {
-  x_cm = rng.between(room.low.x_cm, room.high.x_cm)
-  point(x_cm, rng.between(room.low.y_cm, room.high.y_cm), room.low.storey)
+  (low, high) = (room.low, room.high)
+  x_cm = rng.between(low.x_cm, high.x_cm)
+  y_cm = rng.between(low.y_cm, high.y_cm)
+  point(
+    if x_cm == low.x_cm and x_cm < high.x_cm { x_cm + 1 } else { x_cm },
+    if y_cm == high.y_cm and y_cm > low.y_cm { y_cm - 1 } else { y_cm },
+    low.storey,
+  )
 }
 
 // Returns where the person is at a time, which mustn't be earlier than that of the last call.

@@ -193,11 +193,32 @@ test "a room keeps its one x if it has no width, and its one y if it has no dept
   expect sitter.walk_until(0) == seat and mover.walk_until(9 * second) == seat
 }
 
-test "seats are spread evenly over the room, edges included" {
+test "seats are spread evenly over the room, with the west and north edges' a centimeter in" {
   room = span(point(10, 20), point(13, 23))
   seats = List.filled_by(400, seed => walker_from(room, [], seed).from)
-  expect is_spread(seats.map(seat => seat.x_cm), 10, 13)
-  expect is_spread(seats.map(seat => seat.y_cm), 20, 23)
-  expect Set.of(seats.map(seat => (seat.x_cm, seat.y_cm))).size == 16
-  expect is_spread(progress_cm(stroll(0, room), 9 * second), 10, 13)
+  xs_cm = each(seats.map(seat => Int(seat.x_cm)), progress_cm(stroll(0, room), 9 * second))
+  expect has_quarters(xs_cm, [(11, 2), (12, 1), (13, 1)])
+  expect has_quarters(seats.map(seat => seat.y_cm), [(20, 1), (21, 1), (22, 2)])
+  expect Set.of(seats.map(seat => (seat.x_cm, seat.y_cm))).size == 9
+}
+
+// Whether 400 values are all listed, and each comes up about 100 times for each of its quarters.
+fn has_quarters(values: [Int], shares: [(Int, Int)]) -> Bool {
+  values.all(value => shares.any(share => share.0 == value))
+    and shares.all(
+      ((value, quarters)) => (values.count(it => it == value) - quarters * 100).abs() <= 30
+    )
+}
+
+test "moving a seat in changes no other seat, departure or pace that the seed gives" (seed: Int) {
+  room = span(point(0, 0), point(3, 3))
+  move = Move { ..stroll(0, room), straggle_us: 9 * second, fastest_cm_per_s: 200 }
+  walker = walker_from(room, [move, move], seed)
+
+  var rng = random.new(seed)
+  expect walker.from == point(max(rng.between(0, 3), 1), min(rng.between(0, 3), 2))
+  for leg in walker.legs_left {
+    expect (leg.not_before_us, leg.pace) == (rng.between(0, 9 * second), rng.between(100, 200))
+    expect leg.to == point(max(rng.between(0, 3), 1), min(rng.between(0, 3), 2))
+  }
 }
