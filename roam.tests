@@ -311,6 +311,41 @@ test "exactly half of a tick isn't most of it" {
   expect campus.grants()[0].airtime_us == second / 2 and campus.hogs(0).is_empty()
 }
 
+// Runs for a second, with laptops that are all in one place. Each class is a headcount and a want.
+fn crowd_at(x_cm: Int, classes: [(Int, Int)]) -> Campus {
+  var campus = new_campus([], [access_point_at(0)], second / 10, 1)
+  for (headcount, kbps) in classes {
+    habits = Habits { ..stubborn, wanted_kbps: u32(kbps) }
+    _ = campus.add_class(class_of(u32(headcount), spot(x_cm), habits: habits))
+  }
+
+  campus.run_until(second)
+  campus
+}
+
+// Lists each hog's number, airtime and total.
+fn Campus.blamed(self) -> List<(Int, Int, Int)> {
+  @hogs(-75).map(hog => (Int(hog.device), Int(hog.airtime_us), hog.together_us))
+}
+
+test "nearly silent devices aren't named along with a busy one" {
+  campus = crowd_at(9_000, [(1, 100_000), (30, 1)])
+  expect campus.grants().map(grant => Int(grant.airtime_us)) == [99_640] + List.filled(30, 12)
+  expect campus.speeds() == [8_635] + List.filled(30, 1)
+  expect campus.blamed() == [(0, 99_640, 99_640)]
+}
+
+test "a device needs a tenth of the airtime of the last one that it takes to pass half" {
+  expect crowd_at(7_000, [(1, 7_800), (1, 780)]).blamed()
+    == [(0, 60_000, 66_000), (1, 6_000, 66_000)]
+  expect crowd_at(7_000, [(1, 7_800), (1, 779)]).blamed() == [(0, 60_000, 60_000)]
+}
+
+test "a crowd of light users are all hogs, if it takes them to pass half" {
+  expect crowd_at(7_000, [(1, 1_300), (100, 65)]).blamed()
+    == List.filled_by(101, number => (Int(number), if number == 0 { 10_000 } else { 500 }, 60_000))
+}
+
 type Step = Int where 0 <= it <= 10
 type Few = Int where 0 <= it <= 3
 data Place { x: Step, y: Step, storey: Few }
