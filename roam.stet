@@ -8,6 +8,7 @@ import random
 import ./model/airtime { Grant, Owed, Request, TickLength, granted_in, share, starves_nobody }
 import ./model/floors { Floor }
 import ./model/groups { Connection, Radio, belongs_in, compete, find_groups }
+import ./model/hogs { airtimes_in, is_hog }
 import ./model/plane { Point, Rectangle, StoreyHeight, distance_cm }
 import ./model/radio { AccessPoint, Channel, Rate, Reading, Site, rate_kbps }
 import ./model/roaming { Device, Gap, Habits, Tick, choose, follows_rules, keeps_margin }
@@ -434,6 +435,15 @@ export fn Campus.grants(self) -> List<Grant> uses nothing {
 // Lists the devices with a signal of `weak_dbm` or less that, together, had more than half of the
 // last tick in some group. Those with the most airtime come first. -75 is a fair `weak_dbm`.
 export fn Campus.hogs(self, weak_dbm: Int) -> List<Hog> uses nothing {
+  // Nobody is blamed whose airtime is dwarfed by that of the weak devices that fill the channel.
+  spec all_weak = weak_grants(@grants, @people, weak_dbm)
+  claim every hog in result {
+    any grant in all_weak {
+      grant.device == hog.device
+        and any group in grant.groups { is_hog_in(group, grant, all_weak, @tick_us) }
+    }
+  }
+
   weak = @grants.filter(grant => {
     grant.airtime_us > 0 and @people[grant.device].link().signal_dbm <= weak_dbm
   })

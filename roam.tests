@@ -454,20 +454,33 @@ test "every bit of the seed counts" {
   expect first.devices() != other.devices()
 }
 
+// Works out one group's hogs from the grants of its weak devices.
+fn plain_group_hogs(weak: [Grant]) -> List<Grant> {
+  var taken = List<Grant>()
+  for grant in weak.sorted_by(it => -it.airtime_us) {
+    taken.push(grant)
+    if taken.sum(it => it.airtime_us) > second / 2 {
+      return weak.filter(it => 10 * it.airtime_us >= grant.airtime_us)
+    }
+  }
+
+  []
+}
+
 // Works out the hogs from the campus's other reports.
 fn plain_hogs(campus: Campus, access_points: [AccessPoint], weak_dbm: Int) -> List<Hog> {
   devices = campus.devices()
   weak = campus.grants()
     .filter(grant => devices[grant.device].link is some(link) and link.signal_dbm <= weak_dbm)
+  by_group = List.filled_by(
+    access_points.size,
+    group => plain_group_hogs(weak.filter(it => it.groups.has(group))),
+  )
   var hogs = List<Hog>()
   for grant in weak {
-    var together_us = 0
-    for group in grant.groups {
-      together_us =
-        max(together_us, weak.filter(it => it.groups.has(group)).sum(it => it.airtime_us))
-    }
-
-    if grant.airtime_us == 0 or together_us <= second / 2 { continue }
+    totals_us =
+      by_group.filter(group => group.has(grant)).map(group => group.sum(it => it.airtime_us))
+    together_us = totals_us.max() else continue
     DeviceReport { position, link: some(link), .. } = devices[grant.device] else panic("it's weak")
     var best = link
     for reading in campus.survey(position) {
@@ -506,6 +519,26 @@ test "the hogs are what the other reports show" (classes: [Runners; 6], weakness
     weak_dbm = -60 - weakness * 5
     expect campus.hogs(weak_dbm) == plain_hogs(campus, access_points, weak_dbm)
   }
+}
+
+type Doublings = Int where 0 <= it <= 12
+
+test "the hogs are right among devices whose wants differ a thousandfold, in groups that overlap" (
+  sitters: [(Step, Doublings, Few); 8],
+  weakness: Few,
+) {
+  access_points = [0, 28_000, 56_000].map(x_cm => access_point_at(x_cm))
+  var campus = new_campus([], access_points, second, 1)
+  for (step, doublings, headcount) in sitters {
+    x_cm =
+      [-10_000, -7_000, 100, 7_000, 10_000, 18_000, 21_000, 35_000, 38_000, 46_000, 66_000][step]
+    habits = Habits { ..nimble, wanted_kbps: u32(1) << doublings }
+    _ = campus.add_class(class_of(u32(headcount), spot(x_cm), habits: habits))
+  }
+
+  campus.tick()
+  weak_dbm = [-80, -75, -70, 0][weakness]
+  expect campus.hogs(weak_dbm) == plain_hogs(campus, access_points, weak_dbm)
 }
 
 test "a weak device whose share rounds down to nothing isn't a hog" {

@@ -96,3 +96,16 @@ spec fn granted_at(grants: [Grant], people: [Person], access_point: Int) -> Int 
     }
   )
 }
+
+// Lists the grants of the devices whose signal is `weak_dbm` or less.
+spec fn weak_grants(grants: [Grant], people: [Person], weak_dbm: Int) -> [Grant] {
+  grants.filter(
+    grant => people.get(grant.device) is some(person)
+      and person.device.link is some(link)
+      and link.signal_dbm <= weak_dbm
+  )
+}
+
+spec fn is_hog_in(group: Int, grant: Grant, weak: [Grant], tick_us: Int) -> Bool {
+  is_hog(grant.airtime_us, airtimes_in(weak, group), tick_us)
+}
