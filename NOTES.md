@@ -25,6 +25,8 @@
 13. Under a memory limit, a tool can have any out-of-range class or surveyed point refused, and keep its
     campus.
 14. In a room with some width and depth, nobody's seat is behind a wall that runs along its edge.
+15. A group has hogs just when its weak devices have more than half of the tick, and then its hogs alone
+    have more than half.
 
 ## Other rules
 Storeys
@@ -97,7 +99,7 @@ Airtime
   other connection on an overlapping channel with an end in earshot of the access point or of one of
   its busy devices. So radios that all hear one another are always in one group, but the two far ends
   of a long chain may both use the channel at once.
-- "Most of a channel" is over half of a tick, used by a group's weak devices together.
+- Hogs with the same airtime are listed in order of their numbers.
 - Devices that compete get equal speeds and not equal time, so a slow one uses more airtime. What one
   doesn't want, or can't use because of another group, goes to the rest.
 - A device's airtime is at most the part of the tick when it isn't scanning or joining.

@@ -80,6 +80,11 @@ Habits have two intervals between scans: `scan_every_us` while a device is attac
 and hunts when it's cut off. A C initializer that leaves one out makes it 0, which is as often as
 possible.
 
+To find a group's hogs, its weak devices are taken, most airtime first, until they have more than half of
+the tick. If they never do, it has none. Otherwise its hogs are all its weak devices that have at least a
+tenth of the airtime of the last one taken, so a nearly silent one isn't blamed. A device is listed once,
+and its `together_us` is the airtime of its group's hogs, or the most if it's a hog in several groups.
+
 A tick of about 0.1 s suits most campuses. One that's much longer than a scan or a join hides its cost,
 and one of 1 ms or less overstates what a crowd of quiet devices uses.
 

@@ -8,7 +8,7 @@ import random
 import ./model/airtime { Grant, Owed, Request, TickLength, granted_in, share, starves_nobody }
 import ./model/floors { Floor }
 import ./model/groups { Connection, Radio, belongs_in, compete, find_groups }
-import ./model/hogs { airtimes_in, is_hog }
+import ./model/hogs { airtimes_in, find_hogs, is_hog }
 import ./model/plane { Point, Rectangle, StoreyHeight, distance_cm }
 import ./model/radio { AccessPoint, Channel, Rate, Reading, Site, rate_kbps }
 import ./model/roaming { Device, Gap, Habits, Tick, choose, follows_rules, keeps_margin }
@@ -51,7 +51,7 @@ pub data Hog {
   // Its speed if it had the channel to itself.
   rate_kbps: Rate,
   airtime_us: Size,
-  // The airtime of all the weak devices in its group, or the most if it's in several groups.
+  // The airtime of all the hogs in its group, or the most if it's a hog in several groups.
   together_us: Int,
   // The strongest access point where it is now, unless that's no stronger than its own.
   better: Reading?,
@@ -432,8 +432,10 @@ export fn Campus.grants(self) -> List<Grant> uses nothing {
   @grants
 }
 
-// Lists the devices with a signal of `weak_dbm` or less that, together, had more than half of the
-// last tick in some group. Those with the most airtime come first. -75 is a fair `weak_dbm`.
+// Lists the weak devices that had most of a channel in the last tick, with the most airtime first.
+// A weak one has a signal of `weak_dbm` or less, and -75 is a fair value. In each group, they're
+// taken, most airtime first, until they have more than half of the tick. If they ever do, its hogs
+// are all its weak devices that have at least a tenth of the airtime of the last one taken.
 export fn Campus.hogs(self, weak_dbm: Int) -> List<Hog> uses nothing {
   // Nobody is blamed whose airtime is dwarfed by that of the weak devices that fill the channel.
   spec all_weak = weak_grants(@grants, @people, weak_dbm)
@@ -444,20 +446,19 @@ export fn Campus.hogs(self, weak_dbm: Int) -> List<Hog> uses nothing {
     }
   }
 
-  weak = @grants.filter(grant => {
-    grant.airtime_us > 0 and @people[grant.device].link().signal_dbm <= weak_dbm
-  })
-
-  var weak_us_by_group = List.filled(@site.access_points.size, 0)
-  for grant in weak {
-    for group in grant.groups { weak_us_by_group[group] += grant.airtime_us }
-  }
-
+  weak = @grants.filter(grant => @people[grant.device].link().signal_dbm <= weak_dbm)
+  by_group = find_hogs(weak, @site.access_points.size, @tick_us)
   var hogs = List<Hog>()
   for grant in weak {
-    together_us = grant.groups.map(group => weak_us_by_group[group]).max()
-      else panic("a device is in its own access point's group")
-    if together_us * 2 > @tick_us { hogs.push(@describe_hog(grant, together_us)) }
+    totals_us = grant.groups.filter_map(group => {
+      if by_group[group] is some(found) and grant.airtime_us >= found.least_us {
+        found.together_us
+      } else {
+        none
+      }
+    })
+
+    if totals_us.max() is some(together_us) { hogs.push(@describe_hog(grant, together_us)) }
   }
 
   hogs.sort_by(hog => -hog.airtime_us)

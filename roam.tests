@@ -299,6 +299,13 @@ test "a weak device that's in several groups is judged by the fullest" {
     == List.filled(3, 3_000_000)
 }
 
+test "a hog's total is that of a group where it's a hog, though it's also in a fuller one" {
+  // The two in the middle are in both groups, and the first of them is dwarfed in the western one.
+  wants = [(-10_000, 3_000), (10_000, 200), (18_000, 1_000), (38_000, 1_100)]
+  expect hogs_wanting(wants, [1, 1], 28_000).map(hog => (hog.device, hog.together_us))
+    == [(0, 4_000_000), (3, 2_300_000), (2, 4_000_000), (1, 2_300_000)]
+}
+
 test "a hog's channel and distance are those of its own access point" {
   expect hogs_wanting([(11_000, 3_000)], [1, 6]) is [hog]
     and (hog.link.access_point, hog.channel, hog.distance_cm) == (1, 6, 10_000)

@@ -1,6 +1,37 @@
 // Decides which of a group's weak devices are to blame for using most of its tick.
 
-import ./airtime { Grant }
+import ./airtime { Grant, TickLength }
+
+// A group's hogs are its weak devices that have `least_us` or more. They have `together_us` in all.
+pub data Hogs { least_us: Int, together_us: Int }
+
+// Given the grants of the weak devices, returns each group's hogs, or none where it has none.
+pub fn find_hogs(weak: [Grant], group_count: Size, tick_us: TickLength) -> List<Hogs?> {
+  var airtimes_us = List.filled(group_count, List<Size>())
+  for grant in weak {
+    for group in grant.groups { airtimes_us[group].push(grant.airtime_us) }
+  }
+
+  airtimes_us.map(weak_us => hogs_among(weak_us, tick_us))
+}
+
+// Takes devices, most airtime first, until they have more than half of the tick. A hog has at least
+// a tenth of the airtime of the last one taken.
+fn hogs_among(weak_us: [Size], tick_us: TickLength) -> Hogs? {
+  var taken_us = 0
+  for last_us in weak_us.sorted_by(airtime_us => -airtime_us) {
+    taken_us += last_us
+    if taken_us * 2 > tick_us {
+      least_us = last_us.ceil_div(10)
+      return Hogs {
+        least_us,
+        together_us: weak_us.filter(airtime_us => airtime_us >= least_us).sum(),
+      }
+    }
+  }
+
+  none
+}
 
 // Lists the airtime of each grant that's in a group.
 pub spec fn airtimes_in(grants: [Grant], group: Int) -> [Size] {
