@@ -30,6 +30,10 @@ pub data DeviceReport {
   speed_kbps: Int,
   // All that it has received since it was added.
   received_bits: Int,
+  // How often it has left a working connection after a scan that its own habits began.
+  switches: Int,
+  // How often it has left one after a scan that only its access point's hand-on level began.
+  handed_on_moves: Int,
 }
 
 // How busy one access point was in the last tick.
@@ -382,6 +386,8 @@ export fn Campus.devices(self) -> List<DeviceReport> uses nothing {
     link: person.device.link,
     speed_kbps: person.speed_kbps,
     received_bits: Int(person.received / 1_000),
+    switches: person.device.gaps().count(gap => gap.cause == :switched),
+    handed_on_moves: person.device.gaps().count(gap => gap.cause == :handed_on),
   })
 }
 

@@ -854,19 +854,20 @@ test "a campus that's all on one storey gives the same answers on any storey, of
 
 const stubborn = Habits { ..laptop, scan_below_dbm: -85 }
 
-// One device is between two access points that are 60 m apart, and have these levels.
+// Devices walk between two access points that are 60 m apart, and have these levels.
 fn two_halls(
   levels: (HandOnLevel?, HandOnLevel?),
   from_cm: Int = 100,
   to_cm: Int = 5_900,
   habits: Habits = stubborn,
+  headcount: u32 = 1,
 ) -> Campus {
   access_points = [
     with_level(access_point_at(0), levels.0),
     with_level(access_point_at(6_000, 6), levels.1),
   ]
   var campus = new_campus([], access_points, second / 10, 1)
-  _ = campus.add_class(class_of(1, spot(from_cm), [stroll(0, spot(to_cm))], habits))
+  _ = campus.add_class(class_of(headcount, spot(from_cm), [stroll(0, spot(to_cm))], habits))
   campus
 }
 
@@ -951,4 +952,46 @@ test "levels change no survey, and nothing at all before a device can first be a
     plain.tick()
     expect campus.devices() == plain.devices() and campus.grants() == plain.grants()
   }
+}
+
+// Lists each device's switches and handed-on moves.
+fn Campus.move_counts(self) -> List<(Int, Int)> {
+  @devices().map(device => (device.switches, device.handed_on_moves))
+}
+
+test "a handed-on move is counted as its scan ends, though a join that takes no time leaves no gap" {
+  join_us = each(0, 300_000)
+  var campus = two_halls((-70, none), habits: Habits { ..stubborn, join_us }, headcount: 40)
+  campus.run_until(47_400_000)
+  expect campus.move_counts() == List.filled(40, (0, 0))
+  for until_us in [47_500_000, 70 * second] {
+    campus.run_until(until_us)
+    expect campus.move_counts() == List.filled(40, (0, 1))
+  }
+
+  var expected: List<Gap> = [Gap { ..first_join, end_us: 100_000 + join_us }]
+  if join_us > 0 { expected.push(move_at(47_400_000, :handed_on)) }
+  for number in 0..40 { expect campus.gaps(number) == expected }
+}
+
+test "a switch is counted, whether or not its join takes time" {
+  habits = Habits {
+    ..laptop,
+    scan_below_dbm: -70,
+    scan_every_us: 10 * second,
+    join_us: each(0, 300_000),
+  }
+
+  var campus = two_halls((none, none), habits: habits, headcount: 40)
+  campus.run_until(70 * second)
+  expect campus.move_counts() == List.filled(40, (1, 0))
+}
+
+test "a first join, or one after a lost signal, isn't counted as a move" {
+  var campus = new_campus([], [access_point_at(0), access_point_at(20_000, 6)], second / 10, 1)
+  _ = campus.add_class(class_of(1, spot(100), [stroll(0, spot(15_000))], stubborn))
+  campus.run_until(150 * second)
+  lost = Gap { cause: :lost_signal, start_us: 120_200_000, end_us: 120_600_000, is_open: false }
+  expect campus.gaps(0) is some(gaps) and gaps == [first_join, lost]
+  expect campus.outcome().0 == 1 and campus.move_counts() == [(0, 0)]
 }
