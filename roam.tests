@@ -995,3 +995,28 @@ test "a first join, or one after a lost signal, isn't counted as a move" {
   expect campus.gaps(0) is some(gaps) and gaps == [first_join, lost]
   expect campus.outcome().0 == 1 and campus.move_counts() == [(0, 0)]
 }
+
+// This watches each device's access point from outside, so it sees a move that leaves no gap.
+test "each move from a working connection is counted once, and as its gap is if it has one" (
+  bases: [Base; 3],
+  classes: [Runners; 6],
+  seed: u64,
+) {
+  var campus = campus_of(bases, classes, seed)
+  var moves = List.filled(campus.devices().size, 0)
+  for _ in 0..16 {
+    before = campus.devices()
+    campus.tick()
+    for number, device in campus.devices() {
+      own = before[number].link?.access_point
+      still_works = campus.survey(device.position).any(reading => reading.access_point == own)
+      if still_works and device.link?.access_point != own { moves[number] += 1 }
+      expect device.switches + device.handed_on_moves == moves[number]
+
+      if campus.people[number].device.habits.join_us == 0 { continue }
+      gaps = campus.gaps(number) else panic("each device has a list of gaps")
+      expect device.switches == gaps.count(gap => gap.cause == :switched)
+      expect device.handed_on_moves == gaps.count(gap => gap.cause == :handed_on)
+    }
+  }
+}
