@@ -27,6 +27,8 @@
 14. In a room with some width and depth, nobody's seat is behind a wall that runs along its edge.
 15. A group has hogs just when its weak devices have more than half of the tick, and then its hogs alone
     have more than half.
+16. A device whose joins take time has as many switches, and as many handed-on moves, as it has gaps with
+    each cause.
 
 ## Other rules
 Storeys

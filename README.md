@@ -63,7 +63,7 @@ It prints:
 |-|-|
 | `new`, `add_class` | Set up a campus, and add people. For a class with mixed habits, add each kind. |
 | `tick`, `elapsed_us` | Simulate one tick, and read the clock. |
-| `devices` | Each device's position and storey, access point, signal and speed in the last tick |
+| `devices` | Each device's position and storey, access point, signal and speed in the last tick, and its moves so far |
 | `gaps` | One device's times without a connection, with their causes |
 | `hogs` | The weak devices that had most of a channel in the last tick, and what they could have joined |
 | `access_points`, `grants` | Airtime by access point, and by device |
@@ -251,6 +251,19 @@ kbps, where without the level it would end at 17,333.
    filled in field by field, in memory that wasn't zeroed, set `hand_on_below_dbm.is_some`.
 3. Before you set a level, add `roam_GapCause_handed_on` to any switch or table of causes. It's the
    fourth, and the other three keep their numbers.
+
+## Counting moves
+
+A device's report has its `switches` and its `handed_on_moves` so far. Each counts a move from a working
+connection, and they're told apart as the causes of gaps are. A move is counted as its scan ends, however
+long the join takes. A first join, or one after a lost signal, is neither.
+
+### Updating a tool from before these counts
+
+1. Recompile it, since `roam_DeviceReport` has grown. The two counts are its last fields.
+2. Wherever it counts gaps with the cause `switched` or `handed_on`, read these fields instead. They give
+   the same numbers if joins take time. With a `join_us` of 0, as in this page's examples, a move's gap has
+   no length and isn't reported, so only these fields show it.
 
 ## Storeys, floors and stairs
 

@@ -386,8 +386,8 @@ export fn Campus.devices(self) -> List<DeviceReport> uses nothing {
     link: person.device.link,
     speed_kbps: person.speed_kbps,
     received_bits: Int(person.received / 1_000),
-    switches: person.device.gaps().count(gap => gap.cause == :switched),
-    handed_on_moves: person.device.gaps().count(gap => gap.cause == :handed_on),
+    switches: person.device.switches,
+    handed_on_moves: person.device.handed_on_moves,
   })
 }
 

@@ -48,6 +48,10 @@ pub type Device {
   pub readonly last_scan: List<Reading> = [],
   pub readonly past_gaps: List<Gap> = [],
   pub readonly open_gap: Gap? = none,
+  // Its moves from a working connection. They're counted apart from its gaps, since a join that
+  // takes no time leaves none.
+  pub readonly switches: Int = 0,
+  pub readonly handed_on_moves: Int = 0,
   is_scanning: Bool = false,
   // When its scan or its join will be over.
   busy_until_us: Int = 0,
@@ -153,6 +157,10 @@ fn Device.finish_scan(edit self, site: Site, position: Point) {
   // The readings are from when the scan began, and the device may have walked out of range since.
   in_range = @last_scan.filter(reading => site.signal(reading.access_point, position) is not none)
   choice = choose(in_range, @link?.access_point, @habits.margin_db) else return
+  if @link is not none {
+    if @is_own_scan { @switches += 1 } else { @handed_on_moves += 1 }
+  }
+
   @link = listen(site, choice.access_point, position)
   @begin_gap(if @is_own_scan { :switched } else { :handed_on }, @busy_until_us)
   @busy_until_us += @habits.join_us

@@ -236,7 +236,7 @@ test "a connection that's lost during a scan makes the next scan due, whatever t
 type Seconds = Int where 1 <= it <= 8
 
 // This keeps its own record of scans, joins and lost connections, and doesn't use the device's.
-test "a device scans just when its habits or a level make it due, and each gap names its cause" (
+test "a device scans just when its habits or a level make it due, and each gap and move has its cause" (
   stays: [(Stop, Seconds); 30],
   is_hurried: Bool,
   levels: [HandOnLevel?; 2],
@@ -252,7 +252,7 @@ test "a device scans just when its habits or a level make it due, and each gap n
   (scan_every_us, search_every_us) = (every_tenths * 250_000, search_tenths * 250_000)
   var device = Device(Habits { ..laptop, scan_us, join_us, scan_every_us, search_every_us })
   var is_scan_owed = true, scan_start_us = 0, scan_end_us = -1, join_end_us = 0
-  var move_cause = GapCause.switched
+  var move_cause = GapCause.switched, moves = List<GapCause>()
   for at, stop in stops {
     (position, now_us) = (point(stop * 4_900, 0), at * second)
     own = corridor().scan(position).first_where(it => it.access_point == device.link?.access_point)
@@ -277,7 +277,13 @@ test "a device scans just when its habits or a level make it due, and each gap n
       move_cause = if is_wanted { :switched } else { :handed_on }
     }
 
-    if device.link != own { join_end_us = scan_end_us + join_us }
+    if device.link != own {
+      join_end_us = scan_end_us + join_us
+      if own is not none { moves.push(move_cause) }
+    }
+
+    expect device.switches == moves.count(it => it == :switched)
+    expect device.handed_on_moves == moves.count(it => it == :handed_on)
 
     cause: GapCause = if at == 0 {
       :first_join

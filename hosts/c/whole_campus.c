@@ -181,12 +181,18 @@ int main(int argc, char **argv) {
     before = after;
   }
 
-  long long received_bits = 0;
-  for (size_t i = 0; i < before.size; i++) received_bits += before.data[i].received_bits;
+  long long received_bits = 0, reported_switches = 0, reported_handed_on = 0;
+  for (size_t i = 0; i < before.size; i++) {
+    received_bits += before.data[i].received_bits;
+    reported_switches += before.data[i].switches;
+    reported_handed_on += before.data[i].handed_on_moves;
+  }
+
   printf("%zu devices made %ld switches and received %lld bits.\n", before.size, switches, received_bits);
 
   long handed_on = count_handed_on(&campus, before.size);
   EXPECT(handed_on <= (level_dbm.is_some ? switches : 0));
+  EXPECT(reported_handed_on == handed_on && reported_switches == switches - handed_on);
   if (level_dbm.is_some) printf("%ld of the switches were handed on.\n", handed_on);
 
   fprintf(stderr, "A tick took %.1f ms.\n", 1000.0 * ticking / CLOCKS_PER_SEC / seconds);
