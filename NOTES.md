@@ -1,9 +1,7 @@
 # Notes
 
 ## Open questions
-- Should a device that's handed on move to any stronger access point, even one that doesn't lead by its
-  margin? The ticket says "a better access point", but rule 2 is the spec's, so the margin still holds.
-  A level therefore cures a low `scan_below_dbm` or a long interval, and not a wide `margin_db`.
+None.
 
 ## Rules that must always hold
 1. A device is attached to at most one access point.
@@ -90,7 +88,9 @@ Handing on
   it more weakly than that to scan, unless the device is scanning or joining.
 - That scan is due once 5 s have passed since the device's last one began, whatever its habits are. A
   connection that was lost during the last one doesn't shorten the 5 s.
-- It's a scan like any other, so the device's own interval starts again from it. One that stays weak,
+- A device that's handed on still needs its margin, as the owner has decided. A level therefore cures a
+  low `scan_below_dbm` or a long interval, and not a wide `margin_db`.
+- Its scan is like any other, so the device's own interval starts again from it. One that stays weak,
   and whose interval is over 5 s, therefore only scans when it's asked.
 - The gap of a move has the cause "handed on" if the device's habits wouldn't have begun its scan in the
   same tick. That's settled when the scan begins. A gap that's already open keeps its cause, so it's
