@@ -365,7 +365,10 @@ These hold for every call that returns. It isn't proved that a call never panics
 - **Gaps.** A device's gaps cover just the microseconds when it had no working connection, joins
   included, and a closed gap never changes. A gap keeps the cause that it began with. That's "handed on"
   just if the device left a working connection after a scan that its habits wouldn't have begun in that
-  tick. That each break is listed once, as one gap, is only tested, and so a count of gaps is too.
+  tick. That each break is listed once, as one gap, is only tested.
+- **Moves.** Each time that a device leaves a working connection, one of its two counts goes up by one in
+  that tick, and nothing else changes them. Which one goes by the same rule as a gap's cause. A device whose
+  joins take time has as many switches, and as many handed-on moves, as it has gaps with each cause.
 - **Data.** A device's airtime fits in the part of the tick after its last gap and its scan. Its speed and
   received bits are what that airtime carries at its signal's rate, up to what it wants. It gets nothing
   without a grant. A stronger signal never gives a lower rate.
@@ -390,7 +393,7 @@ These hold for every call that returns. It isn't proved that a call never panics
 
 These are only tested, and the rules above take them on trust:
 
-- How a new device starts: with its class's habits, and with its first scan due at once.
+- How a new device starts: with its class's habits, no moves, and its first scan due at once.
 - A signal's strength in open air, from a radio's position, height, channel and power.
 - The table of rates.
 - Where people are, as they sit, walk and take the stairs.

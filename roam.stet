@@ -82,6 +82,7 @@ pub type Campus {
 }
   claim every group in 0..@site.access_points.size { granted_in(@grants, group) <= @tick_us }
   claim @now_us >= 0 and every person in @people { person.device.is_at(@now_us) }
+  claim every person in @people { person.device.counts_match_gaps() }
   // A device is never attached to an access point that it can't hear.
   claim every person in @people {
     if person.device.link is some(link) { @site.bears_out(link, person.position) }
@@ -368,6 +369,17 @@ export fn Campus.devices(self) -> List<DeviceReport> uses nothing {
     (report.position, report.link) == (person.position, person.device.link)
       and report.speed_kbps == person.speed_kbps
       and report.received_bits == person.received / 1_000
+      and report.switches == person.device.switches
+      and report.handed_on_moves == person.device.handed_on_moves
+  }
+
+  // If a device's joins take time, each move that's counted is one of its gaps.
+  claim every number, report in result {
+    device = @people[number].device
+    if device.habits.join_us > 0 {
+      report.switches == device.all_gaps().count(gap => gap.cause == :switched)
+        and report.handed_on_moves == device.all_gaps().count(gap => gap.cause == :handed_on)
+    }
   }
 
   // A device's speed is no more than its signal could have carried since its last gap.

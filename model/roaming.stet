@@ -73,6 +73,7 @@ pub fn Device.roam(edit self, site: Site, position: Point, tick: Tick) {
   claim keeps_margin(old self, self, site, position)
   claim follows_rules(old self, self, site, position, tick)
   claim @habits == old @habits
+  claim if (old self).counts_match_gaps() { @counts_match_gaps() }
 
   // It's never attached to an access point that it can't hear.
   claim if @link is some(link) { site.signal(link.access_point, position) == link.signal_dbm }

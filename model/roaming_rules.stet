@@ -23,7 +23,7 @@ pub spec fn keeps_margin(before: Device, after: Device, site: Site, position: Po
     or beat(after.last_scan, new.access_point, own.access_point, before.habits.margin_db)
 }
 
-// Whether a tick obeyed the rules below about scans, moves, joins, gaps and free time.
+// Whether a tick obeyed the rules below about scans, moves, joins, gaps, counts and free time.
 pub spec fn follows_rules(
   before: Device,
   after: Device,
@@ -39,6 +39,7 @@ pub spec fn follows_rules(
     and joins_on_time(before, after, site, position, tick)
     and reports_every_gap(before, after, site, position, tick)
     and names_every_cause(before, after, site, position, tick)
+    and counts_every_move(before, after, site, position, tick)
     and is_unharmed_if_unbeaten(before, after, site, position)
     and is_free_when_done(after, tick)
 }
@@ -259,6 +260,34 @@ spec fn names_every_cause(
     and every at in before.past_gaps.size..after.past_gaps.size {
       after.past_gaps[at].cause == cause
     }
+}
+
+// Whether a count went up by one if the device left a working connection, and otherwise neither
+// changed. The cause that its gap has, or would have if it took time, says which.
+spec fn counts_every_move(
+  before: Device,
+  after: Device,
+  site: Site,
+  position: Point,
+  tick: Tick,
+) -> Bool {
+  has_moved = before.hears_own(site, position) and not has_stayed(before, after, site, position)
+  cause = before.cause_of_gap(site, position, tick.start_us)
+  (switches, handed_on) =
+    (after.switches - before.switches, after.handed_on_moves - before.handed_on_moves)
+  if not has_moved { return switches == 0 and handed_on == 0 }
+  (cause == :switched and switches == 1 and handed_on == 0)
+    or (cause == :handed_on and switches == 0 and handed_on == 1)
+}
+
+// Whether a device whose joins take time has as many moves of each kind as it has gaps.
+pub spec fn Device.counts_match_gaps(self) -> Bool {
+  @habits.join_us == 0
+    or (@switches == @gap_count(:switched) and @handed_on_moves == @gap_count(:handed_on))
+}
+
+spec fn Device.gap_count(self, cause: GapCause) -> Int {
+  @past_gaps.count(gap => gap.cause == cause) + if @open_gap?.cause == cause { 1 } else { 0 }
 }
 
 // Whether a device whose connection works, and whose last scan found nothing better, still has that
