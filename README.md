@@ -362,6 +362,10 @@ These hold for every call that returns. It isn't proved that a call never panics
     tick between them. That limit is the whole tick, even if they all spent most of it scanning or joining.
   - Each device that wants data and has time for it gets some airtime, unless one of its groups has used
     the whole tick. That shares are fair, and fill the tick, is only tested.
+- **Hogs.** A weak device is listed just if, in one of its groups, the weak devices have more than half of
+  the tick, and those with over ten times its airtime don't by themselves. That's the rule of a tenth, put
+  another way. So a group has hogs just when its weak devices have more than half, and then its hogs alone
+  do. Each has its grant's airtime, and the right total.
 - **Gaps.** A device's gaps cover just the microseconds when it had no working connection, joins
   included, and a closed gap never changes. A gap keeps the cause that it began with. That's "handed on"
   just if the device left a working connection after a scan that its habits wouldn't have begun in that
@@ -398,14 +402,15 @@ These are only tested, and the rules above take them on trust:
 - The table of rates.
 - Where people are, as they sit, walk and take the stairs.
 
-`hogs`, `elapsed_us` and the numbers that `add_class` returns are only tested too. So is that a run
-repeats, on one machine at a time, though the compiler checks that no call uses the clock, real
-randomness or anything else outside the library. The radio model hasn't been compared with a real site.
+The order of `hogs`, that each is listed once, and their other details are only tested too, as are
+`elapsed_us` and the numbers that `add_class` returns. So is that a run repeats, on one machine at a time,
+though the compiler checks that no call uses the clock, real randomness or anything else outside the
+library. The radio model hasn't been compared with a real site.
 
 Ranges are checked at run time, on every call from C. That a run under a memory limit survives a refused
 class or point, and leaks nothing, is only tested. The tests run both of this page's whole programs.
 
 The claims' terms are in [rules.stet](rules.stet), [model/roaming_rules.stet](model/roaming_rules.stet),
-[model/groups.stet](model/groups.stet), [model/hairs.stet](model/hairs.stet) and
-[model/rooms.stet](model/rooms.stet). The claim that only `tick` changes a device covers any method that's
-added to Campus, but not a plain function in roam.stet.
+[model/groups.stet](model/groups.stet), [model/hogs.stet](model/hogs.stet),
+[model/hairs.stet](model/hairs.stet) and [model/rooms.stet](model/rooms.stet). The claim that only `tick`
+changes a device covers any method that's added to Campus, but not a plain function in roam.stet.

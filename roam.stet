@@ -8,7 +8,7 @@ import random
 import ./model/airtime { Grant, Owed, Request, TickLength, granted_in, share, starves_nobody }
 import ./model/floors { Floor }
 import ./model/groups { Connection, Radio, belongs_in, compete, find_groups }
-import ./model/hogs { airtimes_in, find_hogs, is_hog }
+import ./model/hogs { airtimes_in, hog_totals_us, hogs_have_most, is_verdict }
 import ./model/plane { Point, Rectangle, StoreyHeight, distance_cm }
 import ./model/radio { AccessPoint, Channel, Rate, Reading, Site, rate_kbps }
 import ./model/roaming { Device, Gap, Habits, Tick, choose, follows_rules, keeps_margin }
@@ -455,28 +455,43 @@ export fn Campus.grants(self) -> List<Grant> uses nothing {
 // taken, most airtime first, until they have more than half of the tick. If they ever do, its hogs
 // are all its weak devices that have at least a tenth of the airtime of the last one taken.
 export fn Campus.hogs(self, weak_dbm: Int) -> List<Hog> uses nothing {
-  // Nobody is blamed whose airtime is dwarfed by that of the weak devices that fill the channel.
+  // A device is listed just if it's a hog in one of its groups, so nobody is blamed whose airtime
+  // is dwarfed by that of the weak devices that fill the channel.
   spec all_weak = weak_grants(@grants, @people, weak_dbm)
   claim every hog in result {
     any grant in all_weak {
-      grant.device == hog.device
-        and any group in grant.groups { is_hog_in(group, grant, all_weak, @tick_us) }
+      hog.device == grant.device
+        and hog.airtime_us == grant.airtime_us
+        and is_verdict(hog.together_us, grant, all_weak, @tick_us)
     }
   }
 
-  weak = @grants.filter(grant => @people[grant.device].link().signal_dbm <= weak_dbm)
-  by_group = find_hogs(weak, @site.access_points.size, @tick_us)
-  var hogs = List<Hog>()
-  for grant in weak {
-    totals_us = grant.groups.filter_map(group => {
-      if by_group[group] is some(found) and grant.airtime_us >= found.least_us {
-        found.together_us
-      } else {
-        none
-      }
-    })
+  claim every grant in all_weak {
+    is_verdict(none, grant, all_weak, @tick_us) or any hog in result { hog.device == grant.device }
+  }
 
-    if totals_us.max() is some(together_us) { hogs.push(@describe_hog(grant, together_us)) }
+  // If a group's weak devices have more than half of the tick, then so do its hogs alone.
+  claim every group in 0..@site.access_points.size {
+    hogs_have_most(airtimes_in(all_weak, group), @tick_us)
+  }
+
+  weak = @grants.filter(grant => @people[grant.device].link().signal_dbm <= weak_dbm)
+  prove weak == all_weak
+  var hogs = List<Hog>()
+  for at, total_us in hog_totals_us(weak, @site.access_points.size, @tick_us) {
+    invariant every hog in hogs {
+      any grant in weak {
+        hog.device == grant.device
+          and hog.airtime_us == grant.airtime_us
+          and is_verdict(hog.together_us, grant, weak, @tick_us)
+      }
+    }
+
+    invariant every grant in weak[..at] {
+      is_verdict(none, grant, weak, @tick_us) or any hog in hogs { hog.device == grant.device }
+    }
+
+    if total_us is some(together_us) { hogs.push(@describe_hog(weak[at], together_us)) }
   }
 
   hogs.sort_by(hog => -hog.airtime_us)

@@ -105,7 +105,3 @@ spec fn weak_grants(grants: [Grant], people: [Person], weak_dbm: Int) -> [Grant]
       and link.signal_dbm <= weak_dbm
   )
 }
-
-spec fn is_hog_in(group: Int, grant: Grant, weak: [Grant], tick_us: Int) -> Bool {
-  is_hog(grant.airtime_us, airtimes_in(weak, group), tick_us)
-}
