@@ -38,7 +38,6 @@ proof fn over_a_limit(weak_us: [Int], sorted_us: [Int], at: Size, limit_us: Int)
     airtime_over(limit_us, weak_us) <= sorted_us[..at].sum()
   }
 
-  prove airtime_over(limit_us, weak_us) == airtime_over(limit_us, sorted_us)
   prove airtime_over(limit_us, sorted_us)
     == airtime_over(limit_us, sorted_us[..at]) + airtime_over(limit_us, sorted_us[at..])
 }
