@@ -97,6 +97,11 @@ pub fn Device.roam(edit self, site: Site, position: Point, tick: Tick) {
 
   if @is_scanning and @busy_until_us < tick.end_us { @finish_scan(site, position) }
   @extend_gap(tick.end_us)
+
+  // With these proved apart, `follows_rules` doesn't need the prover's longer search.
+  prove reports_every_gap(old self, self, site, position, tick)
+  prove moves_when_beaten(old self, self, site, position, tick)
+  prove counts_every_move(old self, self, site, position, tick)
 }
 
 // Returns how much of the tick that it has just been through was free for data.
