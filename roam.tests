@@ -1,6 +1,6 @@
 import ./model/fixtures {
-  access_point_at, big_floor, clingy, laptop, nimble, second, spot, stroll, usual_height_cm,
-  with_level,
+  Few, access_point_at, big_floor, clingy, closed, first_join, laptop, nimble, reversed, second,
+  spot, stroll, stubborn, usual_height_cm, walls_around, with_level,
 }
 import ./model/plane { Storey, point, span }
 import ./model/radio { HandOnLevel }
@@ -354,7 +354,6 @@ test "a crowd of light users are all hogs, if it takes them to pass half" {
 }
 
 type Step = Int where 0 <= it <= 10
-type Few = Int where 0 <= it <= 3
 data Place { x: Step, y: Step, storey: Few }
 
 fn Place.point(self) -> Point { point(@x * 2_500, @y * 2_500, @storey) }
@@ -657,27 +656,24 @@ fn signals_from(
   points.map(at => Int(campus.survey(at)[0].signal_dbm))
 }
 
-// Runs the test twice, with a 30 dB wall that's drawn from each of its ends.
-fn wall_either_way(a: Point, b: Point) -> Wall {
-  (from, to) = each((a, b), (b, a))
-  Wall { from, to, loss_db: 30 }
-}
+// Runs the test twice, with the wall drawn from each of its ends.
+fn either_way(wall: Wall) -> Wall { each(wall, reversed(wall)) }
 
 test "an access point on a wall that runs due north is on its west side" {
-  wall = wall_either_way(point(0, -2_000), point(0, 2_000))
+  wall = either_way(Wall { from: point(0, -2_000), to: point(0, 2_000), loss_db: 30 })
   expect signals_from(point(0, 0), [wall], [point(-1_000, 0), point(1_000, 0), point(0, 1_000)])
     == [-50, -80, -50]
 }
 
 test "an access point on any other wall is on its north side" {
   y_cm = each(-2_000, 0, 2_000)
-  wall = wall_either_way(point(-2_000, y_cm), point(2_000, -y_cm))
+  wall = either_way(Wall { from: point(-2_000, y_cm), to: point(2_000, -y_cm), loss_db: 30 })
   expect signals_from(point(0, 0), [wall], [point(0, 1_000), point(0, -1_000)]) == [-50, -80]
 }
 
 test "of a square room's corners, only the southeast one is inside it" {
   corners = [point(0, 0), point(1_000, 0), point(1_000, 1_000), point(0, 1_000)]
-  walls = List.filled_by(4, at => wall_either_way(corners[at], corners[(at + 1) % 4]))
+  walls = walls_around(span(corners[0], corners[2]), 30).map(wall => either_way(wall))
   expect signals_from(point(500, 500), walls, corners) == [-75, -45, -75, -75]
 }
 
@@ -710,13 +706,11 @@ test "two crowded rooms that a thick wall separates never share a tick, wherever
 
 // Eighty laptops sit in a hall that has the same corners as its walls.
 fn walled_hall(seed: u64) -> Campus {
-  corners = [point(0, 0), point(2_000, 0), point(2_000, 1_500), point(0, 1_500)]
-  walls =
-    List.filled_by(4, at => Wall { from: corners[at], to: corners[(at + 1) % 4], loss_db: 30 })
+  hall = span(point(0, 0), point(2_000, 1_500))
   access_point = AccessPoint { position: point(1_000, 750), channel: 1, power_dbm: 20 }
-  var campus = new_campus(walls, [access_point], second / 10, seed)
+  var campus = new_campus(walls_around(hall, 30), [access_point], second / 10, seed)
   habits = Habits { ..stubborn, wanted_kbps: 1_000 }
-  _ = campus.add_class(class_of(80, span(corners[0], corners[2]), habits: habits))
+  _ = campus.add_class(class_of(80, hall, habits: habits))
   campus.run_until(second)
   campus
 }
@@ -739,9 +733,8 @@ test "a slanting path meets the lower storey's walls first, and the upper one's 
   // reaches a wall there just above the floor.
   (x_cm, signals_dbm) = each((500, [-69, -59]), (1_000, [-59, -69]), (1_500, [-59, -69]))
   for storey, signal_dbm in signals_dbm {
-    wall = wall_either_way(point(x_cm, -500, storey), point(x_cm, 500, storey))
-    expect signals_from(point(0, 0), [Wall { ..wall, loss_db: 10 }], [point(2_000, 0, 1)])
-      == [signal_dbm]
+    wall = Wall { from: point(x_cm, -500, storey), to: point(x_cm, 500, storey), loss_db: 10 }
+    expect signals_from(point(0, 0), [either_way(wall)], [point(2_000, 0, 1)]) == [signal_dbm]
   }
 }
 
@@ -761,8 +754,7 @@ test "a path through a seam pays for the western floor, and one through an edge 
 }
 
 test "a path through the line where a wall meets the ceiling pays for just one of them" {
-  corners = [point(0, 0), point(1_000, 0), point(1_000, 1_000), point(0, 1_000)]
-  walls = List.filled_by(4, at => wall_either_way(corners[at], corners[(at + 1) % 4]))
+  walls = walls_around(span(point(0, 0), point(1_000, 1_000)), 30).map(wall => either_way(wall))
   ceiling = Floor { area: span(point(0, 0, 1), point(1_000, 1_000, 1)), loss_db: 20 }
   points = [point(1_500, 500, 1), point(500, -500, 1), point(-500, 500, 1), point(500, 1_500, 1)]
   expect signals_from(point(500, 500), walls, points, [ceiling]) == [-71, -71, -81, -81]
@@ -798,8 +790,6 @@ fn climb_through(floor_db: Int) -> Campus {
   campus
 }
 
-const first_join = Gap { cause: :first_join, start_us: 0, end_us: 400_000, is_open: false }
-
 test "a laptop that went upstairs clings to the hall below, and is a hog" {
   campus = climb_through(35)
   link = Reading { access_point: 0, signal_dbm: -76 }
@@ -814,7 +804,7 @@ test "a laptop that went upstairs clings to the hall below, and is a hog" {
 
 test "a laptop that goes up through a thick floor loses its signal, and joins the hall above" {
   campus = climb_through(50)
-  lost = Gap { cause: :lost_signal, start_us: 2_500_000, end_us: 2_900_000, is_open: false }
+  lost = closed(:lost_signal, 2_500_000, 2_900_000)
   expect campus.gaps(0) is some(gaps) and gaps == [first_join, lost]
   expect campus.devices() is [device]
     and device.link?.access_point == 1
@@ -852,8 +842,6 @@ test "a campus that's all on one storey gives the same answers on any storey, of
   expect results[0] == results[1]
 }
 
-const stubborn = Habits { ..laptop, scan_below_dbm: -85 }
-
 // Devices walk between two access points that are 60 m apart, and have these levels.
 fn two_halls(
   levels: (HandOnLevel?, HandOnLevel?),
@@ -877,10 +865,6 @@ fn Campus.outcome(self) -> (Int, Int, Int) {
   (link.access_point, link.signal_dbm, speed_kbps)
 }
 
-fn move_at(start_us: Int, cause: GapCause) -> Gap {
-  Gap { cause, start_us, end_us: start_us + 300_000, is_open: false }
-}
-
 test "a laptop clings to an access point that has no level, whatever level another has" {
   var campus = two_halls((none, each(none, some(HandOnLevel(-70)))))
   campus.run_until(70 * second)
@@ -896,7 +880,8 @@ test "an access point hands on a laptop as soon as it's weaker than the level" {
   expect campus.last_scan(0) is some(heard) and heard.map(it => Int(it.signal_dbm)) == [-71, -52]
 
   campus.run_until(70 * second)
-  expect campus.gaps(0) is some(gaps) and gaps == [first_join, move_at(47_400_000, :handed_on)]
+  expect campus.gaps(0) is some(gaps)
+    and gaps == [first_join, closed(:handed_on, 47_400_000, 47_700_000)]
   expect campus.outcome() == (1, -20, 52_000)
 }
 
@@ -912,7 +897,8 @@ test "a move isn't put down to the level if the laptop would have scanned then a
   habits = Habits { ..laptop, scan_below_dbm: -70, scan_every_us: every_s * second }
   var campus = two_halls((-70, none), habits: habits)
   campus.run_until(70 * second)
-  expect campus.gaps(0) is some(gaps) and gaps == [first_join, move_at(47_400_000, cause)]
+  expect campus.gaps(0) is some(gaps)
+    and gaps == [first_join, closed(cause, 47_400_000, 47_700_000)]
 }
 
 test "a laptop with nowhere better to go joins, stays, and loses a scan's data every 5 s" {
@@ -934,7 +920,8 @@ test "a laptop that went upstairs is handed on 5 s after its last scan began" {
   expect campus.devices()[0].position.storey == 1
 
   campus.run_until(10 * second)
-  expect campus.gaps(0) is some(gaps) and gaps == [first_join, move_at(5_100_000, :handed_on)]
+  expect campus.gaps(0) is some(gaps)
+    and gaps == [first_join, closed(:handed_on, 5_100_000, 5_400_000)]
   expect campus.outcome() == (1, -34, 52_000)
 }
 
@@ -970,7 +957,7 @@ test "a handed-on move is counted as its scan ends, though a join that takes no 
   }
 
   var expected: List<Gap> = [Gap { ..first_join, end_us: 100_000 + join_us }]
-  if join_us > 0 { expected.push(move_at(47_400_000, :handed_on)) }
+  if join_us > 0 { expected.push(closed(:handed_on, 47_400_000, 47_700_000)) }
   for number in 0..40 { expect campus.gaps(number) == expected }
 }
 
@@ -991,7 +978,7 @@ test "a first join, or one after a lost signal, isn't counted as a move" {
   var campus = new_campus([], [access_point_at(0), access_point_at(20_000, 6)], second / 10, 1)
   _ = campus.add_class(class_of(1, spot(100), [stroll(0, spot(15_000))], stubborn))
   campus.run_until(150 * second)
-  lost = Gap { cause: :lost_signal, start_us: 120_200_000, end_us: 120_600_000, is_open: false }
+  lost = closed(:lost_signal, 120_200_000, 120_600_000)
   expect campus.gaps(0) is some(gaps) and gaps == [first_join, lost]
   expect campus.outcome().0 == 1 and campus.move_counts() == [(0, 0)]
 }

@@ -1,11 +1,9 @@
+import ./fixtures { LowStorey, no_limit, reversed, walls_around }
 import ./plane { point, span }
-import ./walls { Wall, Walls }
-
-const no_limit = 1_000_000
+import ./walls { Walls }
 
 // A small grid makes paths through edges and corners common.
 type Step = Int where 0 <= it <= 6
-type Low = Int where -2 <= it <= 3
 data Spot { x: Step, y: Step }
 
 fn Spot.on(self, storey: Storey) -> Point { point(@x, @y, storey) }
@@ -31,9 +29,9 @@ fn passes_through(piece: Floor, a: Point, b: Point) -> Bool {
 }
 
 test "a path loses each floor that it would pass through a hair northwest, going up or down" (
-  pieces: List<(Spot, Spot, Low, Decibels)>,
+  pieces: List<(Spot, Spot, LowStorey, Decibels)>,
   start: Spot,
-  storey: Low,
+  storey: LowStorey,
 ) {
   plain = pieces.map(((a, b, level, loss_db)) => floor(a, b, level, loss_db))
   (floors, from) = (Floors(plain), start.on(storey))
@@ -50,7 +48,10 @@ test "a floor with no area costs nothing" (corner: Spot, far: Step, start: Spot)
   for to in every_point() { expect floors.loss(start.on(0), to, no_limit) == 0 }
 }
 
-test "a floor that's laid in tiles costs what it would in one piece" (start: Spot, storey: Low) {
+test "a floor that's laid in tiles costs what it would in one piece" (
+  start: Spot,
+  storey: LowStorey,
+) {
   whole = Floors([floor(Spot { x: 1, y: 1 }, Spot { x: 5, y: 5 }, 1)])
   tiles = Floors(List.filled_by(16, at => {
     (x, y) = (1 + at % 4, 1 + at / 4)
@@ -70,16 +71,9 @@ test "a signal that leaves a closed room pays for exactly one face, however tall
 ) {
   Area { low, high } = span(one.on(0), other.on(0))
   top = each(0, 1)
-  corners = [
-    (low.x_cm, low.y_cm),
-    (high.x_cm, low.y_cm),
-    (high.x_cm, high.y_cm),
-    (low.x_cm, high.y_cm),
-  ]
-  walls = Walls(List.filled_by(4 * (top + 1), at => {
-    (a, b) = (corners[at % 4], corners[(at + 1) % 4])
-    (from, to) = if is_reversed[at % 4] { (b, a) } else { (a, b) }
-    Wall { from: point(from.0, from.1, at / 4), to: point(to.0, to.1, at / 4), loss_db: 1 }
+  walls = Walls(List.filled_by(top + 1, storey => storey).flat_map(storey => {
+    sides = walls_around(span(one.on(storey), other.on(storey)), 1)
+    List.filled_by(4, at => if is_reversed[at] { reversed(sides[at]) } else { sides[at] })
   }))
 
   floors = Floors([floor(one, other, 0), floor(one, other, top + 1)])

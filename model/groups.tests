@@ -1,4 +1,4 @@
-import ./fixtures { access_point_at, site_of }
+import ./fixtures { Few, access_point_at, site_of }
 import ./floors { Floor }
 import ./plane { point }
 import ./radio { AccessPoint }
@@ -57,7 +57,6 @@ test "cells that are far apart in height don't compete" {
 }
 
 type Step = Int where 0 <= it <= 12
-type Few = Int where 0 <= it <= 3
 data Place { x: Step, y: Step, level: Few, loudness: Few }
 
 // A campus is flat if `storeys_apart` is 0.

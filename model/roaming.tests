@@ -1,7 +1,7 @@
 import random
 import ./fixtures {
-  access_point_at, clingy, laptop, nimble, second, site_of, spot, stroll, usual_height_cm,
-  with_level,
+  access_point_at, clingy, closed, first_join, laptop, nimble, second, site_of, spot, stroll,
+  stubborn, usual_height_cm, with_level,
 }
 import ./plane { point }
 import ./radio { HandOnLevel }
@@ -81,10 +81,6 @@ fn gaps_after(habits: Habits, positions_cm: [Int]) -> List<Gap> {
   var device = Device(habits)
   _ = device.visit(positions_cm)
   device.gaps()
-}
-
-fn closed(cause: GapCause, start_us: Int, end_us: Int) -> Gap {
-  Gap { cause, start_us, end_us, is_open: false }
 }
 
 test "a switch makes a gap as long as its join, and a scan alone makes none" {
@@ -195,8 +191,7 @@ fn dead_zone() -> Site {
 test "a short dead zone makes a short gap, for a device that searches often" {
   var device = Device(laptop)
   scans_ms = device.walk(dead_zone(), 11_000, 20_000, seconds: 90)
-  expect device.gaps()
-    == [closed(:first_join, 0, 400_000), closed(:lost_signal, 8 * second, 11_400_000)]
+  expect device.gaps() == [first_join, closed(:lost_signal, 8 * second, 11_400_000)]
   expect scans_ms == [0, 8_000, 9_000, 10_000, 11_000] and device.link?.access_point == 1
 }
 
@@ -303,15 +298,12 @@ fn corridor_with(level_dbm: HandOnLevel) -> Site {
   site_of([], corridor().access_points.map(it => with_level(it, level_dbm)))
 }
 
-// This one never scans unasked while its connection works.
-const stubborn = Habits { ..laptop, scan_below_dbm: -85 }
-
 test "a device is asked every 5 s while it's weaker than the level, and not if it's just at it" {
   // Both access points give -71 dBm at 50 m.
   (level_dbm, scans_ms) = each((-70, List.filled_by(4, at => at * 5_000)), (-71, [0]))
   var device = Device(stubborn)
   expect device.walk(corridor_with(level_dbm), 5_000, 5_000, seconds: 16) == scans_ms
-  expect device.gaps() == [closed(:first_join, 0, 400_000)] and device.link?.access_point == 0
+  expect device.gaps() == [first_join] and device.link?.access_point == 0
 }
 
 test "a device's own habits still start scans, and both intervals count from the last of any kind" {

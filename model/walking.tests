@@ -1,6 +1,5 @@
-import ./fixtures { second, spot, stroll, usual_height_cm }
+import ./fixtures { second, spot, stroll, usual_height_cm, walls_around }
 import ./plane { span }
-import ./walls { Wall }
 
 fn walker_from(room: Rectangle, moves: [Move], seed: Int = 1) -> Walker {
   var rng = random.new(seed)
@@ -179,9 +178,7 @@ test "nobody sits behind a wall of their first room, or of any that they move to
     expect room.touches(span(seat, seat))
 
     // A path from inside the room to somewhere far away crosses just one of its walls.
-    (low, high) = (room.low, room.high)
-    corners = [low, Point { ..low, x_cm: high.x_cm }, high, Point { ..low, y_cm: high.y_cm }]
-    walls = List.filled_by(4, i => Wall { from: corners[i], to: corners[(i + 1) % 4], loss_db: 30 })
+    walls = walls_around(room, 30)
     expect walls.count(wall => wall.is_between(seat, point(9_000, 7_000, at))) == 1
   }
 }

@@ -1,6 +1,5 @@
+import ./fixtures { LowStorey, no_limit }
 import ./plane { Storey, point }
-
-const no_limit = 1_000_000
 
 fn wall(from: Point, to: Point, loss_db: Decibels) -> Wall { Wall { from, to, loss_db } }
 
@@ -141,10 +140,14 @@ test "a path that only grazes a corner loses both walls or neither" {
 
 fn Spot.on(self, storey: Storey) -> Point { point(@x, @y, storey) }
 
-type Low = Int where -2 <= it <= 3
-
 // Whether a nudged path meets a wall strictly between the bottom and the top of the wall's storey.
-fn meets(a: Spot, a_storey: Low, b: Spot, b_storey: Low, piece: (Spot, Spot, Low)) -> Bool {
+fn meets(
+  a: Spot,
+  a_storey: LowStorey,
+  b: Spot,
+  b_storey: LowStorey,
+  piece: (Spot, Spot, LowStorey),
+) -> Bool {
   (from, to, storey) = (piece.0.scaled(), piece.1.scaled(), piece.2)
   if not segments_cross(a.nudged(), b.nudged(), from, to) { return false }
 
@@ -156,10 +159,10 @@ fn meets(a: Spot, a_storey: Low, b: Spot, b_storey: Low, piece: (Spot, Spot, Low
 }
 
 test "a path loses just the walls that it meets on their own storeys, going up or down" (
-  pieces: List<(Spot, Spot, Low)>,
+  pieces: List<(Spot, Spot, LowStorey)>,
   a: Spot,
-  a_storey: Low,
-  b_storey: Low,
+  a_storey: LowStorey,
+  b_storey: LowStorey,
 ) {
   walls = Walls(pieces.map(((from, to, storey)) => wall(from.on(storey), to.on(storey), 1)))
   for b in every_spot() {
