@@ -5,29 +5,8 @@ import ./model/fixtures {
 import ./model/plane { Storey, point, span }
 import ./model/radio { HandOnLevel }
 import ./model/roaming { GapCause }
-
-fn new_campus(
-  walls: [Wall],
-  access_points: [AccessPoint],
-  tick_us: TickLength,
-  seed: u64,
-  floors: [Floor] = [],
-) -> Campus {
-  Campus(walls, floors, usual_height_cm, access_points, tick_us, seed)
-}
-
-fn class_of(
-  headcount: u32,
-  room: Rectangle,
-  moves: List<Move> = [],
-  habits: Habits = nimble,
-) -> Class {
-  Class { headcount, habits, room, moves }
-}
-
-fn Campus.run_until(edit self, until_us: Int) {
-  while @elapsed_us() < until_us { @tick() }
-}
+import ./tests/campuses { class_of, new_campus, run_until, speeds }
+import ./tests/drawn { Base, Place, Runners, Step, campus_of }
 
 test "devices are numbered in the order that their classes were added" {
   var campus = new_campus([], [], second, 1)
@@ -55,7 +34,7 @@ test "a class that's added late catches up with its timetable" {
   var campus = new_campus([], [], second, 1)
   class = class_of(1, spot(0), [stroll(0, spot(9_000))])
   _ = campus.add_class(class)
-  campus.run_until(5 * second)
+  run_until(edit campus, 5 * second)
   _ = campus.add_class(class)
   expect campus.devices().map(device => device.position.x_cm) == [400, 500]
   campus.tick()
@@ -107,7 +86,7 @@ test "a clingy device walks right under a better access point, and a nimble one 
     _ = campus.add_class(class_of(1, spot(0), [stroll(0, spot(10_000))], habits))
   }
 
-  campus.run_until(120 * second)
+  run_until(edit campus, 120 * second)
   (far, near) =
     (Reading { access_point: 0, signal_dbm: -80 }, Reading { access_point: 1, signal_dbm: -20 })
   expect campus.devices()[0].link == far and campus.devices()[1].link == near
@@ -117,7 +96,7 @@ test "a clingy device walks right under a better access point, and a nimble one 
 
 test "a device that's added late has no gap from before it existed" {
   var campus = new_campus([], [], second, 1)
-  campus.run_until(5 * second)
+  run_until(edit campus, 5 * second)
   _ = campus.add_class(class_of(1, spot(0)))
   campus.tick()
   expect campus.gaps(0) is some(gaps)
@@ -126,17 +105,15 @@ test "a device that's added late has no gap from before it existed" {
   expect campus.gaps(1) is none
 }
 
-fn Campus.speeds(self) -> List<Int> { @devices().map(device => device.speed_kbps) }
-
 test "one distant device drags a nearby one down to its own speed" {
   var campus = new_campus([], [access_point_at(0)], second, 1)
   _ = campus.add_class(class_of(1, spot(100)))
   campus.tick()
-  expect campus.speeds() == [52_000]
+  expect speeds(campus) == [52_000]
 
   _ = campus.add_class(class_of(1, spot(10_000)))
   campus.tick()
-  expect campus.speeds() == [3_999, 3_999]
+  expect speeds(campus) == [3_999, 3_999]
   expect campus.grants().map(grant => grant.airtime_us) == [76_918, 923_082]
   expect campus.devices()[0].received_bits == 52_000_000 + 76_918 * 52
 }
@@ -150,8 +127,8 @@ test "a device gets just what it wants when there's room, however short the tick
     }))
   }
 
-  campus.run_until(10_000)
-  expect campus.speeds() == [0, 333] and campus.devices()[1].received_bits == 3_330
+  run_until(edit campus, 10_000)
+  expect speeds(campus) == [0, 333] and campus.devices()[1].received_bits == 3_330
   expect campus.grants().map(grant => grant.device) == [1]
 }
 
@@ -167,7 +144,7 @@ test "a device gets no data while it scans, joins or is out of range" {
   _ = campus.add_class(class_of(1, spot(0), [dash], habits))
   for speed_kbps in [0, 39_000, 52_000, 4_333, 0] {
     campus.tick()
-    expect campus.speeds() == [speed_kbps]
+    expect speeds(campus) == [speed_kbps]
   }
 }
 
@@ -177,7 +154,7 @@ test "a scan pauses a working connection's data, but isn't a gap" {
   _ = campus.add_class(class_of(1, spot(0), habits: habits))
   for speed_kbps in [0, 26_000, 52_000, 0, 26_000, 52_000] {
     campus.tick()
-    expect campus.speeds() == [speed_kbps]
+    expect speeds(campus) == [speed_kbps]
   }
 
   expect campus.gaps(0) is some([gap]) and gap.cause == :first_join
@@ -191,7 +168,7 @@ test "access points on one channel share it, and one on another channel doesn't"
   }
 
   campus.tick()
-  expect campus.speeds() == [13_000, 13_000, 13_000, 13_000, 52_000]
+  expect speeds(campus) == [13_000, 13_000, 13_000, 13_000, 52_000]
   expect campus.access_points().map(it => (it.attached_devices, it.airtime_us, it.group_airtime_us))
     == [(3, 750_000, second), (1, 250_000, second), (1, second, second), (0, 0, 0)]
 }
@@ -207,7 +184,7 @@ test "a device's own power decides how far away it competes" {
   }))
 
   campus.tick()
-  expect campus.speeds() == [speed_kbps, speed_kbps]
+  expect speeds(campus) == [speed_kbps, speed_kbps]
 }
 
 test "a device that's idle or still joining counts as attached" {
@@ -228,7 +205,7 @@ test "the greediest device and the longest tick don't overflow" {
   }))
 
   campus.tick()
-  expect campus.speeds() == [52_000]
+  expect speeds(campus) == [52_000]
 }
 
 test "a device that clings to a distant access point is named, with the better one that's idle" {
@@ -238,7 +215,7 @@ test "a device that clings to a distant access point is named, with the better o
   campus.tick()
   expect campus.hogs(-75).is_empty()
 
-  campus.run_until(120 * second)
+  run_until(edit campus, 120 * second)
   hog = Hog {
     device: 1,
     link: Reading { access_point: 0, signal_dbm: -80 },
@@ -259,7 +236,7 @@ test "a hog is told of a stronger access point, even one that its margin rules o
   (x_cm, better) = each((5_100, none), (5_200, some(Reading { access_point: 1, signal_dbm: -70 })))
   var campus = new_campus([], [access_point_at(0), access_point_at(10_000, 6)], second, 1)
   _ = campus.add_class(class_of(1, spot(0), [stroll(0, spot(x_cm))]))
-  campus.run_until(60 * second)
+  run_until(edit campus, 60 * second)
   expect campus.hogs(-71) is [hog] and hog.link.access_point == 0 and hog.better == better
 }
 
@@ -326,7 +303,7 @@ fn crowd_at(x_cm: Int, classes: [(Int, Int)]) -> Campus {
     _ = campus.add_class(class_of(u32(headcount), spot(x_cm), habits: habits))
   }
 
-  campus.run_until(second)
+  run_until(edit campus, second)
   campus
 }
 
@@ -338,7 +315,7 @@ fn Campus.blamed(self) -> List<(Int, Int, Int)> {
 test "nearly silent devices aren't named along with a busy one" {
   campus = crowd_at(9_000, [(1, 100_000), (30, 1)])
   expect campus.grants().map(grant => Int(grant.airtime_us)) == [99_640] + List.filled(30, 12)
-  expect campus.speeds() == [8_635] + List.filled(30, 1)
+  expect speeds(campus) == [8_635] + List.filled(30, 1)
   expect campus.blamed() == [(0, 99_640, 99_640)]
 }
 
@@ -351,50 +328,6 @@ test "a device needs a tenth of the airtime of the last one that it takes to pas
 test "a crowd of light users are all hogs, if it takes them to pass half" {
   expect crowd_at(7_000, [(1, 1_300), (100, 65)]).blamed()
     == List.filled_by(101, number => (Int(number), if number == 0 { 10_000 } else { 500 }, 60_000))
-}
-
-type Step = Int where 0 <= it <= 10
-data Place { x: Step, y: Step, storey: Few }
-
-fn Place.point(self) -> Point { point(@x * 2_500, @y * 2_500, @storey) }
-
-fn Place.on(self, storey: Storey) -> Point { Point { ..@point(), storey } }
-
-// People who run from one place to another.
-data Runners { headcount: Few, from: Place, to: Place, appetite: Few, patience: Few }
-
-fn Runners.class(self) -> Class {
-  habits = Habits {
-    ..nimble,
-    wanted_kbps: u32(@appetite * 9_000),
-    scan_below_dbm: -60 - @patience * 10,
-    scan_us: @patience * 400_000,
-    join_us: @appetite * 400_000,
-  }
-
-  run = Move {
-    ..stroll(second, span(@to.point(), @from.on(@to.storey))),
-    via: [@to.point()],
-    slowest_cm_per_s: 2_000,
-    fastest_cm_per_s: 6_000,
-  }
-
-  class_of(u32(@headcount), span(@from.point(), @from.point()), [run], habits)
-}
-
-data Base { place: Place, level_dbm: HandOnLevel? }
-
-fn campus_of(bases: [Base], classes: [Runners], seed: u64) -> Campus {
-  access_points = bases.map(base => AccessPoint {
-    position: base.place.point(),
-    channel: 1,
-    power_dbm: 20,
-    hand_on_below_dbm: base.level_dbm,
-  })
-
-  var campus = new_campus([], access_points, second, seed)
-  for runners in classes { _ = campus.add_class(runners.class()) }
-  campus
 }
 
 // This doesn't look at the groups that the library found, so it also catches one that's too small.
@@ -435,7 +368,7 @@ test "the same campus and seed give the same results, whatever else runs meanwhi
   seed: u64,
 ) {
   var alone = campus_of(bases, classes, seed)
-  alone.run_until(8 * second)
+  run_until(edit alone, 8 * second)
 
   var again = campus_of(bases, classes, seed), other = campus_of(bases, classes, seed +% 1)
   for _ in 0..8 {
@@ -560,7 +493,7 @@ test "a full hall shares its channel equally, even if a share is under a microse
   var campus = new_campus([], [access_point_at(0)], each(250, 1_000, 10_000), 1)
   _ = campus.add_class(class_of(200, spot(100)))
   _ = campus.add_class(class_of(100, spot(10_000)))
-  campus.run_until(100_000)
+  run_until(edit campus, 100_000)
 
   // Each is due 3,714 bits, which take 71.4 us at 52,000 kbps and 857.2 us at 4,333.
   bits = campus.devices().map(device => device.received_bits)
@@ -579,7 +512,7 @@ test "rounding doesn't add up: a crowd's shares stay fair over a run, however sh
     _ = campus.add_class(class_of(u32(headcount), spot(step * 1_000)))
   }
 
-  campus.run_until(100 * tick_us)
+  run_until(edit campus, 100 * tick_us)
   devices = campus.devices()
   rates = devices.map(it => F64(rate_kbps(it.link?.signal_dbm else panic("each seat is in range"))))
 
@@ -691,7 +624,7 @@ test "a device on a wall only competes on its own side" {
   }
 
   campus.tick()
-  expect campus.speeds() == [26_000, 52_000, 26_000]
+  expect speeds(campus) == [26_000, 52_000, 26_000]
 }
 
 test "two crowded rooms that a thick wall separates never share a tick, wherever people sit" {
@@ -711,7 +644,7 @@ fn walled_hall(seed: u64) -> Campus {
   var campus = new_campus(walls_around(hall, 30), [access_point], second / 10, seed)
   habits = Habits { ..stubborn, wanted_kbps: 1_000 }
   _ = campus.add_class(class_of(80, hall, habits: habits))
-  campus.run_until(second)
+  run_until(edit campus, second)
   campus
 }
 
@@ -724,7 +657,7 @@ test "a seat that's drawn on a hall's north or west wall is a centimeter inside 
 
 test "everyone in a walled hall gets the same speed, on every seed" {
   for seed in 1..=1_000 {
-    expect walled_hall(u64(seed)).speeds() == List.filled(80, 650)
+    expect speeds(walled_hall(u64(seed))) == List.filled(80, 650)
   }
 }
 
@@ -777,7 +710,7 @@ test "stacked halls share a channel just if they hear each other through the flo
   }
 
   campus.tick()
-  expect campus.speeds() == [speed_kbps, speed_kbps]
+  expect speeds(campus) == [speed_kbps, speed_kbps]
 }
 
 // One device walks up a flight of stairs, from under one access point to under the next.
@@ -786,7 +719,7 @@ fn climb_through(floor_db: Int) -> Campus {
   var campus = new_campus([], access_points, second / 10, 1, [big_floor(floor_db)])
   habits = Habits { ..student, scan_us: 100_000, join_us: 300_000 }
   _ = campus.add_class(class_of(1, spot(0), [stroll(0, spot(300, 0, 1))], habits))
-  campus.run_until(10 * second)
+  run_until(edit campus, 10 * second)
   campus
 }
 
@@ -832,7 +765,7 @@ test "a campus that's all on one storey gives the same answers on any storey, of
       _ = campus.add_class(Class { ..class, room: span(from, from), moves: [run] })
     }
 
-    campus.run_until(8 * second)
+    run_until(edit campus, 8 * second)
     expect campus.devices().all(device => device.position.storey == storey)
     devices = campus.devices()
       .map(it => DeviceReport { ..it, position: Point { ..it.position, storey: 0 } })
@@ -867,19 +800,19 @@ fn Campus.outcome(self) -> (Int, Int, Int) {
 
 test "a laptop clings to an access point that has no level, whatever level another has" {
   var campus = two_halls((none, each(none, some(HandOnLevel(-70)))))
-  campus.run_until(70 * second)
+  run_until(edit campus, 70 * second)
   expect campus.outcome() == (0, -73, 17_333)
   expect campus.gaps(0) is some(gaps) and gaps == [first_join]
 }
 
 test "an access point hands on a laptop as soon as it's weaker than the level" {
   var campus = two_halls((-70, none))
-  campus.run_until(47_300_000)
+  run_until(edit campus, 47_300_000)
   expect campus.last_scan(0) is some(scan) and scan == campus.survey(point(100, 0))
   campus.tick()
   expect campus.last_scan(0) is some(heard) and heard.map(it => Int(it.signal_dbm)) == [-71, -52]
 
-  campus.run_until(70 * second)
+  run_until(edit campus, 70 * second)
   expect campus.gaps(0) is some(gaps)
     and gaps == [first_join, closed(:handed_on, 47_400_000, 47_700_000)]
   expect campus.outcome() == (1, -20, 52_000)
@@ -887,7 +820,7 @@ test "an access point hands on a laptop as soon as it's weaker than the level" {
 
 test "a laptop that's exactly at the level is left alone" {
   var campus = two_halls((-70, none), to_cm: 4_700)
-  campus.run_until(70 * second)
+  run_until(edit campus, 70 * second)
   expect campus.outcome() == (0, -70, 26_000)
   expect campus.last_scan(0) is some(scan) and scan == campus.survey(point(100, 0))
 }
@@ -896,7 +829,7 @@ test "a move isn't put down to the level if the laptop would have scanned then a
   (every_s, cause) = each((10, GapCause.switched), (60, GapCause.handed_on))
   habits = Habits { ..laptop, scan_below_dbm: -70, scan_every_us: every_s * second }
   var campus = two_halls((-70, none), habits: habits)
-  campus.run_until(70 * second)
+  run_until(edit campus, 70 * second)
   expect campus.gaps(0) is some(gaps)
     and gaps == [first_join, closed(cause, 47_400_000, 47_700_000)]
 }
@@ -905,7 +838,7 @@ test "a laptop with nowhere better to go joins, stays, and loses a scan's data e
   var campus = two_halls((-60, -60), 3_000, 3_000)
   for tenth in 0..120 {
     campus.tick()
-    expect campus.speeds() == [if tenth is 0..=3 | 50 | 100 { 0 } else { 43_333 }]
+    expect speeds(campus) == [if tenth is 0..=3 | 50 | 100 { 0 } else { 43_333 }]
   }
 
   expect campus.outcome() == (0, -64, 43_333)
@@ -916,10 +849,10 @@ test "a laptop that went upstairs is handed on 5 s after its last scan began" {
   access_points = [with_level(access_point_at(0), -70), access_point_at(0, 6, storey: 1)]
   var campus = new_campus([], access_points, second / 10, 1, [big_floor(35)])
   _ = campus.add_class(class_of(1, spot(0), [stroll(0, spot(300, 0, 1))], stubborn))
-  campus.run_until(2_600_000)
+  run_until(edit campus, 2_600_000)
   expect campus.devices()[0].position.storey == 1
 
-  campus.run_until(10 * second)
+  run_until(edit campus, 10 * second)
   expect campus.gaps(0) is some(gaps)
     and gaps == [first_join, closed(:handed_on, 5_100_000, 5_400_000)]
   expect campus.outcome() == (1, -34, 52_000)
@@ -949,10 +882,10 @@ fn Campus.move_counts(self) -> List<(Int, Int)> {
 test "a handed-on move is counted as its scan ends, though a join that takes no time leaves no gap" {
   join_us = each(0, 300_000)
   var campus = two_halls((-70, none), habits: Habits { ..stubborn, join_us }, headcount: 40)
-  campus.run_until(47_400_000)
+  run_until(edit campus, 47_400_000)
   expect campus.move_counts() == List.filled(40, (0, 0))
   for until_us in [47_500_000, 70 * second] {
-    campus.run_until(until_us)
+    run_until(edit campus, until_us)
     expect campus.move_counts() == List.filled(40, (0, 1))
   }
 
@@ -970,14 +903,14 @@ test "a switch is counted, whether or not its join takes time" {
   }
 
   var campus = two_halls((none, none), habits: habits, headcount: 40)
-  campus.run_until(70 * second)
+  run_until(edit campus, 70 * second)
   expect campus.move_counts() == List.filled(40, (1, 0))
 }
 
 test "a first join, or one after a lost signal, isn't counted as a move" {
   var campus = new_campus([], [access_point_at(0), access_point_at(20_000, 6)], second / 10, 1)
   _ = campus.add_class(class_of(1, spot(100), [stroll(0, spot(15_000))], stubborn))
-  campus.run_until(150 * second)
+  run_until(edit campus, 150 * second)
   lost = closed(:lost_signal, 120_200_000, 120_600_000)
   expect campus.gaps(0) is some(gaps) and gaps == [first_join, lost]
   expect campus.outcome().0 == 1 and campus.move_counts() == [(0, 0)]
