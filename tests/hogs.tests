@@ -1,9 +1,9 @@
 // Which devices are named as hogs, and what is said of them.
 
-import ../model/airtime { Grant }
+import ../model/airtime { Grant, TickLength }
 import ../model/fixtures { Few, access_point_at, clingy, nimble, second, spot, stroll, stubborn }
 import ../model/plane { point }
-import ../model/radio { AccessPoint, Reading, rate_kbps }
+import ../model/radio { AccessPoint, Channel, Reading, rate_kbps }
 import ../model/roaming { Habits }
 import ../roam { Campus, DeviceReport, Hog }
 import ./campuses { class_of, new_campus, run_until, speeds }
@@ -57,58 +57,15 @@ test "a weak device whose share rounds down to nothing isn't a hog" {
   expect campus.hogs(0).map(hog => hog.device) == [1]
 }
 
-// Runs one tick of a campus where each device is 100 m from one of the access points.
-fn hogs_wanting(wants: [(Int, Int)], channels: [Int], spacing_cm: Int = 21_000) -> List<Hog> {
-  access_points =
-    List.filled_by(channels.size, at => access_point_at(at * spacing_cm, channels[at]))
-  var campus = new_campus([], access_points, 4_333 * 1_000, 1)
-  for (x_cm, kbps) in wants {
-    _ = campus.add_class(class_of(1, spot(x_cm), habits: Habits {
-      ..nimble,
-      wanted_kbps: u32(kbps),
-    }))
-  }
-
-  campus.tick()
-  campus.hogs(-75)
-}
-
-test "weak devices are named when together they pass half, the greediest first" {
-  expect hogs_wanting([(10_000, 1_000), (10_000, 1_166)], [1]).is_empty()
-  hogs = hogs_wanting([(10_000, 1_000), (10_000, 0), (10_000, 1_167)], [1])
-  expect hogs.map(hog => (hog.device, hog.together_us)) == [(2, 2_167_000), (0, 2_167_000)]
-  expect hogs.all(hog => hog.better is none)
-}
-
-test "weak devices of different access points add up only if they compete" {
-  wants = [(10_000, 1_500), (11_000, 1_500)]
-  expect hogs_wanting(wants, [1, 1]).map(hog => hog.link.access_point) == [0, 1]
-  expect hogs_wanting(wants, [1, 6]).is_empty()
-}
-
-test "a weak device that's in several groups is judged by the fullest" {
-  // The two in the middle are in both groups, and the third is in just one.
-  wants = [(10_000, 1_000), (18_000, 1_000), (each(-10_000, 38_000), 1_000)]
-  expect hogs_wanting(wants, [1, 1], 28_000).map(hog => hog.together_us)
-    == List.filled(3, 3_000_000)
-}
-
-test "a hog's total is that of a group where it's a hog, though it's also in a fuller one" {
-  // The two in the middle are in both groups, and the first of them is dwarfed in the western one.
-  wants = [(-10_000, 3_000), (10_000, 200), (18_000, 1_000), (38_000, 1_100)]
-  expect hogs_wanting(wants, [1, 1], 28_000).map(hog => (hog.device, hog.together_us))
-    == [(0, 4_000_000), (3, 2_300_000), (2, 4_000_000), (1, 2_300_000)]
-}
-
-test "a hog's channel and distance are those of its own access point" {
-  expect hogs_wanting([(11_000, 3_000)], [1, 6]) is [hog]
-    and (hog.link.access_point, hog.channel, hog.distance_cm) == (1, 6, 10_000)
-}
-
-// Runs for a second, with laptops that are all in one place. Each class is a headcount and a want.
-fn crowd_at(x_cm: Int, classes: [(Int, Int)]) -> Campus {
-  var campus = new_campus([], [access_point_at(0)], second / 10, 1)
-  for (headcount, kbps) in classes {
+// Seats laptops along the x axis, and runs for a second, or for one tick if that's longer. Each
+// class is a headcount, an x and a want.
+fn crowd(
+  classes: [(Int, Int, Int)],
+  access_points: [AccessPoint] = [access_point_at(0)],
+  tick_us: TickLength = second / 10,
+) -> Campus {
+  var campus = new_campus([], access_points, tick_us, 1)
+  for (headcount, x_cm, kbps) in classes {
     habits = Habits { ..stubborn, wanted_kbps: u32(kbps) }
     _ = campus.add_class(class_of(u32(headcount), spot(x_cm), habits: habits))
   }
@@ -122,21 +79,65 @@ fn Campus.blamed(self) -> List<(Int, Int, Int)> {
   @hogs(-75).map(hog => (Int(hog.device), Int(hog.airtime_us), hog.together_us))
 }
 
+// A device that's 100 m from its access point has 4,333 kbps. So in a tick this long, it needs a
+// millisecond for each kbps that it wants.
+const long_tick_us = 4_333_000
+
+fn pair_of_access_points(apart_cm: Int, second_channel: Channel) -> List<AccessPoint> {
+  [access_point_at(0), access_point_at(apart_cm, second_channel)]
+}
+
+test "weak devices are named when together they pass half, the greediest first" {
+  expect crowd([(1, 10_000, 1_000), (1, 10_000, 1_166)], tick_us: long_tick_us).hogs(-75).is_empty()
+  classes = [(1, 10_000, 1_000), (1, 10_000, 0), (1, 10_000, 1_167)]
+  hogs = crowd(classes, tick_us: long_tick_us).hogs(-75)
+  expect hogs.map(hog => (hog.device, hog.together_us)) == [(2, 2_167_000), (0, 2_167_000)]
+  expect hogs.all(hog => hog.better is none)
+}
+
+test "weak devices of different access points add up only if they compete" {
+  classes = [(1, 10_000, 1_500), (1, 11_000, 1_500)]
+  sharing = crowd(classes, pair_of_access_points(21_000, 1), long_tick_us)
+  expect sharing.hogs(-75).map(hog => hog.link.access_point) == [0, 1]
+  expect crowd(classes, pair_of_access_points(21_000, 6), long_tick_us).hogs(-75).is_empty()
+}
+
+test "a weak device that's in several groups is judged by the fullest" {
+  // The two in the middle are in both groups, and the third is in just one.
+  classes = [(1, 10_000, 1_000), (1, 18_000, 1_000), (1, each(-10_000, 38_000), 1_000)]
+  campus = crowd(classes, pair_of_access_points(28_000, 1), long_tick_us)
+  expect campus.hogs(-75).map(hog => hog.together_us) == List.filled(3, 3_000_000)
+}
+
+test "a hog's total is that of a group where it's a hog, though it's also in a fuller one" {
+  // The two in the middle are in both groups, and the first of them is dwarfed in the western one.
+  classes = [(1, -10_000, 3_000), (1, 10_000, 200), (1, 18_000, 1_000), (1, 38_000, 1_100)]
+  campus = crowd(classes, pair_of_access_points(28_000, 1), long_tick_us)
+  expect campus.hogs(-75).map(hog => (hog.device, hog.together_us))
+    == [(0, 4_000_000), (3, 2_300_000), (2, 4_000_000), (1, 2_300_000)]
+}
+
+test "a hog's channel and distance are those of its own access point" {
+  campus = crowd([(1, 11_000, 3_000)], pair_of_access_points(21_000, 6), long_tick_us)
+  expect campus.hogs(-75) is [hog]
+    and (hog.link.access_point, hog.channel, hog.distance_cm) == (1, 6, 10_000)
+}
+
 test "nearly silent devices aren't named along with a busy one" {
-  campus = crowd_at(9_000, [(1, 100_000), (30, 1)])
+  campus = crowd([(1, 9_000, 100_000), (30, 9_000, 1)])
   expect campus.grants().map(grant => Int(grant.airtime_us)) == [99_640] + List.filled(30, 12)
   expect speeds(campus) == [8_635] + List.filled(30, 1)
   expect campus.blamed() == [(0, 99_640, 99_640)]
 }
 
 test "a device needs a tenth of the airtime of the last one that it takes to pass half" {
-  expect crowd_at(7_000, [(1, 7_800), (1, 780)]).blamed()
+  expect crowd([(1, 7_000, 7_800), (1, 7_000, 780)]).blamed()
     == [(0, 60_000, 66_000), (1, 6_000, 66_000)]
-  expect crowd_at(7_000, [(1, 7_800), (1, 779)]).blamed() == [(0, 60_000, 60_000)]
+  expect crowd([(1, 7_000, 7_800), (1, 7_000, 779)]).blamed() == [(0, 60_000, 60_000)]
 }
 
 test "a crowd of light users are all hogs, if it takes them to pass half" {
-  expect crowd_at(7_000, [(1, 1_300), (100, 65)]).blamed()
+  expect crowd([(1, 7_000, 1_300), (100, 7_000, 65)]).blamed()
     == List.filled_by(101, number => (Int(number), if number == 0 { 10_000 } else { 500 }, 60_000))
 }
 
