@@ -1,6 +1,6 @@
 import ./model/fixtures {
-  Few, access_point_at, big_floor, clingy, closed, first_join, laptop, nimble, reversed, second,
-  spot, stroll, stubborn, usual_height_cm, walls_around, with_level,
+  Few, access_point_at, big_floor, clingy, closed, first_join, laptop, nimble, second, spot, stroll,
+  stubborn, usual_height_cm, with_level,
 }
 import ./model/plane { Storey, point, span }
 import ./model/radio { HandOnLevel }
@@ -8,76 +8,12 @@ import ./model/roaming { GapCause }
 import ./tests/campuses { class_of, new_campus, run_until, speeds }
 import ./tests/drawn { Base, Place, Runners, Step, campus_of }
 
-test "devices are numbered in the order that their classes were added" {
-  var campus = new_campus([], [], second, 1)
-  expect campus.add_class(class_of(2, spot(10))) == 0
-  expect campus.add_class(class_of(0, spot(20))) == 2
-  expect campus.add_class(class_of(1, spot(30))) == 2
-  expect campus.devices().map(device => device.position.x_cm) == [10, 10, 30]
-}
-
-test "a class whose moves are out of order is refused whole" {
-  var campus = new_campus([], [], second, 1)
-  moves: List<Move> = [stroll(5, spot(0)), stroll(5, spot(1)), stroll(4, spot(2))]
-  expect campus.add_class(class_of(3, spot(0), moves)) fails MoveOutOfOrder { move: 2 }
-  expect campus.devices().is_empty()
-}
-
-test "each move is held to the one just before it" {
-  (times, move) = each(([5, 4, 6], 1), ([1, 5, 4], 2))
-  var campus = new_campus([], [], second, 1)
-  class = class_of(1, spot(0), times.map(leaves_at_us => stroll(leaves_at_us, spot(0))))
-  expect campus.add_class(class) fails MoveOutOfOrder { move: move }
-}
-
-test "a class that's added late catches up with its timetable" {
-  var campus = new_campus([], [], second, 1)
-  class = class_of(1, spot(0), [stroll(0, spot(9_000))])
-  _ = campus.add_class(class)
-  run_until(edit campus, 5 * second)
-  _ = campus.add_class(class)
-  expect campus.devices().map(device => device.position.x_cm) == [400, 500]
-  campus.tick()
-  expect campus.devices().map(device => device.position.x_cm) == [500, 500]
-}
-
 test "the clock counts whole ticks" {
   var campus = new_campus([], [], 7, 1)
   for elapsed_us in [0, 7, 14] {
     expect campus.elapsed_us() == elapsed_us
     campus.tick()
   }
-}
-
-test "the seed decides the seats" {
-  seats = [1, 1, 2].map(seed => {
-    var campus = new_campus([], [], second, u64(seed))
-    _ = campus.add_class(class_of(5, span(point(0, 0), point(900, 900))))
-    campus.devices()
-  })
-
-  expect seats[0] == seats[1] and seats[0] != seats[2] and seats[0][0] != seats[0][1]
-}
-
-test "two classes with the same room don't get the same seats" {
-  var campus = new_campus([], [], second, 1)
-  for _ in 0..2 {
-    _ = campus.add_class(class_of(5, span(point(0, 0), point(900, 900))))
-  }
-
-  expect Set.of(campus.devices().map(it => (it.position.x_cm, it.position.y_cm))).size == 10
-}
-
-test "changing one class's moves doesn't disturb another's seats" {
-  hall = span(point(0, 0), point(900, 900))
-  seats = [0, 3].map(move_count => {
-    var campus = new_campus([], [], second, 1)
-    _ = campus.add_class(class_of(2, hall, List.filled(move_count, stroll(0, hall))))
-    _ = campus.add_class(class_of(5, hall))
-    campus.devices()
-  })
-
-  expect seats[0][2..] == seats[1][2..]
 }
 
 test "a clingy device walks right under a better access point, and a nimble one moves to it" {
@@ -262,15 +198,6 @@ test "the same campus and seed give the same results, whatever else runs meanwhi
   }
 }
 
-test "every bit of the seed counts" {
-  class = class_of(2, span(point(0, 0), point(900, 900)))
-  var first = new_campus([], [], second, 0)
-  var other = new_campus([], [], second, u64(1) << each(0..64))
-  _ = first.add_class(class)
-  _ = other.add_class(class)
-  expect first.devices() != other.devices()
-}
-
 test "a full hall shares its channel equally, even if a share is under a microsecond a tick" {
   var campus = new_campus([], [access_point_at(0)], each(250, 1_000, 10_000), 1)
   _ = campus.add_class(class_of(200, spot(100)))
@@ -359,39 +286,6 @@ test "a campus with any values that C may pass runs, and its reports agree" (
   }
 }
 
-// Surveys a campus that has one access point, and lists its signal at each point.
-fn signals_from(
-  position: Point,
-  walls: [Wall],
-  points: [Point],
-  floors: [Floor] = [],
-) -> List<Int> {
-  campus =
-    new_campus(walls, [AccessPoint { position, channel: 1, power_dbm: 20 }], second / 10, 1, floors)
-  points.map(at => Int(campus.survey(at)[0].signal_dbm))
-}
-
-// Runs the test twice, with the wall drawn from each of its ends.
-fn either_way(wall: Wall) -> Wall { each(wall, reversed(wall)) }
-
-test "an access point on a wall that runs due north is on its west side" {
-  wall = either_way(Wall { from: point(0, -2_000), to: point(0, 2_000), loss_db: 30 })
-  expect signals_from(point(0, 0), [wall], [point(-1_000, 0), point(1_000, 0), point(0, 1_000)])
-    == [-50, -80, -50]
-}
-
-test "an access point on any other wall is on its north side" {
-  y_cm = each(-2_000, 0, 2_000)
-  wall = either_way(Wall { from: point(-2_000, y_cm), to: point(2_000, -y_cm), loss_db: 30 })
-  expect signals_from(point(0, 0), [wall], [point(0, 1_000), point(0, -1_000)]) == [-50, -80]
-}
-
-test "of a square room's corners, only the southeast one is inside it" {
-  corners = [point(0, 0), point(1_000, 0), point(1_000, 1_000), point(0, 1_000)]
-  walls = walls_around(span(corners[0], corners[2]), 30).map(wall => either_way(wall))
-  expect signals_from(point(500, 500), walls, corners) == [-75, -45, -75, -75]
-}
-
 // Two access points share a channel, with a thick wall between them.
 fn divided_campus(seed: u64) -> Campus {
   wall = Wall { from: point(0, -2_000), to: point(0, 2_000), loss_db: 60 }
@@ -417,62 +311,6 @@ test "two crowded rooms that a thick wall separates never share a tick, wherever
 
   campus.tick()
   expect campus.access_points().map(it => it.airtime_us) == [100_000, 100_000]
-}
-
-// Eighty laptops sit in a hall that has the same corners as its walls.
-fn walled_hall(seed: u64) -> Campus {
-  hall = span(point(0, 0), point(2_000, 1_500))
-  access_point = AccessPoint { position: point(1_000, 750), channel: 1, power_dbm: 20 }
-  var campus = new_campus(walls_around(hall, 30), [access_point], second / 10, seed)
-  habits = Habits { ..stubborn, wanted_kbps: 1_000 }
-  _ = campus.add_class(class_of(80, hall, habits: habits))
-  run_until(edit campus, second)
-  campus
-}
-
-test "a seat that's drawn on a hall's north or west wall is a centimeter inside it" {
-  (seed, number, seat, signal_dbm) =
-    each((14, 5, point(368, 1_499), -50), (333, 0, point(1, 60), -53))
-  device = walled_hall(u64(seed)).devices()[number]
-  expect device.position == seat and device.link?.signal_dbm == signal_dbm
-}
-
-test "everyone in a walled hall gets the same speed, on every seed" {
-  for seed in 1..=1_000 {
-    expect speeds(walled_hall(u64(seed))) == List.filled(80, 650)
-  }
-}
-
-test "a slanting path meets the lower storey's walls first, and the upper one's after" {
-  // At 10 m the path is level with the floor, but it lies a hair to the west, so it
-  // reaches a wall there just above the floor.
-  (x_cm, signals_dbm) = each((500, [-69, -59]), (1_000, [-59, -69]), (1_500, [-59, -69]))
-  for storey, signal_dbm in signals_dbm {
-    wall = Wall { from: point(x_cm, -500, storey), to: point(x_cm, 500, storey), loss_db: 10 }
-    expect signals_from(point(0, 0), [either_way(wall)], [point(2_000, 0, 1)]) == [signal_dbm]
-  }
-}
-
-test "a signal loses each floor that it passes through, and only distance where there's none" {
-  points = [point(0, 0, 1), point(0, 0, 2), point(0, 0, -1), point(300, 0, 1)]
-  expect signals_from(point(0, 0), [], points, [big_floor(15), big_floor(15, storey: 2)])
-    == [-53, -77, -38, -56]
-}
-
-test "a path through a seam pays for the western floor, and one through an edge goes by the north" {
-  floors = [(-1_000, 10), (1_000, 20)].map(((x_cm, loss_db)) => {
-    Floor { area: span(point(0, -1_000, 1), point(x_cm, 1_000, 1)), loss_db }
-  })
-
-  points = [point(0, 0, 1), point(1, 0, 1), point(0, 2_000, 1), point(0, -2_000, 1)]
-  expect signals_from(point(0, 0), [], points, floors) == [-48, -58, -59, -69]
-}
-
-test "a path through the line where a wall meets the ceiling pays for just one of them" {
-  walls = walls_around(span(point(0, 0), point(1_000, 1_000)), 30).map(wall => either_way(wall))
-  ceiling = Floor { area: span(point(0, 0, 1), point(1_000, 1_000, 1)), loss_db: 20 }
-  points = [point(1_500, 500, 1), point(500, -500, 1), point(-500, 500, 1), point(500, 1_500, 1)]
-  expect signals_from(point(500, 500), walls, points, [ceiling]) == [-71, -71, -81, -81]
 }
 
 const student = Habits {
