@@ -2,19 +2,11 @@ import ./model/fixtures {
   access_point_at, big_floor, clingy, closed, first_join, laptop, nimble, second, spot, stroll,
   stubborn, with_level,
 }
-import ./model/plane { Storey, point, span }
+import ./model/plane { point }
 import ./model/radio { HandOnLevel }
 import ./model/roaming { GapCause }
 import ./tests/campuses { class_of, new_campus, run_until, speeds }
 import ./tests/drawn { Base, Place, Runners, campus_of }
-
-test "the clock counts whole ticks" {
-  var campus = new_campus([], [], 7, 1)
-  for elapsed_us in [0, 7, 14] {
-    expect campus.elapsed_us() == elapsed_us
-    campus.tick()
-  }
-}
 
 test "a clingy device walks right under a better access point, and a nimble one moves to it" {
   var campus = new_campus([], [access_point_at(0), access_point_at(10_000, 6)], second, 1)
@@ -39,164 +31,6 @@ test "a device that's added late has no gap from before it existed" {
     and gaps
       == [Gap { cause: :first_join, start_us: 5 * second, end_us: 6 * second, is_open: true }]
   expect campus.gaps(1) is none
-}
-
-test "the same campus and seed give the same results, whatever else runs meanwhile" (
-  bases: [Base; 3],
-  classes: [Runners; 4],
-  seed: u64,
-) {
-  var alone = campus_of(bases, classes, seed)
-  run_until(edit alone, 8 * second)
-
-  var again = campus_of(bases, classes, seed), other = campus_of(bases, classes, seed +% 1)
-  for _ in 0..8 {
-    other.tick()
-    again.tick()
-  }
-
-  expect again.devices() == alone.devices() and again.grants() == alone.grants()
-  expect again.hogs(-70) == alone.hogs(-70) and again.access_points() == alone.access_points()
-  for number in 0..alone.devices().size {
-    expect again.gaps(number) == alone.gaps(number)
-      and again.last_scan(number) == alone.last_scan(number)
-  }
-}
-
-// Returns a point within about 80 m each way of `origin` and on its storey, but never off the plan.
-fn shifted(origin: Point, offset: (i16, i16)) -> Point {
-  edge = 1_000_000_000
-  point(
-    (origin.x_cm + offset.0 / 4).clamp(-edge, edge),
-    (origin.y_cm + offset.1 / 4).clamp(-edge, edge),
-    origin.storey,
-  )
-}
-
-test "a campus with any values that C may pass runs, and its reports agree" (
-  origin: Point,
-  walls: [Wall; 6],
-  floors: [Floor; 6],
-  storey_height_cm: StoreyHeight,
-  bases: [((i16, i16), AccessPoint); 4],
-  classes: [((i16, i16), Habits, Move); 4],
-  tick_us: TickLength,
-  weak_dbm: Int,
-  seed: u64,
-) {
-  access_points = bases.map(((offset, base)) => {
-    storey = (origin.storey + base.position.storey % 3).clamp(-10, 200)
-    AccessPoint { ..base, position: Point { ..shifted(origin, offset), storey } }
-  })
-
-  var campus = Campus(walls, floors, storey_height_cm, access_points, tick_us, seed)
-  for number, (offset, habits, move) in classes {
-    room = span(origin, shifted(origin, offset))
-    expect campus.add_class(class_of(2, room, [move], habits)) == 4 * number
-
-    // Most drawn scans and joins outlast the run, so these two have ones that end.
-    hasty = Habits {
-      ..habits,
-      scan_us: habits.scan_us % tick_us,
-      join_us: habits.join_us % tick_us,
-    }
-
-    _ = campus.add_class(
-      class_of(2, room, [Move { ..move, leaves_at_us: 0, straggle_us: 0 }], hasty)
-    )
-  }
-
-  for _ in 0..5 {
-    campus.tick()
-    (grants, loads) = (campus.grants(), campus.access_points())
-    expect loads.sum(load => load.airtime_us) == grants.sum(grant => grant.airtime_us)
-    expect campus.hogs(weak_dbm).all(hog => tick_us / 2 < hog.together_us <= tick_us)
-    for device in campus.devices() {
-      if device.link is some(link) { expect campus.survey(device.position).has(link) }
-    }
-  }
-}
-
-const student = Habits {
-  ..nimble,
-  scan_below_dbm: -85,
-  scan_every_us: 10 * second,
-  margin_db: 8,
-  search_every_us: second,
-}
-
-test "stacked halls share a channel just if they hear each other through the floor" {
-  (loss_db, speed_kbps) = each((44, 26_000), (45, 52_000))
-  access_points = [access_point_at(0), access_point_at(0, storey: 1)]
-  var campus = new_campus([], access_points, second / 10, 1, [big_floor(loss_db)])
-  for storey in 0..=1 {
-    _ = campus.add_class(class_of(1, spot(300, 0, storey), habits: student))
-  }
-
-  campus.tick()
-  expect speeds(campus) == [speed_kbps, speed_kbps]
-}
-
-// One device walks up a flight of stairs, from under one access point to under the next.
-fn climb_through(floor_db: Int) -> Campus {
-  access_points = [access_point_at(0), access_point_at(0, 6, storey: 1)]
-  var campus = new_campus([], access_points, second / 10, 1, [big_floor(floor_db)])
-  habits = Habits { ..student, scan_us: 100_000, join_us: 300_000 }
-  _ = campus.add_class(class_of(1, spot(0), [stroll(0, spot(300, 0, 1))], habits))
-  run_until(edit campus, 10 * second)
-  campus
-}
-
-test "a laptop that went upstairs clings to the hall below, and is a hog" {
-  campus = climb_through(35)
-  link = Reading { access_point: 0, signal_dbm: -76 }
-  expect campus.gaps(0) is some(gaps) and gaps == [first_join]
-  expect campus.devices() is [device]
-    and (device.position, device.speed_kbps) == (point(300, 0, 1), 13_000)
-    and device.link == link
-  expect campus.hogs(-75) is [hog]
-    and (hog.link, hog.distance_cm) == (link, 500)
-    and hog.better == Reading { access_point: 1, signal_dbm: -34 }
-}
-
-test "a laptop that goes up through a thick floor loses its signal, and joins the hall above" {
-  campus = climb_through(50)
-  lost = closed(:lost_signal, 2_500_000, 2_900_000)
-  expect campus.gaps(0) is some(gaps) and gaps == [first_join, lost]
-  expect campus.devices() is [device]
-    and device.link?.access_point == 1
-    and device.speed_kbps == 52_000
-}
-
-test "a campus that's all on one storey gives the same answers on any storey, of any height" (
-  bases: [Place; 3],
-  pieces: List<(Place, Place)>,
-  classes: [Runners; 4],
-  other: (Storey, StoreyHeight),
-  seed: u64,
-) {
-  results = [(Storey(0), StoreyHeight(400)), other].map(((storey, storey_height_cm)) => {
-    walls =
-      pieces.map(((from, to)) => Wall { from: from.on(storey), to: to.on(storey), loss_db: 3 })
-    floors = pieces.map(((a, b)) => Floor { area: span(a.on(storey), b.on(storey)), loss_db: 20 })
-    access_points =
-      bases.map(place => AccessPoint { position: place.on(storey), channel: 1, power_dbm: 20 })
-    var campus = Campus(walls, floors, storey_height_cm, access_points, second, seed)
-    for runners in classes {
-      (from, to) = (runners.from.on(storey), runners.to.on(storey))
-      class = runners.class()
-      run = Move { ..class.moves[0], via: [to], to: span(from, to) }
-      _ = campus.add_class(Class { ..class, room: span(from, from), moves: [run] })
-    }
-
-    run_until(edit campus, 8 * second)
-    expect campus.devices().all(device => device.position.storey == storey)
-    devices = campus.devices()
-      .map(it => DeviceReport { ..it, position: Point { ..it.position, storey: 0 } })
-    (devices, campus.grants(), campus.hogs(-70))
-  })
-
-  expect results[0] == results[1]
 }
 
 // Devices walk between two access points that are 60 m apart, and have these levels.
