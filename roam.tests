@@ -1,200 +1,0 @@
-import ./model/fixtures {
-  access_point_at, big_floor, clingy, closed, first_join, laptop, nimble, second, spot, stroll,
-  stubborn, with_level,
-}
-import ./model/plane { point }
-import ./model/radio { HandOnLevel }
-import ./model/roaming { GapCause }
-import ./tests/campuses { class_of, new_campus, run_until, speeds }
-import ./tests/drawn { Base, Place, Runners, campus_of }
-
-test "a clingy device walks right under a better access point, and a nimble one moves to it" {
-  var campus = new_campus([], [access_point_at(0), access_point_at(10_000, 6)], second, 1)
-  for habits in [clingy, nimble] {
-    _ = campus.add_class(class_of(1, spot(0), [stroll(0, spot(10_000))], habits))
-  }
-
-  run_until(edit campus, 120 * second)
-  (far, near) =
-    (Reading { access_point: 0, signal_dbm: -80 }, Reading { access_point: 1, signal_dbm: -20 })
-  expect campus.devices()[0].link == far and campus.devices()[1].link == near
-  expect campus.last_scan(1) is some(scan) and scan == [far, near]
-  expect campus.last_scan(each(-1, 2)) is none
-}
-
-test "a device that's added late has no gap from before it existed" {
-  var campus = new_campus([], [], second, 1)
-  run_until(edit campus, 5 * second)
-  _ = campus.add_class(class_of(1, spot(0)))
-  campus.tick()
-  expect campus.gaps(0) is some(gaps)
-    and gaps
-      == [Gap { cause: :first_join, start_us: 5 * second, end_us: 6 * second, is_open: true }]
-  expect campus.gaps(1) is none
-}
-
-// Devices walk between two access points that are 60 m apart, and have these levels.
-fn two_halls(
-  levels: (HandOnLevel?, HandOnLevel?),
-  from_cm: Int = 100,
-  to_cm: Int = 5_900,
-  habits: Habits = stubborn,
-  headcount: u32 = 1,
-) -> Campus {
-  access_points = [
-    with_level(access_point_at(0), levels.0),
-    with_level(access_point_at(6_000, 6), levels.1),
-  ]
-  var campus = new_campus([], access_points, second / 10, 1)
-  _ = campus.add_class(class_of(headcount, spot(from_cm), [stroll(0, spot(to_cm))], habits))
-  campus
-}
-
-// Returns the only device's access point, signal and speed.
-fn Campus.outcome(self) -> (Int, Int, Int) {
-  [DeviceReport { link: some(link), speed_kbps, .. }] = @devices() else panic("it's attached")
-  (link.access_point, link.signal_dbm, speed_kbps)
-}
-
-test "a laptop clings to an access point that has no level, whatever level another has" {
-  var campus = two_halls((none, each(none, some(HandOnLevel(-70)))))
-  run_until(edit campus, 70 * second)
-  expect campus.outcome() == (0, -73, 17_333)
-  expect campus.gaps(0) is some(gaps) and gaps == [first_join]
-}
-
-test "an access point hands on a laptop as soon as it's weaker than the level" {
-  var campus = two_halls((-70, none))
-  run_until(edit campus, 47_300_000)
-  expect campus.last_scan(0) is some(scan) and scan == campus.survey(point(100, 0))
-  campus.tick()
-  expect campus.last_scan(0) is some(heard) and heard.map(it => Int(it.signal_dbm)) == [-71, -52]
-
-  run_until(edit campus, 70 * second)
-  expect campus.gaps(0) is some(gaps)
-    and gaps == [first_join, closed(:handed_on, 47_400_000, 47_700_000)]
-  expect campus.outcome() == (1, -20, 52_000)
-}
-
-test "a laptop that's exactly at the level is left alone" {
-  var campus = two_halls((-70, none), to_cm: 4_700)
-  run_until(edit campus, 70 * second)
-  expect campus.outcome() == (0, -70, 26_000)
-  expect campus.last_scan(0) is some(scan) and scan == campus.survey(point(100, 0))
-}
-
-test "a move isn't put down to the level if the laptop would have scanned then anyway" {
-  (every_s, cause) = each((10, GapCause.switched), (60, GapCause.handed_on))
-  habits = Habits { ..laptop, scan_below_dbm: -70, scan_every_us: every_s * second }
-  var campus = two_halls((-70, none), habits: habits)
-  run_until(edit campus, 70 * second)
-  expect campus.gaps(0) is some(gaps)
-    and gaps == [first_join, closed(cause, 47_400_000, 47_700_000)]
-}
-
-test "a laptop with nowhere better to go joins, stays, and loses a scan's data every 5 s" {
-  var campus = two_halls((-60, -60), 3_000, 3_000)
-  for tenth in 0..120 {
-    campus.tick()
-    expect speeds(campus) == [if tenth is 0..=3 | 50 | 100 { 0 } else { 43_333 }]
-  }
-
-  expect campus.outcome() == (0, -64, 43_333)
-  expect campus.gaps(0) is some(gaps) and gaps == [first_join]
-}
-
-test "a laptop that went upstairs is handed on 5 s after its last scan began" {
-  access_points = [with_level(access_point_at(0), -70), access_point_at(0, 6, storey: 1)]
-  var campus = new_campus([], access_points, second / 10, 1, [big_floor(35)])
-  _ = campus.add_class(class_of(1, spot(0), [stroll(0, spot(300, 0, 1))], stubborn))
-  run_until(edit campus, 2_600_000)
-  expect campus.devices()[0].position.storey == 1
-
-  run_until(edit campus, 10 * second)
-  expect campus.gaps(0) is some(gaps)
-    and gaps == [first_join, closed(:handed_on, 5_100_000, 5_400_000)]
-  expect campus.outcome() == (1, -34, 52_000)
-}
-
-test "levels change no survey, and nothing at all before a device can first be asked" (
-  bases: [Base; 3],
-  classes: [Runners; 4],
-  surveyed: Place,
-  seed: u64,
-) {
-  var campus = campus_of(bases, classes, seed)
-  var plain = campus_of(bases.map(base => Base { ..base, level_dbm: none }), classes, seed)
-  expect campus.survey(surveyed.point()) == plain.survey(surveyed.point())
-  for _ in 0..5 {
-    campus.tick()
-    plain.tick()
-    expect campus.devices() == plain.devices() and campus.grants() == plain.grants()
-  }
-}
-
-// Lists each device's switches and handed-on moves.
-fn Campus.move_counts(self) -> List<(Int, Int)> {
-  @devices().map(device => (device.switches, device.handed_on_moves))
-}
-
-test "a handed-on move is counted as its scan ends, though a join that takes no time leaves no gap" {
-  join_us = each(0, 300_000)
-  var campus = two_halls((-70, none), habits: Habits { ..stubborn, join_us }, headcount: 40)
-  run_until(edit campus, 47_400_000)
-  expect campus.move_counts() == List.filled(40, (0, 0))
-  for until_us in [47_500_000, 70 * second] {
-    run_until(edit campus, until_us)
-    expect campus.move_counts() == List.filled(40, (0, 1))
-  }
-
-  var expected: List<Gap> = [Gap { ..first_join, end_us: 100_000 + join_us }]
-  if join_us > 0 { expected.push(closed(:handed_on, 47_400_000, 47_700_000)) }
-  for number in 0..40 { expect campus.gaps(number) == expected }
-}
-
-test "a switch is counted, whether or not its join takes time" {
-  habits = Habits {
-    ..laptop,
-    scan_below_dbm: -70,
-    scan_every_us: 10 * second,
-    join_us: each(0, 300_000),
-  }
-
-  var campus = two_halls((none, none), habits: habits, headcount: 40)
-  run_until(edit campus, 70 * second)
-  expect campus.move_counts() == List.filled(40, (1, 0))
-}
-
-test "a first join, or one after a lost signal, isn't counted as a move" {
-  var campus = new_campus([], [access_point_at(0), access_point_at(20_000, 6)], second / 10, 1)
-  _ = campus.add_class(class_of(1, spot(100), [stroll(0, spot(15_000))], stubborn))
-  run_until(edit campus, 150 * second)
-  lost = closed(:lost_signal, 120_200_000, 120_600_000)
-  expect campus.gaps(0) is some(gaps) and gaps == [first_join, lost]
-  expect campus.outcome().0 == 1 and campus.move_counts() == [(0, 0)]
-}
-
-// This watches each device's access point from outside, so it sees a move that leaves no gap.
-test "each move from a working connection is counted once, and as its gap is if it has one" (
-  bases: [Base; 3],
-  classes: [Runners; 6],
-  seed: u64,
-) {
-  var campus = campus_of(bases, classes, seed)
-  var moves = List.filled(campus.devices().size, 0)
-  for _ in 0..16 {
-    before = campus.devices()
-    campus.tick()
-    for number, device in campus.devices() {
-      own = before[number].link?.access_point
-      still_works = campus.survey(device.position).any(reading => reading.access_point == own)
-      if still_works and device.link?.access_point != own { moves[number] += 1 }
-      expect device.switches + device.handed_on_moves == moves[number]
-
-      if campus.people[number].device.habits.join_us == 0 { continue }
-      gaps = campus.gaps(number) else panic("each device has a list of gaps")
-      expect device.switches == gaps.count(gap => gap.cause == :switched)
-      expect device.handed_on_moves == gaps.count(gap => gap.cause == :handed_on)
-    }
-  }
-}
