@@ -3,8 +3,10 @@
 import ../model/fixtures {
   access_point_at, clingy, closed, first_join, laptop, nimble, second, spot, stroll, stubborn,
 }
+import ../model/plane { point }
 import ../model/radio { Reading }
 import ../model/roaming { Gap, Habits }
+import ../model/walking { Move }
 import ../roam { Campus }
 import ./campuses { class_of, new_campus, outcome, run_until, two_halls }
 import ./drawn { Base, Runners, campus_of }
@@ -74,6 +76,24 @@ test "a first join, or one after a lost signal, isn't counted as a move" {
   lost = closed(:lost_signal, 120_200_000, 120_600_000)
   expect campus.gaps(0) is some(gaps) and gaps == [first_join, lost]
   expect outcome(campus).0 == 1 and campus.move_counts() == [(0, 0)]
+}
+
+test "a switch whose join is cut short counts once" {
+  // The laptop moves to the second access point, and loses that one's signal while it's joining.
+  habits = Habits { ..laptop, scan_below_dbm: -70, scan_every_us: 0, join_us: 5 * second }
+  dash = Move {
+    ..stroll(10 * second, spot(-5_000)),
+    via: [point(8_000, 0)],
+    slowest_cm_per_s: 5_000,
+    fastest_cm_per_s: 5_000,
+  }
+
+  var campus = new_campus([], [access_point_at(0), access_point_at(12_000, 6)], second / 10, 1)
+  _ = campus.add_class(class_of(1, spot(100), [dash], habits))
+  run_until(edit campus, 25 * second)
+  expect outcome(campus).0 == 0 and campus.move_counts() == [(1, 0)]
+  expect campus.gaps(0) is some(gaps)
+    and gaps == [closed(:first_join, 0, 5_100_000), closed(:switched, 11_700_000, 18_400_000)]
 }
 
 // This watches each device's access point from outside, so it sees a move that leaves no gap.
