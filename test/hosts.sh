@@ -19,16 +19,33 @@ for storey in 0 3; do
   dist/lecture_lets_out | diff hosts/c/lecture_lets_out.txt -
 done
 
-# This is run twice, since the same campus and seed have to give the same results.
+# Expects the lines on standard input from a large campus. It's run twice, since the same campus and
+# seed have to give the same results.
+expect_campus() {
+  cat > dist/expected.txt
+  for run in 1 2; do
+    dist/whole_campus "$@" > dist/printed.txt || echo "Run $run failed." >> dist/printed.txt
+    diff dist/expected.txt dist/printed.txt
+  done
+}
+
 compile whole_campus -O2
-dist/whole_campus 16 40 > dist/whole_campus.txt
-dist/whole_campus 16 40 | diff dist/whole_campus.txt -
+
+expect_campus 16 40 <<END
+8000 devices made 3987 switches and received 197242158296 bits.
+END
+
+expect_campus 40 20 <<END
+20000 devices made 389 switches and received 319216076792 bits.
+END
 
 # Here each class takes the stairs, in a building of five storeys.
-dist/whole_campus 1 40 5 > dist/whole_campus.txt
-dist/whole_campus 1 40 5 | diff dist/whole_campus.txt -
+expect_campus 1 40 5 <<END
+2500 devices made 1730 switches and received 47635278654 bits.
+END
 
 # Here every access point hands on its weak devices, which still have to keep their margins.
-dist/whole_campus 1 40 5 -60 > dist/whole_campus.txt
-dist/whole_campus 1 40 5 -60 | diff dist/whole_campus.txt -
-grep '^[1-9][0-9]* of the switches were handed on' dist/whole_campus.txt
+expect_campus 1 40 5 -60 <<END
+2500 devices made 3065 switches and received 45939425906 bits.
+1806 of the switches were handed on.
+END
