@@ -32,20 +32,20 @@ expect_campus() {
 compile whole_campus -O2
 
 expect_campus 16 40 <<END
-8000 devices made 3987 switches and received 197242158296 bits.
+8000 devices made 3987 moves and received 197242158296 bits.
 END
 
 expect_campus 40 20 <<END
-20000 devices made 389 switches and received 319216076792 bits.
+20000 devices made 389 moves and received 319216076792 bits.
 END
 
 # Here each class takes the stairs, in a building of five storeys.
 expect_campus 1 40 5 <<END
-2500 devices made 1730 switches and received 47635278654 bits.
+2500 devices made 1730 moves and received 47635278654 bits.
 END
 
 # Here every access point hands on its weak devices, which still have to keep their margins.
 expect_campus 1 40 5 -60 <<END
-2500 devices made 3065 switches and received 45939425906 bits.
-1806 of the switches were handed on.
+2500 devices made 3065 moves and received 45939425906 bits.
+1806 of the moves were handed on.
 END

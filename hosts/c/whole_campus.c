@@ -100,9 +100,9 @@ static const roam_Reading *find_reading(roam_ReadingList readings, int64_t acces
   return NULL;
 }
 
-// Returns how many devices left a working connection.
+// Returns how many devices left a working connection, whether they switched or were handed on.
 static long check_margins(const roam_Campus *campus, roam_DeviceReportList before, roam_DeviceReportList after) {
-  long switches = 0;
+  long moves = 0;
   for (size_t i = 0; i < after.size; i++) {
     roam_ReadingOrNone was = before.data[i].link, is = after.data[i].link;
     if (!was.is_some || (is.is_some && is.value.access_point == was.value.access_point)) continue;
@@ -118,10 +118,10 @@ static long check_margins(const roam_Campus *campus, roam_DeviceReportList befor
     const roam_Reading *joined = find_reading(scan.value, is.value.access_point);
     EXPECT(left && joined && joined->signal_dbm - left->signal_dbm >= MARGIN_DB);
     roam_drop_ReadingListOrNone(&scan);
-    switches++;
+    moves++;
   }
 
-  return switches;
+  return moves;
 }
 
 static void check_loads(const roam_Campus *campus, roam_DeviceReportList devices) {
@@ -166,7 +166,7 @@ int main(int argc, char **argv) {
   make_campus(rooms, &campus);
   add_classes(rooms, &campus);
 
-  long switches = 0;
+  long moves = 0;
   clock_t ticking = 0;
   roam_DeviceReportList before = roam_Campus_devices(&campus);
   for (int i = 0; i < seconds; i++) {
@@ -175,7 +175,7 @@ int main(int argc, char **argv) {
     ticking += clock() - start;
 
     roam_DeviceReportList after = roam_Campus_devices(&campus);
-    switches += check_margins(&campus, before, after);
+    moves += check_margins(&campus, before, after);
     check_loads(&campus, after);
     roam_drop_DeviceReportList(&before);
     before = after;
@@ -188,12 +188,12 @@ int main(int argc, char **argv) {
     reported_handed_on += before.data[i].handed_on_moves;
   }
 
-  printf("%zu devices made %ld switches and received %lld bits.\n", before.size, switches, received_bits);
+  printf("%zu devices made %ld moves and received %lld bits.\n", before.size, moves, received_bits);
 
   long handed_on = count_handed_on(&campus, before.size);
-  EXPECT(handed_on <= (level_dbm.is_some ? switches : 0));
-  EXPECT(reported_handed_on == handed_on && reported_switches == switches - handed_on);
-  if (level_dbm.is_some) printf("%ld of the switches were handed on.\n", handed_on);
+  EXPECT(handed_on <= (level_dbm.is_some ? moves : 0));
+  EXPECT(reported_handed_on == handed_on && reported_switches == moves - handed_on);
+  if (level_dbm.is_some) printf("%ld of the moves were handed on.\n", handed_on);
 
   fprintf(stderr, "A tick took %.1f ms.\n", 1000.0 * ticking / CLOCKS_PER_SEC / seconds);
   roam_drop_DeviceReportList(&before);
