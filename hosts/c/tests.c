@@ -33,81 +33,95 @@ static void test_survey(void) {
   roam_drop_Campus(&campus);
 }
 
-static void test_unknown_channel(void) {
-  roam_AccessPoint bad = {.channel = 20, .power_dbm = 20};
+// A site with one of everything, for a test to put a value out of range in.
+typedef struct {
+  roam_Wall wall;
+  roam_Floor floor;
+  int64_t storey_height_cm;
+  roam_AccessPoint access_point;
+} Site;
+
+static const Site good_site = {
+  .wall = {.from = {0, 0, 0}, .to = {100, 0, 0}, .loss_db = 3},
+  .floor = {.area = {{0, 0, 1}, {100, 100, 1}}, .loss_db = 10},
+  .storey_height_cm = STOREY_CM,
+  .access_point = {.position = {0, 0, 0}, .channel = 1, .power_dbm = 20},
+};
+
+static bool accepts(const Site *site) {
   roam_Campus campus;
-  roam_WallSlice no_walls = {0};
-  roam_AccessPointSlice just_bad = {&bad, 1};
-  EXPECT(roam_try_Campus_new(NULL, no_walls, (roam_FloorSlice){0}, STOREY_CM, just_bad,
-                             SECOND, 1, &campus) != roam_RETURNED);
+  roam_TryStatus status = roam_try_Campus_new(
+    NULL, (roam_WallSlice){&site->wall, 1}, (roam_FloorSlice){&site->floor, 1}, site->storey_height_cm,
+    (roam_AccessPointSlice){&site->access_point, 1}, SECOND, 1, &campus);
+  if (status == roam_RETURNED) roam_drop_Campus(&campus);
+  return status == roam_RETURNED;
 }
 
-static bool accepts(int64_t storey, int64_t storey_height_cm) {
-  roam_AccessPoint access_point = {.position = {0, 0, storey}, .channel = 1, .power_dbm = 20};
-  roam_Campus campus;
-  if (roam_try_Campus_new(NULL, (roam_WallSlice){0}, (roam_FloorSlice){0}, storey_height_cm,
-                          (roam_AccessPointSlice){&access_point, 1}, SECOND, 1, &campus) != roam_RETURNED) {
-    return false;
+// Whether one of a site's numbers may be at either end of a range, and not just past it.
+static bool has_range(Site *site, int64_t *number, int64_t least, int64_t most) {
+  const int64_t before = *number, values[] = {least - 1, least, most, most + 1};
+  bool is_right = true;
+  for (size_t i = 0; i < COUNT(values); i++) {
+    *number = values[i];
+    is_right &= accepts(site) == (least <= values[i] && values[i] <= most);
   }
 
-  roam_drop_Campus(&campus);
-  return true;
+  *number = before;
+  return is_right;
+}
+
+static void test_unknown_channel(void) {
+  Site site = good_site;
+  site.access_point.channel = 20;
+  EXPECT(accepts(&good_site) && !accepts(&site));
 }
 
 static void test_storey_ranges(void) {
-  EXPECT(accepts(-10, 200) && accepts(200, 2000));
-  EXPECT(!accepts(-11, STOREY_CM) && !accepts(201, STOREY_CM));
-  EXPECT(!accepts(0, 199) && !accepts(0, 2001));
+  Site site = good_site;
+  EXPECT(has_range(&site, &site.storey_height_cm, 200, 2000));
+  const int64_t heights_cm[] = {200, STOREY_CM, 2000};
+  for (size_t i = 0; i < COUNT(heights_cm); i++) {
+    site.storey_height_cm = heights_cm[i];
+    EXPECT(has_range(&site, &site.access_point.position.storey, -10, 200));
+  }
+
+  site.wall.to.storey = 1;
+  EXPECT(!accepts(&site));
 
   roam_Campus campus;
-  roam_Wall leaning = {.from = {0, 0, 0}, .to = {100, 0, 1}, .loss_db = 3};
-  EXPECT(roam_try_Campus_new(NULL, (roam_WallSlice){&leaning, 1}, (roam_FloorSlice){0}, STOREY_CM,
-                             (roam_AccessPointSlice){0}, SECOND, 1, &campus) != roam_RETURNED);
-
   make_corridor(&campus);
   roam_ReadingList heard;
   EXPECT(roam_try_Campus_survey(NULL, &campus, &(roam_Point){0, 0, 201}, &heard) != roam_RETURNED);
   roam_drop_Campus(&campus);
 }
 
-static bool accepts_floor(roam_Floor floor) {
-  roam_Campus campus;
-  if (roam_try_Campus_new(NULL, (roam_WallSlice){0}, (roam_FloorSlice){&floor, 1}, STOREY_CM,
-                          (roam_AccessPointSlice){0}, SECOND, 1, &campus) != roam_RETURNED) {
-    return false;
-  }
-
-  roam_drop_Campus(&campus);
-  return true;
-}
-
 static void test_floor_ranges(void) {
-  roam_Area area = {{0, 0, 1}, {100, 100, 1}};
-  EXPECT(accepts_floor((roam_Floor){area, 0}) && accepts_floor((roam_Floor){area, 200}));
-  EXPECT(!accepts_floor((roam_Floor){area, -1}) && !accepts_floor((roam_Floor){area, 201}));
-  EXPECT(!accepts_floor((roam_Floor){{{0, 0, 201}, {100, 100, 201}}, 10}));
-  EXPECT(!accepts_floor((roam_Floor){{{0, 0, 1}, {100, 100, 2}}, 10}));
-  EXPECT(!accepts_floor((roam_Floor){{area.high, area.low}, 10}));
-}
+  Site site = good_site;
+  EXPECT(has_range(&site, &site.floor.loss_db, 0, 200));
 
-static bool accepts_level(bool is_some, int64_t level_dbm) {
-  roam_AccessPoint access_point = {.channel = 1, .power_dbm = 20, .hand_on_below_dbm = {is_some, level_dbm}};
-  roam_Campus campus;
-  if (roam_try_Campus_new(NULL, (roam_WallSlice){0}, (roam_FloorSlice){0}, STOREY_CM,
-                          (roam_AccessPointSlice){&access_point, 1}, SECOND, 1, &campus) != roam_RETURNED) {
-    return false;
+  const roam_Area bad_areas[] = {
+    {{0, 0, 201}, {100, 100, 201}},  // Too high.
+    {{0, 0, 1}, {100, 100, 2}},      // On two storeys.
+    {{100, 100, 1}, {0, 0, 1}},      // With its corners swapped.
+  };
+
+  for (size_t i = 0; i < COUNT(bad_areas); i++) {
+    site.floor.area = bad_areas[i];
+    EXPECT(!accepts(&site));
   }
-
-  roam_drop_Campus(&campus);
-  return true;
 }
 
 static void test_level_range(void) {
-  EXPECT(accepts_level(true, -81) && accepts_level(true, -30));
-  EXPECT(!accepts_level(true, -82) && !accepts_level(true, -29) && !accepts_level(true, 0));
+  Site site = good_site;
+  roam_IntOrNone *level = &site.access_point.hand_on_below_dbm;
+  *level = (roam_IntOrNone){true, 0};
+  EXPECT(!accepts(&site) && has_range(&site, &level->value, -81, -30));
 
   // With no level, the number isn't looked at.
-  EXPECT(accepts_level(false, 0) && accepts_level(false, 99));
+  *level = (roam_IntOrNone){false, 0};
+  EXPECT(accepts(&site));
+  *level = (roam_IntOrNone){false, 99};
+  EXPECT(accepts(&site));
 }
 
 static const roam_Habits clingy = {
