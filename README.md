@@ -410,7 +410,7 @@ library. The radio model hasn't been compared with a real site.
 Ranges are checked at run time, on every call from C. That a run under a memory limit survives a refused
 class or point, and leaks nothing, is only tested. The tests run both of this page's whole programs.
 
-The claims' terms are in [rules.stet](rules.stet), [model/roaming_rules.stet](model/roaming_rules.stet),
+The claims' terms are in [model/people_rules.stet](model/people_rules.stet), [model/roaming_rules.stet](model/roaming_rules.stet),
 [model/groups.stet](model/groups.stet), [model/hogs.stet](model/hogs.stet),
 [model/hairs.stet](model/hairs.stet) and [model/rooms.stet](model/rooms.stet). The claim that only `tick`
 changes a device covers any method that's added to Campus, but not a plain function in roam.stet.

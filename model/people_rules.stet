@@ -1,9 +1,9 @@
-// The terms that the campus's claims are written in. None of this is run.
+// The terms that claims about people and their grants are written in. None of this is run.
 
-part of roam
+part of people
 
 // Returns a device's place on the air, or none if it isn't attached.
-spec fn connection_of(people: [Person], device: Int) -> Connection? {
+pub spec fn connection_of(people: [Person], device: Int) -> Connection? {
   person = try people.get(device)
   radio = Radio { position: person.position, power_dbm: person.device.habits.power_dbm }
   Connection { access_point: (try person.device.link).access_point, device: radio }
@@ -18,7 +18,7 @@ spec fn draws_into(group: Int, one: Connection?, other: Connection?, site: Site)
 }
 
 // Whether each grant is in the group of each device that it competes with, and in no other.
-spec fn has_true_groups(grants: [Grant], people: [Person], site: Site) -> Bool {
+pub spec fn has_true_groups(grants: [Grant], people: [Person], site: Site) -> Bool {
   opaque
 
   every grant in grants {
@@ -36,7 +36,7 @@ spec fn has_true_groups(grants: [Grant], people: [Person], site: Site) -> Bool {
 }
 
 // Returns the airtime of all the devices that compete with a connection, whatever groups they name.
-spec fn airtime_around(own: Connection, grants: [Grant], people: [Person], site: Site) -> Int {
+pub spec fn airtime_around(own: Connection, grants: [Grant], people: [Person], site: Site) -> Int {
   grants.sum(grant => {
     if connection_of(people, grant.device) is some(rival) and compete(own, rival, site) {
       grant.airtime_us
@@ -47,30 +47,35 @@ spec fn airtime_around(own: Connection, grants: [Grant], people: [Person], site:
 }
 
 // Whether a device is attached and isn't in a gap, and has been out of one for at least this long.
-spec fn Person.could_use(self, airtime_us: Int, now_us: Int) -> Bool {
+pub spec fn Person.could_use(self, airtime_us: Int, now_us: Int) -> Bool {
   @device.link is not none
     and @device.open_gap is none
     and every gap in @device.all_gaps() { airtime_us <= now_us - gap.end_us }
 }
 
-spec fn Person.wants_airtime(self, tick: Tick) -> Bool {
+pub spec fn Person.wants_airtime(self, tick: Tick) -> Bool {
   @device.habits.wanted_kbps > 0 and @device.usable_us(tick) > 0
 }
 
-spec fn has_grant(grants: [Grant], device: Int) -> Bool {
+pub spec fn has_grant(grants: [Grant], device: Int) -> Bool {
   any grant in grants { grant.device == device }
 }
 
 // Returns the thousandths of a bit that some airtime carries, up to what the device wants in a
 // tick.
-spec fn Person.data_in(self, airtime_us: Int, tick_us: Int) -> Int {
+pub spec fn Person.data_in(self, airtime_us: Int, tick_us: Int) -> Int {
   link = @device.link else return 0
   min(airtime_us * rate_kbps(link.signal_dbm), @device.habits.wanted_kbps * tick_us)
 }
 
 // Whether each device has received what its grant carries, and those with no grant have had
 // nothing.
-spec fn receives_grants(before: [Person], after: [Person], grants: [Grant], tick_us: Int) -> Bool {
+pub spec fn receives_grants(
+  before: [Person],
+  after: [Person],
+  grants: [Grant],
+  tick_us: Int,
+) -> Bool {
   before.size == after.size
     and every grant in grants {
       after.get(grant.device) is some(person)
@@ -82,12 +87,12 @@ spec fn receives_grants(before: [Person], after: [Person], grants: [Grant], tick
     }
 }
 
-spec fn Person.is_attached_to(self, access_point: Int) -> Bool {
+pub spec fn Person.is_attached_to(self, access_point: Int) -> Bool {
   @device.link is some(link) and link.access_point == access_point
 }
 
 // Returns the airtime of an access point's own devices.
-spec fn granted_at(grants: [Grant], people: [Person], access_point: Int) -> Int {
+pub spec fn granted_at(grants: [Grant], people: [Person], access_point: Int) -> Int {
   grants.sum(
     grant => if people.get(grant.device) is some(person) and person.is_attached_to(access_point) {
       grant.airtime_us
@@ -98,7 +103,7 @@ spec fn granted_at(grants: [Grant], people: [Person], access_point: Int) -> Int 
 }
 
 // Lists the grants of the devices whose signal is `weak_dbm` or less.
-spec fn weak_grants(grants: [Grant], people: [Person], weak_dbm: Int) -> [Grant] {
+pub spec fn weak_grants(grants: [Grant], people: [Person], weak_dbm: Int) -> [Grant] {
   grants.filter(
     grant => people.get(grant.device) is some(person)
       and person.device.link is some(link)

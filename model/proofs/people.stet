@@ -1,8 +1,8 @@
-// Lemmas for the campus's claims.
+// Lemmas about the groups that grants are in.
 
-part of roam
+part of people
 
-proof fn groups_stay_true(grants: [Grant], before: [Person], after: [Person], site: Site) {
+pub proof fn groups_stay_true(grants: [Grant], before: [Person], after: [Person], site: Site) {
   require has_true_groups(grants, before, site)
   require every grant in grants {
     connection_of(before, grant.device) == connection_of(after, grant.device)
@@ -11,7 +11,7 @@ proof fn groups_stay_true(grants: [Grant], before: [Person], after: [Person], si
   claim has_true_groups(grants, after, site)
 }
 
-proof fn rivals_are_in_own_group(grant: Grant, grants: [Grant], people: [Person], site: Site) {
+pub proof fn rivals_are_in_own_group(grant: Grant, grants: [Grant], people: [Person], site: Site) {
   require has_true_groups(grants, people, site), grants.has(grant)
   claim if connection_of(people, grant.device) is some(own) {
     grant.groups.has(own.access_point)
