@@ -113,19 +113,7 @@ fn requests_of(people: [Person], site: Site, tick: Tick) -> List<Request> {
     }
   }
 
-  claim every request in result {
-    every group: Size {
-      request.groups.has(group) == any own in result {
-        draws_into(
-          group,
-          connection_of(people, own.device),
-          connection_of(people, request.device),
-          site,
-        )
-      }
-    }
-  }
-
+  claim has_true_groups(granted_in_full(result), people, site)
   claim every at in 1..result.size { result[at - 1].device < result[at].device }
 
   var requests = List<Request>(), connections = List<Connection>()

@@ -35,6 +35,11 @@ pub spec fn has_true_groups(grants: [Grant], people: [Person], site: Site) -> Bo
   }
 }
 
+// Returns the grants that requests would get if there were time for them all.
+spec fn granted_in_full(requests: [Request]) -> [Grant] {
+  requests.map(it => Grant { device: it.device, airtime_us: it.wanted_us, groups: it.groups })
+}
+
 // Returns the airtime of all the devices that compete with a connection, whatever groups they name.
 pub spec fn airtime_around(own: Connection, grants: [Grant], people: [Person], site: Site) -> Int {
   grants.sum(grant => {
