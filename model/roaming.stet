@@ -163,13 +163,22 @@ fn Device.finish_scan(edit self, site: Site, position: Point) {
   // The readings are from when the scan began, and the device may have walked out of range since.
   in_range = @last_scan.filter(reading => site.signal(reading.access_point, position) is not none)
   choice = choose(in_range, @link?.access_point, @habits.margin_db) else return
-  if @link is not none {
-    if @is_own_scan { @switches += 1 } else { @handed_on_moves += 1 }
-  }
 
+  // A device with no connection is already in a gap, which runs on through the join.
+  if @link is not none { @leave_connection(@busy_until_us) }
   @link = listen(site, choice.access_point, position)
-  @begin_gap(if @is_own_scan { :switched } else { :handed_on }, @busy_until_us)
   @busy_until_us += @habits.join_us
+}
+
+// Counts a move from a working connection, and begins its gap.
+fn Device.leave_connection(edit self, now_us: Int) {
+  if @is_own_scan {
+    @switches += 1
+    @begin_gap(:switched, now_us)
+  } else {
+    @handed_on_moves += 1
+    @begin_gap(:handed_on, now_us)
+  }
 }
 
 // If a gap is already open, it carries on with its own cause.
