@@ -2,7 +2,7 @@
 
 part proofs/barriers
 
-import ./plane { Area, Point, span }
+import ./geometry { Area, Point, span }
 
 pub type Decibels = Int where 0 <= it <= 200
 

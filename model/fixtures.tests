@@ -2,7 +2,7 @@
 
 import ./barriers { Decibels }
 import ./floors { Floor }
-import ./plane { Point, Rectangle, Storey, point, span }
+import ./geometry { Point, Rectangle, Storey, point, span }
 import ./radio { AccessPoint, Channel, HandOnLevel, Site }
 import ./roaming { Gap, GapCause, Habits }
 import ./walking { Microseconds, Move }

@@ -1,5 +1,5 @@
 import ./fixtures { LowStorey, no_limit, reversed, walls_around }
-import ./plane { point, span }
+import ./geometry { point, span }
 import ./walls { Walls }
 
 // A small grid makes paths through edges and corners common.

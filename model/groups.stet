@@ -5,7 +5,7 @@
 
 part proofs/groups
 
-import ./plane { Area, Point, StoreyHeight, distance_squared, span }
+import ./geometry { Area, Point, StoreyHeight, distance_squared, span }
 import ./radio {
   Channel, Power, Site, channels_overlap, louder_reaches_further, reach_cm, the_louder_is_heard,
 }

@@ -1,6 +1,6 @@
 import ./fixtures { Few, access_point_at, site_of }
 import ./floors { Floor }
-import ./plane { point }
+import ./geometry { point }
 import ./radio { AccessPoint }
 import ./walls { Wall }
 

@@ -1,7 +1,7 @@
 // Geometry for claims about exact hits. The plan is magnified until a path that's nudged a hair to
 // the north, and a far smaller hair to the west, hits nothing exactly. None of this is run.
 
-import ./plane { Point }
+import ./geometry { Point }
 
 // A centimeter is this many hairs, and a hair is this many of the smaller ones. That's more than
 // the longest wall's centimeters times the campus's half storeys, so a nudge never carries a path

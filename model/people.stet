@@ -4,7 +4,7 @@ part people_rules, proofs/people
 
 import ./airtime { Grant, Owed, Request, TickLength, granted_in, share, starves_nobody }
 import ./groups { Connection, Radio, compete, find_groups }
-import ./plane { Point }
+import ./geometry { Point }
 import ./radio { Reading, Site, rate_kbps }
 import ./roaming { Device, Habits, Tick }
 import ./walking { Walker }

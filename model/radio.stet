@@ -2,7 +2,7 @@
 
 import ./barriers { loss_through }
 import ./floors { Floor, Floors }
-import ./plane { Point, StoreyHeight, distance_squared }
+import ./geometry { Point, StoreyHeight, distance_squared }
 import ./walls { Wall, Walls }
 
 // A 20 MHz channel, in the 2.4 GHz band (1 to 13) or the 5 GHz band (32 to 177).

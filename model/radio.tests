@@ -1,5 +1,5 @@
 import ./fixtures { access_point_at, big_floor, site_of }
-import ./plane { Storey, point }
+import ./geometry { Storey, point }
 
 fn signal_at(x_cm: Int, channel: Channel, walls: [Wall] = []) -> Signal? {
   site = site_of(walls, [AccessPoint { position: point(0, 0), channel, power_dbm: 20 }])

@@ -3,7 +3,7 @@
 part roaming_rules
 
 import ./barriers { Decibels }
-import ./plane { Point }
+import ./geometry { Point }
 import ./radio { Power, Reading, Site, is_in_order }
 import ./walking { Microseconds }
 

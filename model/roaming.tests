@@ -3,7 +3,7 @@ import ./fixtures {
   access_point_at, clingy, closed, first_join, laptop, nimble, second, site_of, spot, stroll,
   stubborn, usual_height_cm, with_level,
 }
-import ./plane { point }
+import ./geometry { point }
 import ./radio { HandOnLevel }
 import ./walking { Move, Walker }
 

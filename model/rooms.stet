@@ -4,7 +4,7 @@
 part proofs/rooms
 
 import ./floors { Floor }
-import ./plane { Point, Rectangle, sign_at_level }
+import ./geometry { Point, Rectangle, sign_at_level }
 import ./walls { Wall, wall_runs_east, wall_runs_north }
 
 // The six faces of a closed, box-shaped room.

@@ -1,7 +1,7 @@
 // Walks one person from seat to seat.
 
 import random
-import ./plane { Point, Rectangle, Storey, StoreyHeight, distance_cm, distance_squared, point }
+import ./geometry { Point, Rectangle, Storey, StoreyHeight, distance_cm, distance_squared, point }
 import ./rooms { is_seat_in }
 
 // A length of time, or a time since the simulation began, of up to about 30 years.

@@ -1,5 +1,5 @@
 import ./fixtures { second, spot, stroll, usual_height_cm, walls_around }
-import ./plane { span }
+import ./geometry { span }
 
 fn walker_from(room: Rectangle, moves: [Move], seed: Int = 1) -> Walker {
   var rng = random.new(seed)

@@ -6,7 +6,7 @@ import ./barriers { Barrier, Barriers, Decibels }
 import ./hairs {
   FinePoint, are_opposite, cross_outright, hairs, magnified, meets_within, nudged, turn,
 }
-import ./plane { Area, Level, Point, Storey, side, sign_at_level, span }
+import ./geometry { Area, Level, Point, Storey, side, sign_at_level, span }
 
 // A straight piece of wall, which takes `loss_db` from each signal that passes through it. Both
 // ends are on one storey, and it fills that storey's height.

@@ -1,5 +1,5 @@
 import ./fixtures { LowStorey, no_limit }
-import ./plane { Storey, point }
+import ./geometry { Storey, point }
 
 fn wall(from: Point, to: Point, loss_db: Decibels) -> Wall { Wall { from, to, loss_db } }
 

@@ -3,7 +3,7 @@
 import ../model/fixtures {
   Few, access_point_at, clingy, first_join, laptop, nimble, second, spot, stroll, usual_height_cm,
 }
-import ../model/plane { distance_cm, point, span }
+import ../model/geometry { distance_cm, point, span }
 import ../model/radio { rate_kbps }
 import ../model/roaming { Habits }
 import ../model/walking { Move }

@@ -5,7 +5,7 @@ import ../model/fixtures {
   access_point_at, nimble, second, spot, stroll, stubborn, usual_height_cm, with_level,
 }
 import ../model/floors { Floor }
-import ../model/plane { Rectangle }
+import ../model/geometry { Rectangle }
 import ../model/radio { AccessPoint, HandOnLevel }
 import ../model/roaming { Habits }
 import ../model/walking { Move }

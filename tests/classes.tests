@@ -1,7 +1,7 @@
 // Adding classes, and where the seed seats their people.
 
 import ../model/fixtures { second, spot, stroll, stubborn, walls_around }
-import ../model/plane { point, span }
+import ../model/geometry { point, span }
 import ../model/radio { AccessPoint }
 import ../model/roaming { Habits }
 import ../model/walking { Move }

@@ -2,7 +2,7 @@
 // often meet.
 
 import ../model/fixtures { Few, nimble, second, stroll }
-import ../model/plane { Point, Storey, point, span }
+import ../model/geometry { Point, Storey, point, span }
 import ../model/radio { AccessPoint, HandOnLevel }
 import ../model/roaming { Habits }
 import ../model/walking { Move }

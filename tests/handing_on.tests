@@ -4,7 +4,7 @@ import ../model/fixtures {
   access_point_at, big_floor, closed, first_join, laptop, second, spot, stroll, stubborn,
   with_level,
 }
-import ../model/plane { point }
+import ../model/geometry { point }
 import ../model/radio { HandOnLevel }
 import ../model/roaming { GapCause, Habits }
 import ./campuses { class_of, new_campus, outcome, run_until, speeds, two_halls }

@@ -2,7 +2,7 @@
 
 import ../model/airtime { Grant, TickLength }
 import ../model/fixtures { Few, access_point_at, clingy, nimble, second, spot, stroll, stubborn }
-import ../model/plane { point }
+import ../model/geometry { point }
 import ../model/radio { AccessPoint, Channel, Reading, rate_kbps }
 import ../model/roaming { Habits }
 import ../roam { Campus, DeviceReport, Hog }

@@ -3,7 +3,7 @@
 import ../model/fixtures {
   access_point_at, closed, first_join, laptop, second, spot, stubborn, with_level,
 }
-import ../model/plane { point, span }
+import ../model/geometry { point, span }
 import ../model/radio { HandOnLevel }
 import ../model/roaming { Gap, Habits }
 import ./campuses { class_of, new_campus, outcome, run_until, speeds, two_halls }

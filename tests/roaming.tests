@@ -3,7 +3,7 @@
 import ../model/fixtures {
   access_point_at, clingy, closed, first_join, laptop, nimble, second, spot, stroll, stubborn,
 }
-import ../model/plane { point }
+import ../model/geometry { point }
 import ../model/radio { Reading }
 import ../model/roaming { Gap, Habits }
 import ../model/walking { Move }

@@ -3,7 +3,7 @@
 import ../model/airtime { TickLength }
 import ../model/fixtures { second }
 import ../model/floors { Floor }
-import ../model/plane { Point, StoreyHeight, point, span }
+import ../model/geometry { Point, StoreyHeight, point, span }
 import ../model/radio { AccessPoint }
 import ../model/roaming { Habits }
 import ../model/walking { Move }

@@ -2,7 +2,7 @@
 
 import ../model/fixtures { big_floor, reversed, second, walls_around }
 import ../model/floors { Floor }
-import ../model/plane { Point, point, span }
+import ../model/geometry { Point, point, span }
 import ../model/radio { AccessPoint }
 import ../model/walls { Wall }
 import ./campuses { new_campus }

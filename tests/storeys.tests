@@ -4,7 +4,7 @@ import ../model/fixtures {
   access_point_at, big_floor, closed, first_join, nimble, second, spot, stroll,
 }
 import ../model/floors { Floor }
-import ../model/plane { Point, Storey, StoreyHeight, point, span }
+import ../model/geometry { Point, Storey, StoreyHeight, point, span }
 import ../model/radio { AccessPoint, Reading }
 import ../model/roaming { Habits }
 import ../model/walking { Move }
