@@ -178,18 +178,18 @@ fn data_that_fills(
   var free_us = F64(tick_us)
   for at in members { free_us -= settled_us[at] else F64(requests[at].wanted_us) }
 
-  // While the group is over its tick, the greediest device is cut down to the level of the rest.
-  var level: F64? = none, us_per_data = 0.0
+  // While the group is over its tick, the greediest device is cut down to what the rest get.
+  var data_each: F64? = none, us_per_data = 0.0
   for at in reverse members {
     if settled_us[at] is not none { continue }
     request = requests[at]
-    is_enough = if level is some(data) { data >= request.wanted_data() } else { free_us >= 0.0 }
+    is_enough = if data_each is some(data) { data >= request.wanted_data() } else { free_us >= 0.0 }
     if is_enough { break }
 
     free_us += F64(request.wanted_us)
     us_per_data += 1.0 / F64(request.rate_kbps)
-    level = max(free_us, 0.0) / us_per_data
+    data_each = max(free_us, 0.0) / us_per_data
   }
 
-  level
+  data_each
 }

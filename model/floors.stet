@@ -4,7 +4,7 @@ part proofs/floors
 
 import ./barriers { Barrier, Barriers, Decibels }
 import ./hairs { FinePoint, are_opposite, magnified, meets_within, nudged }
-import ./geometry { Area, Coordinate, Point, Rectangle, Storey, sign_at_level, span }
+import ./geometry { Area, Coordinate, Point, Rectangle, Storey, sign_at_boundary, span }
 
 // A piece of floor, which takes `loss_db` from each signal that passes through it. It lies at the
 // bottom of its area's storey, so it's also the ceiling of the one below.
@@ -35,11 +35,11 @@ pub fn Floor.is_between(self, a: Point, b: Point) -> Bool {
 
 // These two are about the place where a path is level with the bottom of a storey.
 fn is_east_of(x_cm: Coordinate, storey: Storey, a: Point, b: Point) -> Bool {
-  sign_at_level(storey, a, a.x_cm - x_cm, b, b.x_cm - x_cm) > 0
+  sign_at_boundary(storey, a, a.x_cm - x_cm, b, b.x_cm - x_cm) > 0
 }
 
 fn is_south_of(y_cm: Coordinate, storey: Storey, a: Point, b: Point) -> Bool {
-  sign_at_level(storey, a, a.y_cm - y_cm, b, b.y_cm - y_cm) < 0
+  sign_at_boundary(storey, a, a.y_cm - y_cm, b, b.y_cm - y_cm) < 0
 }
 
 pub proof fn floors_cost_the_same_both_ways(floors: Floors, a: Point, b: Point, limit_db: Int) {

@@ -16,7 +16,7 @@ fn floor(a: Spot, b: Spot, storey: Storey, loss_db: Decibels = 1) -> Floor {
   Floor { area: span(a.on(storey), b.on(storey)), loss_db }
 }
 
-// Works out where a path reaches a floor's level, and nudges that place off the grid. A path of up
+// Works out where a path reaches a floor's height, and nudges that place off the grid. A path of up
 // to five storeys gets there after a whole number of 120ths of its length.
 fn passes_through(piece: Floor, a: Point, b: Point) -> Bool {
   Area { low, high } = piece.area
@@ -33,7 +33,7 @@ test "a path loses each floor that it would pass through a hair northwest, going
   start: Spot,
   storey: LowStorey,
 ) {
-  plain = pieces.map(((a, b, level, loss_db)) => floor(a, b, level, loss_db))
+  plain = pieces.map(((a, b, its_storey, loss_db)) => floor(a, b, its_storey, loss_db))
   (floors, from) = (Floors(plain), start.on(storey))
   for to in every_point() {
     expected = plain.filter(piece => passes_through(piece, from, to)).sum(piece => piece.loss_db)
@@ -85,8 +85,8 @@ test "a signal that leaves a closed room pays for exactly one face, however tall
   from = inside[(seat.x * 7 + seat.y) % inside.size]
   for to in every_point() {
     faces = (walls.loss(from, to, no_limit), floors.loss(from, to, no_limit))
-    expect faces is (some(sides), some(levels))
-      and sides + levels == if inside.has(to) { 0 } else { 1 }
+    expect faces is (some(sides), some(slabs))
+      and sides + slabs == if inside.has(to) { 0 } else { 1 }
   }
 }
 

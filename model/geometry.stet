@@ -5,8 +5,9 @@ pub type Coordinate = Int where -1_000_000_000 <= it <= 1_000_000_000
 
 pub type Storey = Int where -10 <= it <= 200
 
-// The bottom of a storey, or the top of the highest.
-pub type Level = Int where -10 <= it <= 201
+// A height at which a floor can lie, in storeys: the bottom of the storey with that number, or the
+// top of the highest.
+pub type StoreyBoundary = Int where -10 <= it <= 201
 
 // In centimeters. All of a campus's storeys have the same height.
 pub type StoreyHeight = Int where 200 <= it <= 2_000
@@ -80,11 +81,11 @@ pub spec fn Point.is_between(self, a: Point, b: Point) -> Bool {
 }
 
 // Takes a quantity that changes evenly along a path from one storey to another, such as x, and
-// returns its sign where the path's line is level with the bottom of `storey`. That's exact, though
+// returns its sign where the path's line reaches the height of `boundary`. That's exact, though
 // the place may be between two centimeters.
-pub fn sign_at_level(storey: Level, a: Point, at_a: Int, b: Point, at_b: Int) -> Int {
+pub fn sign_at_boundary(boundary: StoreyBoundary, a: Point, at_a: Int, b: Point, at_b: Int) -> Int {
   // These are in half storeys, since a radio is halfway up its own.
-  (from_a, to_b) = (2 * (storey - a.storey) - 1, 2 * (b.storey - storey) + 1)
+  (from_a, to_b) = (2 * (boundary - a.storey) - 1, 2 * (b.storey - boundary) + 1)
   Int((i128(at_a) * to_b + i128(at_b) * from_a).sign()) * (b.storey - a.storey).sign()
 }
 

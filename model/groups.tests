@@ -57,12 +57,12 @@ test "cells that are far apart in height don't compete" {
 }
 
 type Step = Int where 0 <= it <= 12
-data Place { x: Step, y: Step, level: Few, loudness: Few }
+data Place { x: Step, y: Step, storey: Few, loudness: Few }
 
 // A campus is flat if `storeys_apart` is 0.
 fn Place.radio(self, storeys_apart: Few) -> Radio {
   Radio {
-    position: point(@x * 3_000, @y * 3_000, @level * storeys_apart),
+    position: point(@x * 3_000, @y * 3_000, @storey * storeys_apart),
     power_dbm: @loudness * 8,
   }
 }
@@ -81,12 +81,12 @@ test "the groups are what trying every pair of radios gives" (
   })
 
   walls = pieces.map(((a, b)) => {
-    to = Place { ..b, level: a.level }.radio(apart).position
+    to = Place { ..b, storey: a.storey }.radio(apart).position
     Wall { from: a.radio(apart).position, to, loss_db: 4 }
   })
 
   floors = slabs.map(((a, b)) => {
-    corner = Place { ..b, level: a.level }.radio(apart).position
+    corner = Place { ..b, storey: a.storey }.radio(apart).position
     Floor { area: span(a.radio(apart).position, corner), loss_db: 4 }
   })
 

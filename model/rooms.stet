@@ -4,7 +4,7 @@
 part proofs/rooms
 
 import ./floors { Floor }
-import ./geometry { Point, Rectangle, sign_at_level }
+import ./geometry { Point, Rectangle, sign_at_boundary }
 import ./walls { Wall, wall_runs_east, wall_runs_north }
 
 // The six faces of a closed, box-shaped room.
@@ -80,7 +80,7 @@ pub proof fn rooms_are_tight(room: Rectangle, faces: Faces, a: Point, b: Point) 
   east_is_first(room, faces.east, a, b)
   south_is_first(room, faces.south, a, b)
   north_is_first(room, faces.north, a, b)
-  level_is_first(room, faces.floor, a, b)
-  level_is_first(room, faces.ceiling, a, b)
+  floor_is_first(room, faces.floor, a, b)
+  floor_is_first(room, faces.ceiling, a, b)
   one_axis_is_first(exits(room, a, b))
 }

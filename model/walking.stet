@@ -106,8 +106,8 @@ fn Walker.walking_time_us(self, leg: Leg) -> Int {
 }
 
 // Returns the storey that holds the person's height partway along a leg, or the upper one if
-// they're exactly at a floor's level. The leg's time is rounded and its length is a square root, so
-// either could miss that moment. This compares the squares of lengths, which are exact.
+// they're exactly at a floor's height. The leg's time is rounded and its length is a square root,
+// so either could miss that moment. This compares the squares of lengths, which are exact.
 fn Walker.storey_after(self, walked_us: Int, leg: Leg) -> Storey {
   rise = leg.to.storey - @from.storey
   if rise == 0 { return @from.storey }

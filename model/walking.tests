@@ -72,8 +72,8 @@ test "a person on a slope is on the storey that holds their height" (
   // Look just before, at and just after each floor. Heights are in storeys times `unit`.
   unit = slope_cm * second
   for passed in 0..storeys {
-    level_us = (passed * unit + unit / 2) / pace
-    for now_us in level_us - 1..=level_us + 1 {
+    reaches_floor_us = (passed * unit + unit / 2) / pace
+    for now_us in reaches_floor_us - 1..=reaches_floor_us + 1 {
       height = from * unit + unit / 2 + (to - from).sign() * now_us * pace
       expect walker.walk_until(now_us).storey == height.floor_div(unit)
     }

@@ -6,7 +6,7 @@ import ./barriers { Barrier, Barriers, Decibels }
 import ./hairs {
   FinePoint, are_opposite, cross_outright, hairs, magnified, meets_within, nudged, turn,
 }
-import ./geometry { Area, Level, Point, Storey, side, sign_at_level, span }
+import ./geometry { Area, StoreyBoundary, Point, Storey, side, sign_at_boundary, span }
 
 // A straight piece of wall, which takes `loss_db` from each signal that passes through it. Both
 // ends are on one storey, and it fills that storey's height.
@@ -40,8 +40,8 @@ fn Wall.is_met_on_its_storey(self, a: Point, b: Point) -> Bool {
   if a.storey == b.storey { return a.storey == storey }
 
   (a_offset, b_offset) = (side(@from, @to, a), side(@from, @to, b))
-  @is_left(sign_at_level(storey, a, a_offset, b, b_offset))
-    != @is_left(sign_at_level(storey + 1, a, a_offset, b, b_offset))
+  @is_left(sign_at_boundary(storey, a, a_offset, b, b_offset))
+    != @is_left(sign_at_boundary(storey + 1, a, a_offset, b, b_offset))
 }
 
 fn Wall.has_on_left(self, radio: Point) -> Bool { @is_left(side(@from, @to, radio)) }
@@ -78,11 +78,11 @@ pub proof fn joints_are_tight(one: Wall, other: Wall, joint: Point, a: Point, b:
 // A wall that rises through every storey is crossed on just one of them, and only if a level path
 // would cross it. So its joints are as tight for a slanting path as for a level one.
 pub proof fn a_tall_wall_counts_once(wall: Wall, a: Point, b: Point) {
-  spec level = wall.from.storey
-  claim wall.is_between(Point { ..a, storey: level }, Point { ..b, storey: level })
+  spec own_storey = wall.from.storey
+  claim wall.is_between(Point { ..a, storey: own_storey }, Point { ..b, storey: own_storey })
     == any storey: Storey { wall.on(storey).is_between(a, b) }
   claim every storey: Storey {
-    if wall.is_between(a, b) and wall.on(storey).is_between(a, b) { storey == level }
+    if wall.is_between(a, b) and wall.on(storey).is_between(a, b) { storey == own_storey }
   }
 
   if wall.has_on_left(a) != wall.has_on_left(b) {
@@ -90,7 +90,7 @@ pub proof fn a_tall_wall_counts_once(wall: Wall, a: Point, b: Point) {
 
     prove every storey: Storey {
       if wall.is_met_on_its_storey(a, b) and wall.on(storey).is_met_on_its_storey(a, b) {
-        storey == level
+        storey == own_storey
       }
     } by {
       one_storey_is_met(wall, storey, a, b)

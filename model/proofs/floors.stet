@@ -3,9 +3,11 @@
 part of floors
 
 // Between two storeys, a path is east of a line if both ends are, and isn't if neither is.
-proof fn level_is_between_ends(storey: Storey, a: Point, at_a: Int, b: Point, at_b: Int) {
+proof fn boundary_is_between_ends(storey: Storey, a: Point, at_a: Int, b: Point, at_b: Int) {
   require (a.storey < storey) != (b.storey < storey)
-  claim min(at_a, at_b).sign() <= sign_at_level(storey, a, at_a, b, at_b) <= max(at_a, at_b).sign()
+  claim min(at_a, at_b).sign()
+    <= sign_at_boundary(storey, a, at_a, b, at_b)
+    <= max(at_a, at_b).sign()
 }
 
 proof fn crossed_floor_is_near(floor: Floor, a: Point, b: Point) {
@@ -14,10 +16,10 @@ proof fn crossed_floor_is_near(floor: Floor, a: Point, b: Point) {
 
   spec low = floor.area.low
   spec high = floor.area.high
-  level_is_between_ends(low.storey, a, a.x_cm - low.x_cm, b, b.x_cm - low.x_cm)
-  level_is_between_ends(low.storey, a, a.x_cm - high.x_cm, b, b.x_cm - high.x_cm)
-  level_is_between_ends(low.storey, a, a.y_cm - low.y_cm, b, b.y_cm - low.y_cm)
-  level_is_between_ends(low.storey, a, a.y_cm - high.y_cm, b, b.y_cm - high.y_cm)
+  boundary_is_between_ends(low.storey, a, a.x_cm - low.x_cm, b, b.x_cm - low.x_cm)
+  boundary_is_between_ends(low.storey, a, a.x_cm - high.x_cm, b, b.x_cm - high.x_cm)
+  boundary_is_between_ends(low.storey, a, a.y_cm - low.y_cm, b, b.y_cm - low.y_cm)
+  boundary_is_between_ends(low.storey, a, a.y_cm - high.y_cm, b, b.y_cm - high.y_cm)
 }
 
 // What's east or north of one line is so of each line before it.

@@ -96,7 +96,7 @@ proof fn north_is_first(room: Rectangle, wall: Wall, a: Point, b: Point) {
   wall_runs_east(wall, a, b)
 }
 
-proof fn level_is_first(room: Rectangle, floor: Floor, a: Point, b: Point) {
+proof fn floor_is_first(room: Rectangle, floor: Floor, a: Point, b: Point) {
   require is_inside(a, room)
   require floor.area == room
     or (is_just_above(floor.area.low, room.low) and is_just_above(floor.area.high, room.high))
@@ -105,14 +105,14 @@ proof fn level_is_first(room: Rectangle, floor: Floor, a: Point, b: Point) {
 
   if b.storey != a.storey and (b.storey < a.storey) == (floor.area == room) {
     spec path = exits(room, a, b)
-    spec level = floor.area.low.storey
+    spec boundary = floor.area.low.storey
     prove every x_cm in [room.low.x_cm, room.high.x_cm] {
-      sign_at_level(level, a, a.x_cm - x_cm, b, b.x_cm - x_cm)
+      sign_at_boundary(boundary, a, a.x_cm - x_cm, b, b.x_cm - x_cm)
         == ((a.x_cm - x_cm) * path.z + b.x_cm - a.x_cm).sign()
     }
 
     prove every y_cm in [room.low.y_cm, room.high.y_cm] {
-      sign_at_level(level, a, a.y_cm - y_cm, b, b.y_cm - y_cm)
+      sign_at_boundary(boundary, a, a.y_cm - y_cm, b, b.y_cm - y_cm)
         == ((a.y_cm - y_cm) * path.z + b.y_cm - a.y_cm).sign()
     }
   }

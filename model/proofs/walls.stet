@@ -30,20 +30,20 @@ proof fn crossing_wall_is_near(wall: Wall, from: Point, to: Point) {
 
 proof fn met_storey_is_on_path(wall: Wall, a: Point, at_a: Int, b: Point, at_b: Int) {
   require a.storey != b.storey, wall.is_left(at_a) != wall.is_left(at_b)
-  require wall.is_left(sign_at_level(wall.from.storey, a, at_a, b, at_b))
-    != wall.is_left(sign_at_level(wall.from.storey + 1, a, at_a, b, at_b))
+  require wall.is_left(sign_at_boundary(wall.from.storey, a, at_a, b, at_b))
+    != wall.is_left(sign_at_boundary(wall.from.storey + 1, a, at_a, b, at_b))
   claim min(a.storey, b.storey) <= wall.from.storey <= max(a.storey, b.storey)
 }
 
-spec fn Wall.is_left_at(self, level: Level, a: Point, b: Point) -> Bool {
-  @is_left(sign_at_level(level, a, side(@from, @to, a), b, side(@from, @to, b)))
+spec fn Wall.is_left_at(self, boundary: StoreyBoundary, a: Point, b: Point) -> Bool {
+  @is_left(sign_at_boundary(boundary, a, side(@from, @to, a), b, side(@from, @to, b)))
 }
 
 // Going up, a slanting path's line changes sides once, from its lower end's to its upper end's.
 proof fn sides_change_once(
   wall: Wall,
-  lower: Level,
-  upper: Level,
+  lower: StoreyBoundary,
+  upper: StoreyBoundary,
   a: Point,
   at_a: Int,
   b: Point,
@@ -52,12 +52,12 @@ proof fn sides_change_once(
   require a.storey != b.storey, wall.is_left(at_a) != wall.is_left(at_b), lower <= upper
 
   spec top = wall.is_left(if a.storey < b.storey { at_b } else { at_a })
-  claim if wall.is_left(sign_at_level(lower, a, at_a, b, at_b)) == top {
-    wall.is_left(sign_at_level(upper, a, at_a, b, at_b)) == top
+  claim if wall.is_left(sign_at_boundary(lower, a, at_a, b, at_b)) == top {
+    wall.is_left(sign_at_boundary(upper, a, at_a, b, at_b)) == top
   }
 
-  claim wall.is_left(sign_at_level(-10, a, at_a, b, at_b)) != top
-  claim wall.is_left(sign_at_level(201, a, at_a, b, at_b)) == top
+  claim wall.is_left(sign_at_boundary(-10, a, at_a, b, at_b)) != top
+  claim wall.is_left(sign_at_boundary(201, a, at_a, b, at_b)) == top
 }
 
 proof fn some_storey_is_met(wall: Wall, a: Point, b: Point) {
@@ -81,15 +81,15 @@ proof fn some_storey_is_met(wall: Wall, a: Point, b: Point) {
   }
 }
 
-proof fn some_storey_below_is_met(wall: Wall, level: Level, a: Point, b: Point) {
-  require a.storey != b.storey, wall.is_left_at(-10, a, b) != wall.is_left_at(level, a, b)
+proof fn some_storey_below_is_met(wall: Wall, boundary: StoreyBoundary, a: Point, b: Point) {
+  require a.storey != b.storey, wall.is_left_at(-10, a, b) != wall.is_left_at(boundary, a, b)
   claim any storey: Storey { wall.on(storey).is_met_on_its_storey(a, b) }
-  decreases level + 10
+  decreases boundary + 10
 
-  if wall.is_left_at(level - 1, a, b) == wall.is_left_at(level, a, b) {
-    some_storey_below_is_met(wall, level - 1, a, b)
+  if wall.is_left_at(boundary - 1, a, b) == wall.is_left_at(boundary, a, b) {
+    some_storey_below_is_met(wall, boundary - 1, a, b)
   } else {
-    prove wall.on(level - 1).is_met_on_its_storey(a, b)
+    prove wall.on(boundary - 1).is_met_on_its_storey(a, b)
   }
 }
 
@@ -142,9 +142,9 @@ proof fn plans_agree(wall: Wall, from: Point, to: Point) {
 }
 
 // A nudged path is on the side of a wall that the code says, where it's level with a floor.
-proof fn levels_agree(
+proof fn boundaries_agree(
   wall: Wall,
-  level: Level,
+  boundary: StoreyBoundary,
   a: Point,
   at_a: Int,
   b: Point,
@@ -156,12 +156,12 @@ proof fn levels_agree(
   require fine_a == hairs * hairs * (hairs * hairs * at_a + lean(wall.from, wall.to))
   require fine_b == hairs * hairs * (hairs * hairs * at_b + lean(wall.from, wall.to))
 
-  spec offset = fine_a * (nudged(b).z - 2 * level) + fine_b * (2 * level - nudged(a).z)
+  spec offset = fine_a * (nudged(b).z - 2 * boundary) + fine_b * (2 * boundary - nudged(a).z)
   claim offset != 0
-  claim wall.is_left(sign_at_level(level, a, at_a, b, at_b))
+  claim wall.is_left(sign_at_boundary(boundary, a, at_a, b, at_b))
     == ((offset > 0) == (a.storey < b.storey))
 
-  spec coarse = at_a * (nudged(b).z - 2 * level) + at_b * (2 * level - nudged(a).z)
+  spec coarse = at_a * (nudged(b).z - 2 * boundary) + at_b * (2 * boundary - nudged(a).z)
   spec nudge = lean(wall.from, wall.to) * (nudged(b).z - nudged(a).z)
   prove offset == hairs * hairs * (hairs * hairs * coarse + nudge)
   prove nudge.abs() < hairs * hairs
@@ -180,8 +180,8 @@ proof fn heights_agree(wall: Wall, a: Point, b: Point) {
   if a.storey != b.storey {
     spec at_a = side(wall.from, wall.to, a)
     spec at_b = side(wall.from, wall.to, b)
-    levels_agree(wall, wall.from.storey, a, at_a, b, at_b, fine_a, fine_b)
-    levels_agree(wall, wall.from.storey + 1, a, at_a, b, at_b, fine_a, fine_b)
+    boundaries_agree(wall, wall.from.storey, a, at_a, b, at_b, fine_a, fine_b)
+    boundaries_agree(wall, wall.from.storey + 1, a, at_a, b, at_b, fine_a, fine_b)
   }
 }
 
@@ -250,14 +250,21 @@ proof fn met_by_climb(wall: Wall, a: Point, at_a: Int, b: Point, at_b: Int, leng
   sign_scales(a.storey + 1, a, at_a, b, at_b, length)
 }
 
-proof fn sign_scales(level: Level, a: Point, at_a: Int, b: Point, at_b: Int, length: Int) {
+proof fn sign_scales(
+  boundary: StoreyBoundary,
+  a: Point,
+  at_a: Int,
+  b: Point,
+  at_b: Int,
+  length: Int,
+) {
   require length != 0,
     (length * at_a).abs() <= Int.max_value(),
     (length * at_b).abs() <= Int.max_value()
 
-  spec sign = sign_at_level(level, a, at_a, b, at_b)
-  claim sign_at_level(level, a, length * at_a, b, length * at_b)
+  spec sign = sign_at_boundary(boundary, a, at_a, b, at_b)
+  claim sign_at_boundary(boundary, a, length * at_a, b, length * at_b)
     == if length > 0 { sign } else { -sign }
-  claim sign_at_level(level, b, length * at_b, a, length * at_a)
+  claim sign_at_boundary(boundary, b, length * at_b, a, length * at_a)
     == if length > 0 { sign } else { -sign }
 }
