@@ -16,14 +16,14 @@ pub Floor is Barrier {
   fn bounds(self) -> Area { @area }
 
   fn loss(self, a: Point, b: Point) -> Decibels {
-    proof if @is_between(a, b) { crossed_floor_is_near(self, a, b) }
-    if @is_between(a, b) { @loss_db } else { 0 }
+    proof if @is_crossed(a, b) { crossed_floor_is_near(self, a, b) }
+    if @is_crossed(a, b) { @loss_db } else { 0 }
   }
 }
 
 // Whether a signal between two points passes through the floor. Its path counts as lying a hair to
 // the northwest, so a floor has its south and east edges, and not the other two.
-pub fn Floor.is_between(self, a: Point, b: Point) -> Bool {
+pub fn Floor.is_crossed(self, a: Point, b: Point) -> Bool {
   Area { low, high } = @area
   storey = low.storey
   (a.storey < storey) != (b.storey < storey)
@@ -49,9 +49,9 @@ pub proof fn floors_cost_the_same_both_ways(floors: Floors, a: Point, b: Point, 
 // A signal passes through just the floors that it would cross outright if both radios stood a hair
 // to the north, and a far smaller hair to the west.
 pub proof fn paths_lie_a_hair_northwest(floor: Floor, a: Point, b: Point) {
-  claim floor.is_between(a, b)
+  claim floor.is_crossed(a, b)
     == pierces(nudged(a), nudged(b), magnified(floor.area.low), magnified(floor.area.high))
-  claim floor.loss(a, b) == if floor.is_between(a, b) { floor.loss_db } else { 0 }
+  claim floor.loss(a, b) == if floor.is_crossed(a, b) { floor.loss_db } else { 0 }
 
   if (a.storey < floor.area.low.storey) != (b.storey < floor.area.low.storey) {
     edges_part_nudged_paths(floor.area.low, a, b)
@@ -74,8 +74,8 @@ pub proof fn seams_are_tight(whole: Floor, one: Floor, other: Floor, a: Point, b
       and other.area.low.y_cm == whole.area.low.y_cm)
     or (one.area.high == Point { ..whole.area.high, y_cm: other.area.low.y_cm }
       and other.area.low.x_cm == whole.area.low.x_cm)
-  claim [one, other].count(piece => piece.is_between(a, b))
-    == if whole.is_between(a, b) { 1 } else { 0 }
+  claim [one, other].count(piece => piece.is_crossed(a, b))
+    == if whole.is_crossed(a, b) { 1 } else { 0 }
 
   spec low = whole.area.low
   spec cut = other.area.low

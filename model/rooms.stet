@@ -54,7 +54,7 @@ spec fn runs_along_edge(wall: Wall, room: Rectangle) -> Bool {
 // No wall along a room's edge comes between a seat and a radio that's inside the room.
 pub proof fn no_seat_is_behind_a_wall(room: Rectangle, wall: Wall, seat: Point, radio: Point) {
   require is_seat_in(seat, room), is_inside(radio, room), runs_along_edge(wall, room)
-  claim not wall.is_between(seat, radio) and not wall.is_between(radio, seat)
+  claim not wall.is_crossed(seat, radio) and not wall.is_crossed(radio, seat)
 }
 
 spec fn one_if(is_so: Bool) -> Int {
@@ -62,12 +62,12 @@ spec fn one_if(is_so: Bool) -> Int {
 }
 
 spec fn Faces.crossed(self, a: Point, b: Point) -> Int {
-  one_if(@west.is_between(a, b))
-    + one_if(@east.is_between(a, b))
-    + one_if(@south.is_between(a, b))
-    + one_if(@north.is_between(a, b))
-    + one_if(@floor.is_between(a, b))
-    + one_if(@ceiling.is_between(a, b))
+  one_if(@west.is_crossed(a, b))
+    + one_if(@east.is_crossed(a, b))
+    + one_if(@south.is_crossed(a, b))
+    + one_if(@north.is_crossed(a, b))
+    + one_if(@floor.is_crossed(a, b))
+    + one_if(@ceiling.is_crossed(a, b))
 }
 
 // A signal that leaves a closed room passes through exactly one of its faces, and one that stays in

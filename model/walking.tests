@@ -179,7 +179,7 @@ test "nobody sits behind a wall of their first room, or of any that they move to
 
     // A path from inside the room to somewhere far away crosses just one of its walls.
     walls = walls_around(room, 30)
-    expect walls.count(wall => wall.is_between(seat, point(9_000, 7_000, at))) == 1
+    expect walls.count(wall => wall.is_crossed(seat, point(9_000, 7_000, at))) == 1
   }
 }
 

@@ -20,7 +20,7 @@ pub Wall is Barrier {
   fn loss(self, a: Point, b: Point) -> Decibels {
     proof if @blocks(a, b) { blocking_wall_is_near(self, a, b) }
     proof if @blocks(b, a) { blocking_wall_is_near(self, b, a) }
-    if @is_between(a, b) { @loss_db } else { 0 }
+    if @is_crossed(a, b) { @loss_db } else { 0 }
   }
 }
 
@@ -52,7 +52,7 @@ fn Wall.is_left(self, offset: Int) -> Bool {
 }
 
 // Whether a signal between two points passes through the wall.
-pub fn Wall.is_between(self, a: Point, b: Point) -> Bool {
+pub fn Wall.is_crossed(self, a: Point, b: Point) -> Bool {
   // The path is always traced in one direction, so that a joint counts the same from both ends.
   if a.x_cm < b.x_cm or (a.x_cm == b.x_cm and a.y_cm <= b.y_cm) {
     @blocks(a, b)
@@ -68,7 +68,7 @@ pub proof fn joints_are_tight(one: Wall, other: Wall, joint: Point, a: Point, b:
   require joint.is_between(a, b), a.storey == b.storey
   require side(a, b, one.from) > 0 or side(a, b, one.to) > 0
   require side(a, b, other.from) < 0 or side(a, b, other.to) < 0
-  claim one.is_between(a, b) != other.is_between(a, b)
+  claim one.is_crossed(a, b) != other.is_crossed(a, b)
 
   // The path crosses both walls' lines, so all that's left is which wall the joint counts for.
   prove one.has_on_left(a) != one.has_on_left(b)
@@ -79,10 +79,10 @@ pub proof fn joints_are_tight(one: Wall, other: Wall, joint: Point, a: Point, b:
 // would cross it. So its joints are as tight for a slanting path as for a level one.
 pub proof fn a_tall_wall_counts_once(wall: Wall, a: Point, b: Point) {
   spec own_storey = wall.from.storey
-  claim wall.is_between(Point { ..a, storey: own_storey }, Point { ..b, storey: own_storey })
-    == any storey: Storey { wall.on(storey).is_between(a, b) }
+  claim wall.is_crossed(Point { ..a, storey: own_storey }, Point { ..b, storey: own_storey })
+    == any storey: Storey { wall.on(storey).is_crossed(a, b) }
   claim every storey: Storey {
-    if wall.is_between(a, b) and wall.on(storey).is_between(a, b) { storey == own_storey }
+    if wall.is_crossed(a, b) and wall.on(storey).is_crossed(a, b) { storey == own_storey }
   }
 
   if wall.has_on_left(a) != wall.has_on_left(b) {
@@ -105,8 +105,8 @@ spec fn Wall.on(self, storey: Storey) -> Wall {
 // A radio is on just one side of a wall. So if a wall parts two points on its storey, a radio
 // that's mounted on it hears exactly one of them through it.
 pub proof fn a_radio_is_on_one_side(wall: Wall, radio: Point, a: Point, b: Point) {
-  require radio.is_between(wall.from, wall.to), wall.is_between(a, b), a.storey == b.storey
-  claim wall.is_between(radio, a) != wall.is_between(radio, b)
+  require radio.is_between(wall.from, wall.to), wall.is_crossed(a, b), a.storey == b.storey
+  claim wall.is_crossed(radio, a) != wall.is_crossed(radio, b)
 }
 
 pub proof fn walls_cost_the_same_both_ways(walls: Walls, a: Point, b: Point, limit_db: Int) {
@@ -117,9 +117,9 @@ pub proof fn walls_cost_the_same_both_ways(walls: Walls, a: Point, b: Point, lim
 // top of their storeys, if both radios stood a hair to the north and a far smaller hair to the
 // west.
 pub proof fn radios_stand_a_hair_northwest(wall: Wall, a: Point, b: Point) {
-  claim wall.is_between(a, b)
+  claim wall.is_crossed(a, b)
     == pierces(nudged(a), nudged(b), magnified(wall.from), magnified(wall.to))
-  claim wall.loss(a, b) == if wall.is_between(a, b) { wall.loss_db } else { 0 }
+  claim wall.loss(a, b) == if wall.is_crossed(a, b) { wall.loss_db } else { 0 }
 
   spec from = if (a.x_cm, a.y_cm) <= (b.x_cm, b.y_cm) { a } else { b }
   spec to = if from == a { b } else { a }

@@ -11,7 +11,7 @@ proof fn boundary_is_between_ends(storey: Storey, a: Point, at_a: Int, b: Point,
 }
 
 proof fn crossed_floor_is_near(floor: Floor, a: Point, b: Point) {
-  require floor.is_between(a, b)
+  require floor.is_crossed(a, b)
   claim floor.area.touches(span(a, b))
 
   spec low = floor.area.low

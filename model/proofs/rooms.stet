@@ -50,7 +50,7 @@ proof fn one_axis_is_first(path: Exits) {
 
 proof fn west_is_first(room: Rectangle, wall: Wall, a: Point, b: Point) {
   require is_inside(a, room), joins(wall, room.low, Point { ..room.low, y_cm: room.high.y_cm })
-  claim wall.is_between(a, b) == (exits(room, a, b).is_by_x() and exits(room, a, b).is_west)
+  claim wall.is_crossed(a, b) == (exits(room, a, b).is_by_x() and exits(room, a, b).is_west)
 
   wall_runs_north(wall, a, b)
   spec path = exits(room, a, b)
@@ -70,14 +70,14 @@ proof fn west_is_first(room: Rectangle, wall: Wall, a: Point, b: Point) {
 
 proof fn east_is_first(room: Rectangle, wall: Wall, a: Point, b: Point) {
   require is_inside(a, room), joins(wall, Point { ..room.high, y_cm: room.low.y_cm }, room.high)
-  claim wall.is_between(a, b) == (exits(room, a, b).is_by_x() and not exits(room, a, b).is_west)
+  claim wall.is_crossed(a, b) == (exits(room, a, b).is_by_x() and not exits(room, a, b).is_west)
 
   wall_runs_north(wall, a, b)
 }
 
 proof fn south_is_first(room: Rectangle, wall: Wall, a: Point, b: Point) {
   require is_inside(a, room), joins(wall, room.low, Point { ..room.high, y_cm: room.low.y_cm })
-  claim wall.is_between(a, b) == (exits(room, a, b).is_by_y() and not exits(room, a, b).is_north)
+  claim wall.is_crossed(a, b) == (exits(room, a, b).is_by_y() and not exits(room, a, b).is_north)
 
   wall_runs_east(wall, a, b)
   spec path = exits(room, a, b)
@@ -91,7 +91,7 @@ proof fn south_is_first(room: Rectangle, wall: Wall, a: Point, b: Point) {
 
 proof fn north_is_first(room: Rectangle, wall: Wall, a: Point, b: Point) {
   require is_inside(a, room), joins(wall, Point { ..room.low, y_cm: room.high.y_cm }, room.high)
-  claim wall.is_between(a, b) == (exits(room, a, b).is_by_y() and exits(room, a, b).is_north)
+  claim wall.is_crossed(a, b) == (exits(room, a, b).is_by_y() and exits(room, a, b).is_north)
 
   wall_runs_east(wall, a, b)
 }
@@ -100,7 +100,7 @@ proof fn floor_is_first(room: Rectangle, floor: Floor, a: Point, b: Point) {
   require is_inside(a, room)
   require floor.area == room
     or (is_just_above(floor.area.low, room.low) and is_just_above(floor.area.high, room.high))
-  claim floor.is_between(a, b)
+  claim floor.is_crossed(a, b)
     == (exits(room, a, b).is_by_z() and (b.storey < a.storey) == (floor.area == room))
 
   if b.storey != a.storey and (b.storey < a.storey) == (floor.area == room) {

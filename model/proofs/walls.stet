@@ -197,7 +197,7 @@ pub proof fn wall_runs_north(wall: Wall, a: Point, b: Point) {
   spec across = (b.x_cm - a.x_cm).abs()
   spec drift = gap * (b.y_cm - a.y_cm)
   spec climb = gap * 2 * (b.storey - a.storey).abs()
-  claim wall.is_between(a, b)
+  claim wall.is_crossed(a, b)
     == ((a.x_cm > line) != (b.x_cm > line)
       and ((wall.from.y_cm - a.y_cm) * across > drift) != ((wall.to.y_cm - a.y_cm) * across > drift)
       and (climb < across or (climb == across and a.x_cm > line)))
@@ -222,7 +222,7 @@ pub proof fn wall_runs_east(wall: Wall, a: Point, b: Point) {
 
   // On a line from northwest to southeast, a hair to the north carries the crossing east.
   spec tie = if a.x_cm != b.x_cm and (a.x_cm < b.x_cm) != (a.y_cm < b.y_cm) { 1 } else { 0 }
-  claim wall.is_between(a, b)
+  claim wall.is_crossed(a, b)
     == ((a.y_cm < line) != (b.y_cm < line)
       and ((wall.from.x_cm - a.x_cm) * across < drift + tie)
         != ((wall.to.x_cm - a.x_cm) * across < drift + tie)
