@@ -14,6 +14,11 @@ pub fn channels_overlap(a: Channel, b: Channel) -> Bool { (a - b).abs() < 4 }
 // How strongly a radio transmits, in dBm.
 pub type Power = Int where -30 <= it <= 40
 
+// Power's range doesn't use this name, so that roam.h shows the number.
+const loudest_dbm: Power = 40
+
+claim every power_dbm: Power { power_dbm <= loudest_dbm }
+
 // The weakest signal that a radio can hear, and so the weakest that a connection works on.
 pub const faintest_dbm = -82
 
@@ -230,6 +235,11 @@ fn first_meter_loss_db(channel: Channel) -> Int {
   if channel <= 13 { 40 } else { 47 }
 }
 
+// The most that a signal can lose after its first meter and still be heard. That's for the loudest
+// radio, in the band that loses least, and comes to 82 dB. The two tables below have an entry for
+// each decibel from 0 to this.
+const most_spare_db = loudest_dbm - first_meter_loss_db(1) - faintest_dbm
+
 // This is the log-distance model, in whole decibels. Anything nearer than a meter counts as a
 // meter. It's looked up by the distance's square, which is quicker than a root and a logarithm.
 fn distance_loss_db(square: Int, channel: Channel) -> Int {
@@ -238,7 +248,7 @@ fn distance_loss_db(square: Int, channel: Channel) -> Int {
 
 // The least square of a distance at which each further decibel is lost, when that's rounded.
 // Nothing is heard at the last.
-const squares_by_db: List<Int> = List.filled_by(83, db => {
+const squares_by_db: List<Int> = List.filled_by(most_spare_db + 1, db => {
   meters = F64(10.0).pow((F64(db) + 0.5) / loss_db_per_tenfold_distance)
   (meters * 100.0).powi(2).ceil().to_int()
     else panic("the loudest signal reaches under a kilometer")
@@ -250,7 +260,7 @@ pub fn reach_cm(channel: Channel, power_dbm: Power) -> u32 {
   reach_cm_by_spare_db[power_dbm - first_meter_loss_db(channel) - faintest_dbm]
 }
 
-const reach_cm_by_spare_db: List<u32> = List.filled_by(83, spare_db => {
+const reach_cm_by_spare_db: List<u32> = List.filled_by(most_spare_db + 1, spare_db => {
   meters = F64(10.0).pow((F64(spare_db) + 0.6) / loss_db_per_tenfold_distance)
   u32((meters * 100.0).ceil().to_int() else panic("the loudest signal reaches under a kilometer"))
 })

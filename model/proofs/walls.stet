@@ -138,6 +138,9 @@ proof fn plans_agree(wall: Wall, from: Point, to: Point) {
   nudged_radio_leans(wall.from, wall.to, from)
   nudged_radio_leans(wall.from, wall.to, to)
   nudged_path_leans(from, to, wall.from)
+
+  // The prover can do without this one, but the argument needs all four turns, and a reader would
+  // wonder why the wall's ends differ.
   nudged_path_leans(from, to, wall.to)
 }
 
