@@ -5,12 +5,12 @@
 import random
 import ./model/airtime { Grant, Owed, TickLength, granted_in, starves_nobody }
 import ./model/floors { Floor }
+import ./model/geometry { Point, Rectangle, StoreyHeight, distance_cm }
 import ./model/hogs { airtimes_in, hog_totals_us, hogs_have_most, is_verdict }
 import ./model/people {
   Person, airtime_around, connection_of, deliver, grant_airtime, granted_at, groups_stay_true,
   has_grant, has_true_groups, receives_grants, rivals_are_in_own_group, weak_grants,
 }
-import ./model/geometry { Point, Rectangle, StoreyHeight, distance_cm }
 import ./model/radio { AccessPoint, Channel, Rate, Reading, Site, rate_kbps }
 import ./model/roaming { Device, Gap, Habits, Tick, choose, follows_rules, keeps_margin }
 import ./model/walking { Move, Walker }

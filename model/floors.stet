@@ -3,8 +3,8 @@
 part proofs/floors
 
 import ./barriers { Barrier, Barriers, Decibels }
-import ./hairs { FinePoint, are_opposite, magnified, meets_within, nudged }
 import ./geometry { Area, Coordinate, Point, Rectangle, Storey, sign_at_boundary, span }
+import ./hairs { FinePoint, are_opposite, magnified, meets_within, nudged }
 
 // A piece of floor, which takes `loss_db` from each signal that passes through it. It lies at the
 // bottom of its area's storey, so it's also the ceiling of the one below.

@@ -3,8 +3,8 @@
 part people_rules, proofs/people
 
 import ./airtime { Grant, Owed, Request, TickLength, granted_in, share, starves_nobody }
-import ./groups { Connection, Radio, compete, find_groups }
 import ./geometry { Point }
+import ./groups { Connection, Radio, compete, find_groups }
 import ./radio { Reading, Site, rate_kbps }
 import ./roaming { Device, Habits, Tick }
 import ./walking { Walker }

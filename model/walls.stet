@@ -3,10 +3,10 @@
 part proofs/walls
 
 import ./barriers { Barrier, Barriers, Decibels }
+import ./geometry { Area, Point, Storey, StoreyBoundary, side, sign_at_boundary, span }
 import ./hairs {
   FinePoint, are_opposite, cross_outright, hairs, magnified, meets_within, nudged, turn,
 }
-import ./geometry { Area, StoreyBoundary, Point, Storey, side, sign_at_boundary, span }
 
 // A straight piece of wall, which takes `loss_db` from each signal that passes through it. Both
 // ends are on one storey, and it fills that storey's height.
