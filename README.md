@@ -21,34 +21,62 @@ everyone falls from 600 to 196 kbps while two access points sit idle
 
 ## Call it
 
-Compile this as you would the demo.
+This program has two halls, one above the other. Sixty students go upstairs and twenty stay behind.
+Save it as a file, and compile it in place of the demo's.
 
 ```c
 #include <stdio.h>
 #include "roam.h"
 
-int main(void) {
-  roam_Wall wall = {.from = {500, -900, 0}, .to = {500, 900, 0}, .loss_db = 30};
-  roam_AccessPoint access_point = {.position = {0, 0, 0}, .channel = 1, .power_dbm = 20};
-  int64_t storey_height_cm = 400, tick_us = 100000, seed = 1;
-  roam_Campus campus;
-  roam_Campus_new((roam_WallSlice){&wall, 1}, (roam_FloorSlice){0}, storey_height_cm,
-                  (roam_AccessPointSlice){&access_point, 1}, tick_us, seed, &campus);
+enum { SECOND = 1000000 };
 
-  roam_Class reader = {
-    .headcount = 1,
-    .habits = {.wanted_kbps = 20000, .power_dbm = 15, .scan_below_dbm = -85, .margin_db = 8},
-    .room = {.low = {1000, 0, 0}, .high = {1000, 0, 0}},
-  };
-  if (roam_Campus_add_class(&campus, &reader).kind != roam_IntOrMoveOutOfOrder_ok) return 1;
-  roam_Campus_tick(&campus);
+static void report_at(roam_Campus *campus, int seconds) {
+  while (roam_Campus_elapsed_us(campus) < seconds * SECOND) roam_Campus_tick(campus);
 
-  roam_DeviceReportList devices = roam_Campus_devices(&campus);
-  roam_DeviceReport device = devices.data[0];
-  if (device.link.is_some) {
-    printf("%d kbps at %d dBm\n", (int)device.speed_kbps, (int)device.link.value.signal_dbm);
-  }
+  roam_DeviceReportList devices = roam_Campus_devices(campus);
+  roam_HogList hogs = roam_Campus_hogs(campus, -75);  // A weak signal is -75 dBm or less.
+  printf("At %d s, device 0 gets %d kbps, and there are %zu hogs.\n", seconds,
+         (int)devices.data[0].speed_kbps, hogs.size);
+  roam_drop_HogList(&hogs);
   roam_drop_DeviceReportList(&devices);
+}
+
+int main(void) {
+  // A point is {x_cm, y_cm, storey}. Each hall is 20 by 15 m, and has one access point.
+  roam_Area downstairs = {{0, 0, 0}, {2000, 1500, 0}}, upstairs = {{0, 0, 1}, {2000, 1500, 1}};
+  roam_Floor floor = {.area = upstairs, .loss_db = 28};
+  roam_AccessPoint access_points[] = {
+    {.position = {1000, 750, 0}, .channel = 1, .power_dbm = 20},
+    {.position = {1000, 750, 1}, .channel = 6, .power_dbm = 20},
+  };
+
+  int64_t storey_height_cm = 400, tick_us = SECOND / 10, seed = 1;
+  roam_Campus campus;
+  roam_Campus_new((roam_WallSlice){0}, (roam_FloorSlice){&floor, 1}, storey_height_cm,
+                  (roam_AccessPointSlice){access_points, 2}, tick_us, seed, &campus);
+
+  roam_Habits laptop = {
+    .wanted_kbps = 600, .power_dbm = 15, .scan_below_dbm = -85, .scan_every_us = 60 * SECOND,
+    .scan_us = 100000, .margin_db = 8, .join_us = 300000, .search_every_us = SECOND,
+  };
+
+  roam_Point stairs[] = {{1000, 100, 0}, {1300, 100, 1}};
+  roam_Move go_up = {
+    .leaves_at_us = 10 * SECOND, .straggle_us = 20 * SECOND, .via = {.data = stairs, .size = 2},
+    .to = upstairs, .slowest_cm_per_s = 100, .fastest_cm_per_s = 160,
+  };
+
+  roam_Class classes[] = {
+    {.headcount = 20, .habits = laptop, .room = downstairs},
+    {.headcount = 60, .habits = laptop, .room = downstairs, .moves = {.data = &go_up, .size = 1}},
+  };
+
+  for (int i = 0; i < 2; i++) {
+    if (roam_Campus_add_class(&campus, &classes[i]).kind != roam_IntOrMoveOutOfOrder_ok) return 1;
+  }
+
+  report_at(&campus, 10);
+  report_at(&campus, 70);
   roam_drop_Campus(&campus);
 }
 ```
@@ -56,7 +84,8 @@ int main(void) {
 It prints:
 
 ```text
-4333 kbps at -80 dBm
+At 10 s, device 0 gets 600 kbps, and there are 0 hogs.
+At 70 s, device 0 gets 176 kbps, and there are 35 hogs.
 ```
 
 | `roam_Campus_…` | What it does |
@@ -121,7 +150,7 @@ A limit belongs to a `roam_Heap`, which only the `roam_try_…` forms take.
   but all that was made with that heap has been freed, reports included. Don't read or drop any of it.
   Later calls give `roam_HEAP_LOST`, so start again with a new heap, and give each campus its own.
 
-This is the first example again, under a limit of 64 MB and with two mistyped values. Compile it with
+This program runs one laptop under a limit of 64 MB, and survives two mistyped values. Compile it with
 out/roam_try.c as well.
 
 ```c
@@ -217,17 +246,8 @@ Access points heard: 1
 
 ## Handing on weak devices
 
-An access point can ask its weak devices to move on. Give it a level, from -81 to -30 dBm:
-
-```c
-roam_AccessPoint access_points[] = {
-  {.position = {0, 0, 0}, .channel = 1, .power_dbm = 20, .hand_on_below_dbm = {true, -70}},
-  {.position = {6000, 0, 0}, .channel = 6, .power_dbm = 20},  // This one hands nobody on.
-};
-```
-
-A laptop that clings, and walks from the first to the second, now moves over at 48 m. It ends at 52,000
-kbps, where without the level it would end at 17,333.
+An access point can ask its weak devices to move on. Give it a level from -81 to -30 dBm, as in
+`.hand_on_below_dbm = {true, -70}`.
 
 - **Who's asked.** A device that hears its own access point more weakly than that one's level scans,
   whatever its threshold and interval are. That's due 5 s after its last scan began, but not while it's
@@ -268,27 +288,7 @@ long the join takes. A first join, or one after a lost signal, is neither.
 ## Storeys, floors and stairs
 
 A point is `{x_cm, y_cm, storey}`, with a storey from -10 to 200. All storeys have one height, from 200
-to 2,000 cm. Here are two halls, one above the other, with an access point and 80 laptops in each:
-
-```c
-roam_Area halls[] = {{{0, 0, 0}, {2000, 1500, 0}}, {{0, 0, 1}, {2000, 1500, 1}}};
-roam_Floor floor = {.area = halls[1], .loss_db = 15};
-roam_AccessPoint access_points[] = {{{1000, 750, 0}, 1, 20, {0}}, {{1000, 750, 1}, 1, 20, {0}}};
-roam_Campus campus;
-roam_Campus_new((roam_WallSlice){0}, (roam_FloorSlice){&floor, 1}, 400,
-                (roam_AccessPointSlice){access_points, 2}, 100000, 1, &campus);
-
-roam_Habits laptop = {.wanted_kbps = 1000, .power_dbm = 15, .scan_below_dbm = -85, .margin_db = 8};
-for (int storey = 0; storey < 2; storey++) {
-  roam_Class lecture = {.headcount = 80, .habits = laptop, .room = halls[storey]};
-  roam_Campus_add_class(&campus, &lecture);
-}
-
-roam_Campus_tick(&campus);
-```
-
-Each laptop joins its own hall's access point. But the halls hear each other on channel 1, so a laptop
-gets 325 kbps. With a floor of 45 dB, or channel 6 upstairs, it gets 650.
+to 2,000 cm.
 
 - **Distance** is the straight line, height included, and every radio is halfway up its storey.
 - **A wall** fills its storey's height, and only counts if a path crosses it on that storey. Give one

@@ -1,5 +1,5 @@
 #!/bin/sh
-# Runs each whole program in README.md, and compares what it prints with the `text` block after it.
+# Runs each block of C in README.md, and compares what it prints with the `text` block after it.
 # The address sanitizer fails one that leaks, or frees anything with the wrong heap.
 set -eu
 
@@ -12,8 +12,7 @@ awk -v dir=$dir '
   file { print > (dir "/example" file) }
 ' README.md
 
-programs=$(grep -l '^int main' $dir/example*.c)
-for program in $programs; do
+for program in $dir/example*.c; do
   name=${program%.c}
   cc -Wall -Wextra -Werror -g -fsanitize=address -iquote $dir/c "$program" \
     $dir/c/roam_rt.c $dir/c/roam_try.c $dir/c/libroam.a -pthread -o "$name"

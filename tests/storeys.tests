@@ -33,6 +33,25 @@ test "stacked halls share a channel just if they hear each other through the flo
   expect speeds(campus) == [speed_kbps, speed_kbps]
 }
 
+test "laptops in stacked halls join their own hall's access point, and a thick floor doubles their speed" {
+  (loss_db, speed_kbps) = each((15, 325), (45, 650))
+  halls = [0, 1].map(storey => span(point(0, 0, storey), point(2_000, 1_500, storey)))
+  access_points = [0, 1].map(storey => {
+    AccessPoint { position: point(1_000, 750, storey), channel: 1, power_dbm: 20 }
+  })
+
+  var campus = new_campus([], access_points, second / 10, 1, [Floor { area: halls[1], loss_db }])
+  for hall in halls {
+    _ = campus.add_class(class_of(80, hall, habits: Habits { ..student, wanted_kbps: 1_000 }))
+  }
+
+  campus.tick()
+  expect speeds(campus) == List.filled(160, speed_kbps)
+  for number, device in campus.devices() {
+    expect device.position.storey == number / 80 and device.link?.access_point == number / 80
+  }
+}
+
 // One device walks up a flight of stairs, from under one access point to under the next.
 fn climb_through(floor_db: Int) -> Campus {
   access_points = [access_point_at(0), access_point_at(0, 6, storey: 1)]

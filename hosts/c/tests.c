@@ -234,40 +234,6 @@ static void test_handing_on(void) {
   EXPECT(roam_GapCause_first_join == 0 && roam_GapCause_lost_signal == 1 && roam_GapCause_switched == 2);
 }
 
-// This is the README's example. It returns the speed of the first laptop upstairs.
-static int64_t speed_in_stacked_halls(int64_t floor_db) {
-  roam_Area halls[] = {{{0, 0, 0}, {2000, 1500, 0}}, {{0, 0, 1}, {2000, 1500, 1}}};
-  roam_Floor floor = {.area = halls[1], .loss_db = floor_db};
-  roam_AccessPoint stacked[] = {{{1000, 750, 0}, 1, 20, {0}}, {{1000, 750, 1}, 1, 20, {0}}};
-  roam_Campus campus;
-  roam_Campus_new((roam_WallSlice){0}, (roam_FloorSlice){&floor, 1}, STOREY_CM,
-                  (roam_AccessPointSlice){stacked, 2}, SECOND / 10, 1, &campus);
-
-  roam_Habits laptop = {.wanted_kbps = 1000, .power_dbm = 15, .scan_below_dbm = -85, .margin_db = 8};
-  for (int storey = 0; storey < 2; storey++) {
-    roam_Class lecture = {.headcount = 80, .habits = laptop, .room = halls[storey]};
-    EXPECT(roam_Campus_add_class(&campus, &lecture).kind == roam_IntOrMoveOutOfOrder_ok);
-  }
-
-  roam_Campus_tick(&campus);
-  roam_DeviceReportList devices = roam_Campus_devices(&campus);
-  for (int i = 0; i < 160; i++) {
-    roam_DeviceReport device = devices.data[i];
-    EXPECT(device.position.storey == i / 80);
-    EXPECT(device.link.is_some && device.link.value.access_point == i / 80);
-  }
-
-  int64_t speed_kbps = devices.data[80].speed_kbps;
-  roam_drop_DeviceReportList(&devices);
-  roam_drop_Campus(&campus);
-  return speed_kbps;
-}
-
-static void test_stacked_halls(void) {
-  EXPECT(speed_in_stacked_halls(15) == 325);
-  EXPECT(speed_in_stacked_halls(45) == 650);
-}
-
 static void test_bad_classes_change_nothing(void) {
   roam_Campus campus;
   make_corridor(&campus);
@@ -303,7 +269,7 @@ static void test_bad_classes_change_nothing(void) {
   roam_drop_Campus(&campus);
 }
 
-// This class, and the campus below, are those of the README's first example.
+// One laptop reads behind a thick wall.
 static const roam_Class reader = {
   .headcount = 1,
   .habits = {.wanted_kbps = 20000, .power_dbm = 15, .scan_below_dbm = -85, .margin_db = 8},
@@ -436,7 +402,6 @@ int main(void) {
   test_clingy_walk();
   test_short_dead_zone();
   test_handing_on();
-  test_stacked_halls();
   test_bad_classes_change_nothing();
   test_reaching_the_limit();
   test_any_mistyped_value();
