@@ -94,6 +94,7 @@ pub type Campus {
   }
   claim every number, person in @people { has_grant(@grants, number) or person.speed_kbps == 0 }
   // Only a tick changes a device, so a method that's added later can't get round the tick's claims.
+  // It's proved for each method that it covers, though roam.h lists it as not proved.
   claim every method except [tick] {
     (old @people).size <= @people.size and identical(@people[..(old @people).size], old @people)
   }
