@@ -134,14 +134,12 @@ proof fn plans_agree(wall: Wall, from: Point, to: Point) {
   claim cross_outright(nudged(from), nudged(to), magnified(wall.from), magnified(wall.to))
     == cross_outright(nudged(to), nudged(from), magnified(wall.from), magnified(wall.to))
 
-  // Each turn is the code's own cross product, plus a lean that only matters when that's 0.
-  nudged_radio_leans(wall.from, wall.to, from)
-  nudged_radio_leans(wall.from, wall.to, to)
-  nudged_path_leans(from, to, wall.from)
-
-  // The prover can do without this one, but the argument needs all four turns, and a reader would
-  // wonder why the wall's ends differ.
-  nudged_path_leans(from, to, wall.to)
+  // Each turn is the code's own cross product, plus a lean that only matters when that's 0. The
+  // prover can do without some of these steps, but they're kept since the argument has four turns.
+  nudged_radio_leans(wall.from, wall.to, from)  // The path's start, seen from the wall.
+  nudged_radio_leans(wall.from, wall.to, to)    // The path's end.
+  nudged_path_leans(from, to, wall.from)        // The wall's start, seen from the path.
+  nudged_path_leans(from, to, wall.to)          // The wall's end.
 }
 
 // A nudged path is on the side of a wall that the code says, where it's level with a floor.
